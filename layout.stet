@@ -1,0 +1,64 @@
+// The size of the address space, and how it divides into pages.
+
+import ./diff { block_size }
+
+// The largest page that processors have.
+const max_page_size = 1 << 30
+
+// A node's page tables number their entries in 32 bits.
+const max_page_count = 0xffff_ffff
+
+pub type SetupError = no_nodes | negative_size | bad_page_size | too_large
+
+SetupError is Shown {
+  fn text(self) -> Text {
+    match self {
+      :no_nodes => "a cluster needs at least one node"
+      :negative_size => "the memory's size can't be negative"
+      :bad_page_size =>
+        "a page's size has to be a power of two from {block_size} to {max_page_size}"
+      :too_large => "the memory can have at most 2^56 bytes, in at most {max_page_count} pages"
+    }
+  }
+}
+
+// An access to `size` bytes at `address`, which aren't all in the shared memory.
+pub data OutOfRange { address: Int, size: Int }
+
+OutOfRange is Shown {
+  fn text(self) -> Text {
+    "an access to {@size.with_noun("byte", "bytes")} at address {@address} is outside the memory"
+  }
+}
+
+type PageBits = Int where 6 <= it <= 30
+
+// The last page is as large as the others, even if the memory ends partway through it.
+pub type Layout { pub readonly size: Size, page_bits: PageBits }
+
+pub fn Layout.new(size: Int, page_size: Int) -> Layout fails SetupError {
+  if size < 0 { fail :negative_size }
+  if not (block_size <= page_size <= max_page_size and page_size.is_power_of_two()) {
+    fail :bad_page_size
+  }
+
+  if size.ceil_div(page_size) > max_page_count { fail :too_large }
+  page_bits = u64(page_size).trailing_zeros()
+  Layout { size: Size.of(size) else fail :too_large, page_bits }
+}
+
+pub fn Layout.page_size(self) -> Int { 1 << @page_bits }
+
+pub fn Layout.page_count(self) -> Int { @size.ceil_div(@page_size()) }
+
+// Returns the page that an address is in, and its offset there.
+pub inline fn Layout.locate(self, address: Size) -> (Size, Size) {
+  (address >> @page_bits, address & (@page_size() - 1))
+}
+
+pub inline fn Layout.check_range(self, address: Int, size: Int) fails OutOfRange {
+  claim succeeds == (address >= 0 and size >= 0 and address + size <= @size)
+  claim never panics
+
+  if size < 0 or address < 0 or address > @size - size { fail OutOfRange { address, size } }
+}
