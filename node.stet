@@ -1,0 +1,102 @@
+// One node's view of the shared memory, and the faults that fill it.
+
+import hint
+import ./homes { Homes }
+import ./layout { OutOfRange }
+import ./page_table { PageTable }
+
+// What a node holds, apart from the pages whose home it is. `copies` are other homes' pages as they
+// were fetched, and are never written. `drafts` are the pages that it has written in this round, so
+// a draft's twin is the copy that it started from.
+pub data Memory { copies: PageTable, drafts: PageTable, faults: Int = 0 }
+
+pub fn Memory.new(page_count: Size) -> Memory {
+  Memory { copies: PageTable.new(page_count), drafts: PageTable.new(page_count) }
+}
+
+// What a program uses to read and write the shared memory from one node. It sees the memory as it
+// was at the last barrier, with the node's own writes since then.
+pub unique type Node { pub readonly id: Int, homes: read Homes, memory: Memory }
+
+// Calls `work` as the node that has this memory. A node only reads `homes`, so several can run at
+// the same time.
+pub fn run<T, E>(id: Int, homes: Homes, edit memory: Memory, work: fn(edit Node) -> T fails E) -> T
+    fails E {
+  // A record can't borrow a value to edit it, so the memory moves into the Node and back.
+  var node = Node { id, homes, memory: replace(edit memory, Memory.new(0)) }
+  answer = work(edit node) catch failure {
+    memory = take node.memory
+    fail failure
+  }
+
+  memory = take node.memory
+  answer
+}
+
+// Fills `out` with the bytes that start at `address`.
+pub fn Node.read_into(edit self, address: Int, edit out: [u8]) fails OutOfRange {
+  @homes.layout.check_range(address, out.size)
+
+  var done = 0
+  while done < out.size {
+    @reading(address + done, rest => {
+      part = rest.first_items(out.size - done)
+      out[done..done + part.size].copy_from(part)
+      done += part.size
+    })
+  }
+}
+
+// Returns the `size` bytes that start at `address`.
+pub fn Node.read_bytes(edit self, address: Int, size: Int) -> List<u8> fails OutOfRange {
+  @homes.layout.check_range(address, size)  // A bad size mustn't be allocated.
+  var out = List.filled(size, u8(0))
+  @read_into(address, edit out)
+  out
+}
+
+// Writes `bytes` from `address` on. Other nodes see them after the next barrier.
+pub fn Node.write_bytes(edit self, address: Int, bytes: [u8]) fails OutOfRange {
+  @homes.layout.check_range(address, bytes.size)
+
+  var done = 0
+  while done < bytes.size {
+    edit part = @to_write(address + done).first_items(bytes.size - done)
+    part.copy_from(bytes[done..done + part.size])
+    done += part.size
+  }
+}
+
+// Calls `visit` with the bytes from `address` to the end of its page.
+inline fn Node.reading<T: Owned>(edit self, address: Size, visit: fn([u8]) -> T) -> T {
+  (page, offset) = @homes.layout.locate(address)
+  if @memory.drafts.has(page) { return visit(@memory.drafts.bytes(page)[offset..]) }
+  if @homes.home(page) == @id { return visit(@homes.contents(page)[offset..]) }
+  if not @memory.copies.has(page) { @fetch(page) }
+  visit(@memory.copies.bytes(page)[offset..])
+}
+
+// Returns the bytes from `address` to the end of its page, in the page's draft.
+inline fn Node.to_write(edit self, address: Size) -> edit [u8] {
+  (page, offset) = @homes.layout.locate(address)
+  if not @memory.drafts.has(page) { @start_draft(page) }
+  @memory.drafts.bytes(page)[offset..]
+}
+
+fn Node.fetch(edit self, page: Int) {
+  hint.no_inline()
+  @memory.copies.add(page, copy @homes.contents(page))
+  @memory.faults += 1
+}
+
+fn Node.start_draft(edit self, page: Int) {
+  hint.no_inline()
+  if @homes.home(page) != @id and not @memory.copies.has(page) { @fetch(page) }
+  bytes = copy @memory.twin(@id, page, @homes)
+  @memory.drafts.add(page, bytes)
+}
+
+// Returns the untouched twin of a page that node `id` is writing.
+pub fn Memory.twin(self, id: Int, page: Int, homes: Homes) -> [u8] {
+  if homes.home(page) == id { homes.contents(page) } else { @copies.bytes(page)[..] }
+}
