@@ -6,26 +6,35 @@
 
 pub module
 
+import ./exchange
+import ./gate { Gate }
 import ./homes { Homes }
 import ./layout { Layout }
+import ./merge
 import ./node { Memory }
 
 pub type Node = node.Node
+pub type Report = exchange.Report
+pub type Traffic = exchange.Traffic
+pub type Move = exchange.Move
+pub type Conflict = merge.Conflict
+pub type Change = merge.Change
 pub type OutOfRange = layout.OutOfRange
 pub type SetupError = layout.SetupError
 
 // Why a node can't run or arrive. Each case holds the number that was asked for.
-pub type NodeError = no_such_node(Int)
+pub type NodeError = no_such_node(Int) | waiting(Int)
 
 NodeError is Shown {
   fn text(self) -> Text {
     match self {
       :no_such_node(id) => "there is no node {id}"
+      :waiting(id) => "node {id} is waiting at the barrier"
     }
   }
 }
 
-pub type Cluster { homes: Homes, memories: List<Memory> }
+pub type Cluster { homes: Homes, memories: List<Memory>, gate: Gate }
 
 // Returns a cluster whose nodes, numbered from 0, share `size` bytes that are all zero.
 pub fn Cluster.new(node_count: Int, size: Int, page_size: Int = 4096) -> Cluster fails SetupError {
@@ -34,6 +43,7 @@ pub fn Cluster.new(node_count: Int, size: Int, page_size: Int = 4096) -> Cluster
   Cluster {
     homes: Homes.new(pages, node_count),
     memories: List.filled_by(node_count, _ => Memory.new(pages.page_count())),
+    gate: Gate.new(node_count),
   }
 }
 
@@ -52,6 +62,23 @@ pub fn Cluster.home_of(self, address: Int) -> Int fails OutOfRange {
 // Runs `work` on one node, and returns its result. If it fails, its earlier writes are kept.
 pub fn Cluster.run_on<T: Owned, E>(edit self, id: Int, work: fn(edit Node) -> T fails E) -> T
     fails NodeError | E {
-  if not 0 <= id < @memories.size { fail NodeError.no_such_node(id) }
+  @check_can_run(id)
   node.run(id, @homes, edit @memories[id], work)
+}
+
+// Brings a node to the barrier, where it waits, and can't run, until every node has arrived. The
+// last one to arrive ends the round, and only that call returns a report.
+pub fn Cluster.arrive(edit self, id: Int) -> Report? fails NodeError {
+  @check_can_run(id)
+  @bring_to_barrier(id)
+}
+
+fn Cluster.check_can_run(self, id: Int) fails NodeError {
+  if not 0 <= id < @memories.size { fail :no_such_node(id) }
+  if @gate.is_waiting[id] { fail :waiting(id) }
+}
+
+fn Cluster.bring_to_barrier(edit self, id: Int) -> Report? {
+  if not @gate.arrive(id) { return none }
+  exchange.exchange(edit @homes, edit @memories)
 }

@@ -59,3 +59,78 @@ test "work that fails keeps the writes that it had made" {
 
   expect cluster.get(1, 0, 1) == [7]
 }
+
+fn Cluster.meet(edit self) -> Report {
+  expect @arrive(2) is none and @arrive(0) is none
+  @arrive(1) else panic("node 1 is the last of three")
+}
+
+test "a node that has arrived waits until all the others have" {
+  var cluster = small_cluster()
+  cluster.put(0, 5, [9])
+  expect cluster.arrive(0) is none and cluster.arrive(1) is none
+  expect cluster.get(0, 5, 1) fails NodeError.waiting(0)
+  expect cluster.arrive(1) fails :waiting(1)
+  expect cluster.arrive(3) fails :no_such_node(3)
+  expect cluster.get(2, 5, 1) == [0]
+
+  expect cluster.arrive(2) is not none
+  for id in 0..3 { expect cluster.get(id, 5, 1) == [9] }
+}
+
+test "a lone node never waits, and sends nothing" {
+  var cluster = Cluster.new(1, 100)
+  cluster.put(0, 99, [9])
+  expect cluster.arrive(0) == Report {}
+  expect cluster.get(0, 99, 1) == [9]
+}
+
+test "nodes write the same page, and only the lesser writers' changes are sent" {
+  var cluster = small_cluster()
+  cluster.put(0, 0, [1])
+  cluster.put(1, 1, [2, 2, 2])
+  cluster.put(2, 4, [3, 3])
+  expect cluster.meet() == Report {
+    moves: [Move { page: 0, from: 0, to: 1 }],
+    traffic: Traffic { fetched_pages: 2, fetched_bytes: 128, diffs: 2, diff_bytes: 13 + 14 },
+  }
+
+  for id in 0..3 { expect cluster.get(id, 0, 7) == [1, 2, 2, 2, 3, 3, 0] }
+}
+
+test "once a page has moved to its only writer, writing it costs no traffic" {
+  var cluster = small_cluster()
+  cluster.put(2, 0, [1])
+  expect cluster.meet().moves == [Move { page: 0, from: 0, to: 2 }]
+  expect cluster.home_of(63) == 2 and cluster.home_of(64) == 0
+
+  cluster.put(2, 0, [2])
+  expect cluster.meet() == Report {}
+}
+
+test "a copy is kept across barriers until its page changes" {
+  var cluster = small_cluster()
+  _ = cluster.get(2, 0, 128)
+  cluster.put(0, 64, [1])
+  expect cluster.meet().traffic.fetched_pages == 2
+  expect cluster.get(2, 63, 2) == [0, 1]
+  expect cluster.meet().traffic.fetched_pages == 1
+}
+
+test "writing what was already there isn't a change" {
+  var cluster = small_cluster()
+  cluster.put(0, 0, [5])
+  cluster.put(1, 0, List.filled(64, u8(8)))
+  cluster.put(1, 0, List.filled(64, u8(0)))
+  expect cluster.meet() == Report { traffic: Traffic { fetched_pages: 1, fetched_bytes: 64 } }
+  expect cluster.get(1, 0, 1) == [5]
+}
+
+test "a conflict is reported by its address, and the rest of the round stands" {
+  var cluster = small_cluster()
+  cluster.put(1, 300, [1, 7])
+  cluster.put(2, 300, [2, 7, 3])
+  changes: List<Change> = [Change { node: 1, value: 1 }, Change { node: 2, value: 2 }]
+  expect cluster.meet().conflicts == [Conflict { address: 300, changes }]
+  for id in 0..3 { expect cluster.get(id, 300, 3) == [1, 7, 3] }
+}

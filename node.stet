@@ -100,3 +100,11 @@ fn Node.start_draft(edit self, page: Int) {
 pub fn Memory.twin(self, id: Int, page: Int, homes: Homes) -> [u8] {
   if homes.home(page) == id { homes.contents(page) } else { @copies.bytes(page)[..] }
 }
+
+// Drops the round's drafts, and the copies that its changes made stale. A home only moves when its
+// page changes, so a node is never left with a copy of a page whose home it is.
+pub fn Memory.start_round(edit self, changed_pages: [Int]) {
+  @drafts.clear()
+  for page in changed_pages { @copies.remove(page) }
+  @faults = 0
+}
