@@ -34,7 +34,12 @@ NodeError is Shown {
   }
 }
 
-pub type Cluster { homes: Homes, memories: List<Memory>, gate: Gate }
+pub type Cluster {
+  homes: Homes,
+  memories: List<Memory>,
+  gate: Gate,
+  last_conflicts: List<Conflict> = [],
+}
 
 // Returns a cluster whose nodes, numbered from 0, share `size` bytes that are all zero.
 pub fn Cluster.new(node_count: Int, size: Int, page_size: Int = 4096) -> Cluster fails SetupError {
@@ -63,7 +68,7 @@ pub fn Cluster.home_of(self, address: Int) -> Int fails OutOfRange {
 pub fn Cluster.run_on<T: Owned, E>(edit self, id: Int, work: fn(edit Node) -> T fails E) -> T
     fails NodeError | E {
   @check_can_run(id)
-  node.run(id, @homes, edit @memories[id], work)
+  node.run(id, @homes, @last_conflicts, edit @memories[id], work)
 }
 
 // Brings a node to the barrier, where it waits, and can't run, until every node has arrived. The
@@ -80,5 +85,7 @@ fn Cluster.check_can_run(self, id: Int) fails NodeError {
 
 fn Cluster.bring_to_barrier(edit self, id: Int) -> Report? {
   if not @gate.arrive(id) { return none }
-  exchange.exchange(edit @homes, edit @memories)
+  report = exchange.exchange(edit @homes, edit @memories)
+  @last_conflicts = report.conflicts
+  report
 }

@@ -134,3 +134,17 @@ test "a conflict is reported by its address, and the rest of the round stands" {
   expect cluster.meet().conflicts == [Conflict { address: 300, changes }]
   for id in 0..3 { expect cluster.get(id, 300, 3) == [1, 7, 3] }
 }
+
+test "the nodes in a conflict are told of it, until the next barrier" {
+  var cluster = small_cluster()
+  cluster.put(0, 300, [1])
+  cluster.put(1, 300, [2])
+  cluster.put(2, 301, [3])
+  conflicts = cluster.meet().conflicts
+  expect conflicts.size == 1
+  expect cluster.run_on(each(0, 1), (edit node) => node.conflicts()) == conflicts
+  expect cluster.run_on(2, (edit node) => node.conflicts()).is_empty()
+
+  _ = cluster.meet()
+  expect cluster.run_on(0, (edit node) => node.conflicts()).is_empty()
+}

@@ -3,6 +3,7 @@
 import hint
 import ./homes { Homes }
 import ./layout { OutOfRange }
+import ./merge { Conflict }
 import ./page_table { PageTable }
 
 // What a node holds, apart from the pages whose home it is. `copies` are other homes' pages as they
@@ -16,14 +17,24 @@ pub fn Memory.new(page_count: Size) -> Memory {
 
 // What a program uses to read and write the shared memory from one node. It sees the memory as it
 // was at the last barrier, with the node's own writes since then.
-pub unique type Node { pub readonly id: Int, homes: read Homes, memory: Memory }
+pub unique type Node {
+  pub readonly id: Int,
+  homes: read Homes,
+  all_conflicts: [Conflict],
+  memory: Memory,
+}
 
 // Calls `work` as the node that has this memory. A node only reads `homes`, so several can run at
 // the same time.
-pub fn run<T, E>(id: Int, homes: Homes, edit memory: Memory, work: fn(edit Node) -> T fails E) -> T
-    fails E {
+pub fn run<T, E>(
+  id: Int,
+  homes: Homes,
+  all_conflicts: [Conflict],
+  edit memory: Memory,
+  work: fn(edit Node) -> T fails E,
+) -> T fails E {
   // A record can't borrow a value to edit it, so the memory moves into the Node and back.
-  var node = Node { id, homes, memory: replace(edit memory, Memory.new(0)) }
+  var node = Node { id, homes, all_conflicts, memory: replace(edit memory, Memory.new(0)) }
   answer = work(edit node) catch failure {
     memory = take node.memory
     fail failure
@@ -31,6 +42,11 @@ pub fn run<T, E>(id: Int, homes: Homes, edit memory: Memory, work: fn(edit Node)
 
   memory = take node.memory
   answer
+}
+
+// Returns the conflicts at the last barrier that this node had a part in.
+pub fn Node.conflicts(self) -> List<Conflict> {
+  @all_conflicts.filter(conflict => conflict.changes.any(change => change.node == @id))
 }
 
 // Fills `out` with the bytes that start at `address`.
