@@ -6,6 +6,7 @@
 
 pub module
 
+import parallel
 import ./exchange
 import ./gate { Gate }
 import ./homes { Homes }
@@ -62,6 +63,34 @@ pub fn Cluster.page_size(self) -> Int { @homes.layout.page_size() }
 pub fn Cluster.home_of(self, address: Int) -> Int fails OutOfRange {
   @homes.layout.check_range(address, 1)
   @homes.home(@homes.layout.locate(address).0)
+}
+
+// Runs `work` on every node that isn't already waiting, on as many cores as there are, and brings
+// each to the barrier.
+//
+// A node whose work fails keeps its earlier writes, and doesn't arrive. The others still run and
+// then wait, and the call fails as the lowest-numbered such node did. Calling it again runs only
+// the nodes that haven't arrived.
+pub fn Cluster.run_round<E>(edit self, work: pure fn(edit Node) fails E) -> Report fails E {
+  runners = List.filled_by(@memories.size, id => id).filter(id => not @gate.is_waiting[id])
+  var failures = List<E?>.filled_by(@memories.size, _ => none)
+  edit memories = @memories[..]
+  parallel.each_index(memories.size, id => {
+    if @gate.is_waiting[id] { return }
+    node.run(id, @homes, @last_conflicts, edit memories[id], work) catch failure {
+      failures[id] = failure
+    }
+  })
+
+  for id in runners {
+    if failures[id] is none and @bring_to_barrier(id) is some(report) { return report }
+  }
+
+  for failure in take failures {
+    if take failure is some(first) { fail first }
+  }
+
+  panic("the last node to arrive ends the round, unless one failed")
 }
 
 // Runs `work` on one node, and returns its result. If it fails, its earlier writes are kept.

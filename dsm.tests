@@ -148,3 +148,31 @@ test "the nodes in a conflict are told of it, until the next barrier" {
   _ = cluster.meet()
   expect cluster.run_on(0, (edit node) => node.conflicts()).is_empty()
 }
+
+test "a round runs every node, and ends at the barrier" {
+  var cluster = small_cluster()
+  _ = cluster.run_round((edit node) => node.write_bytes(node.id, [u8(10 + node.id)]))
+
+  // Each node takes its neighbor's byte while the neighbor is overwriting it.
+  report = cluster.run_round((edit node) => {
+    node.write_bytes(node.id, node.read_bytes((node.id + 1) % 3, 1))
+  })
+
+  expect report.conflicts.is_empty() and cluster.get(each(0..3), 0, 3) == [11, 12, 10]
+}
+
+data Broke { id: Int }
+
+test "the others wait for nodes that failed, and aren't run twice" {
+  var cluster = small_cluster()
+  expect cluster.run_round((edit node) => {
+    if node.id != 1 { fail Broke { id: node.id } }
+    node.write_bytes(1, [1])
+  }) fails Broke { id: 0 }
+
+  expect cluster.get(1, 0, 3) fails NodeError.waiting(1)
+  expect cluster.get(0, 0, 3) == [0, 0, 0]
+
+  _ = cluster.run_round((edit node) => node.write_bytes(node.id, [2]))
+  expect cluster.get(1, 0, 3) == [2, 1, 2]
+}
