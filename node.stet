@@ -1,5 +1,7 @@
 // One node's view of the shared memory, and the faults that fill it.
 
+part numbers
+
 import hint
 import ./homes { Homes }
 import ./layout { OutOfRange }
