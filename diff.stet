@@ -25,9 +25,7 @@ pub simd fn Diff.between(twin: [u8], page: [u8]) -> Diff {
 
   var blocks = List<Block>(), count = 0
   for index in 0..page.size / block_size {
-    before = twin.chunk(index, block_size)
-    after = page.chunk(index, block_size)
-    mask = masks.bitmask_x64(k => before[k] != after[k])
+    mask = differences(twin, page, index)
     if mask == 0 { continue }
     blocks.push(Block { index: u32(index), mask })
     count += mask.count_ones()
@@ -62,6 +60,13 @@ pub inline fn Diff.each_block(self, visit: fn(Block, [u8])) {
 
 // The number of bytes that it takes to send this.
 pub fn Diff.message_size(self) -> Int { @blocks.size * block_header_size + @values.size }
+
+// Returns a mask of the bytes in which two pages differ, within one block.
+pub inline fn differences(page: [u8], other_page: [u8], index: Size) -> u64 {
+  block = page.chunk(index, block_size)
+  other = other_page.chunk(index, block_size)
+  masks.bitmask_x64(k => block[k] != other[k])
+}
 
 inline fn pack(block: [u8], mask: u64, edit values: [u8]) {
   if mask == whole_block {

@@ -27,36 +27,36 @@ pub fn merge(edit page: [u8], start: Int, home: Int, writers: [Writer]) -> List<
     if writer.node != home { writer.diff.apply(edit page) }
   }
 
-  overlap = changed_twice(page.size, writers)
-  if overlap.all(mask => mask == 0) { return [] }
+  if not overlap(page.size, writers) { return [] }
 
-  conflicts = conflicts_in(disputed(page, overlap, writers), start, writers)
+  conflicts = conflicts_in(disputed(page, writers), start, writers)
   for conflict in conflicts { page[conflict.address - start] = conflict.changes[0].value }
   conflicts
 }
 
-// Returns a mask for each block, of the bytes that more than one writer changed.
-fn changed_twice(page_size: Size, writers: [Writer]) -> List<u64> {
-  var once = List.filled(page_size / block_size, u64(0))
-  var twice = List.filled(page_size / block_size, u64(0))
+// Whether more than one writer changed any byte.
+fn overlap(page_size: Size, writers: [Writer]) -> Bool {
+  var changed = List.filled(page_size / block_size, u64(0))
   for writer in writers {
     for block in writer.diff.blocks {
-      twice[block.index] |= once[block.index] & block.mask
-      once[block.index] |= block.mask
+      if (changed[block.index] & block.mask) != 0 { return true }
+      changed[block.index] |= block.mask
     }
   }
 
-  twice
+  false
 }
 
 // Returns a mask for each block, of the bytes on which the writers disagree. Each changed byte of
-// `merged` has one writer's value, so they disagree exactly if some writer's value isn't that one.
-fn disputed(merged: [u8], overlap: [u64], writers: [Writer]) -> List<u64> {
-  var found = List.filled(overlap.size, u64(0))
+// `merged` has one writer's value, so they disagree exactly if applying some diff would alter it.
+simd fn disputed(merged: [u8], writers: [Writer]) -> List<u64> {
+  var found = List.filled(merged.size / block_size, u64(0)), scratch = copy merged
   for writer in writers {
-    each_change(writer.diff, overlap, (at, value) => {
-      if value != merged[at] { found[at / block_size] |= u64(1) << (at % block_size) }
-    })
+    // What earlier writers left in `scratch` only differs at bytes that have been found already.
+    writer.diff.apply(edit scratch)
+    for block in writer.diff.blocks {
+      found[block.index] |= diff.differences(merged, scratch, block.index)
+    }
   }
 
   found
