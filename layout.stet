@@ -56,8 +56,13 @@ pub inline fn Layout.locate(self, address: Size) -> (Size, Size) {
   (address >> @page_bits, address & (@page_size() - 1))
 }
 
+// Whether the `size` bytes at `address` are all in the memory.
+pub spec fn Layout.holds(self, address: Int, size: Int) -> Bool {
+  address >= 0 and size >= 0 and address + size <= @size
+}
+
 pub inline fn Layout.check_range(self, address: Int, size: Int) fails OutOfRange {
-  claim succeeds == (address >= 0 and size >= 0 and address + size <= @size)
+  claim succeeds == @holds(address, size)
   claim never panics
 
   if size < 0 or address < 0 or address > @size - size { fail OutOfRange { address, size } }

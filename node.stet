@@ -75,6 +75,9 @@ pub fn Node.read_bytes(edit self, address: Int, size: Int) -> List<u8> fails Out
 
 // Writes `bytes` from `address` on. Other nodes see them after the next barrier.
 pub fn Node.write_bytes(edit self, address: Int, bytes: [u8]) fails OutOfRange {
+  claim succeeds == (old @homes.layout).holds(address, bytes.size)
+  claim if fails { identical(@memory, old @memory) }
+
   @homes.layout.check_range(address, bytes.size)
 
   var done = 0

@@ -14,12 +14,18 @@ pub inline fn Node.read_u64(edit self, address: Int) -> u64 fails OutOfRange {
 }
 
 pub inline fn Node.write_u32(edit self, address: Int, value: u32) fails OutOfRange {
+  claim succeeds == (old @homes.layout).holds(address, 4)
+  claim if fails { identical(@memory, old @memory) }
+
   @homes.layout.check_range(address, 4)
   edit rest = @to_write(address)
   if rest.size >= 4 { rest.store_le32(0, value) } else { @write_bytes(address, value.le_bytes()) }
 }
 
 pub inline fn Node.write_u64(edit self, address: Int, value: u64) fails OutOfRange {
+  claim succeeds == (old @homes.layout).holds(address, 8)
+  claim if fails { identical(@memory, old @memory) }
+
   @homes.layout.check_range(address, 8)
   edit rest = @to_write(address)
   if rest.size >= 8 { rest.store_le64(0, value) } else { @write_bytes(address, value.le_bytes()) }
@@ -56,6 +62,9 @@ pub simd fn Node.read_f64s(edit self, address: Int, edit out: [F64]) fails OutOf
 
 // Writes floats one after another from `address` on, and looks up each page once.
 pub simd fn Node.write_f64s(edit self, address: Int, values: [F64]) fails OutOfRange {
+  claim succeeds == (old @homes.layout).holds(address, 8 * values.size)
+  claim if fails { identical(@memory, old @memory) }
+
   @homes.layout.check_range(address, 8 * values.size)
 
   var done = 0
