@@ -56,6 +56,13 @@ pub inline fn Layout.locate(self, address: Size) -> (Size, Size) {
   (address >> @page_bits, address & (@page_size() - 1))
 }
 
+// The number of bytes from an address to the end of its page.
+pub inline fn Layout.left_in_page(self, address: Size) -> Size {
+  claim result > 0
+
+  @page_size() - @locate(address).1
+}
+
 // Whether the `size` bytes at `address` are all in the memory.
 pub spec fn Layout.holds(self, address: Int, size: Int) -> Bool {
   address >= 0 and size >= 0 and address + size <= @size

@@ -57,11 +57,9 @@ pub fn Node.read_into(edit self, address: Int, edit out: [u8]) fails OutOfRange 
 
   var done = 0
   while done < out.size {
-    @reading(address + done, rest => {
-      part = rest.first_items(out.size - done)
-      out[done..done + part.size].copy_from(part)
-      done += part.size
-    })
+    count = min(out.size - done, @homes.layout.left_in_page(address + done))
+    @reading(address + done, rest => out[done..done + count].copy_from(rest[..count]))
+    done += count
   }
 }
 
@@ -82,9 +80,9 @@ pub fn Node.write_bytes(edit self, address: Int, bytes: [u8]) fails OutOfRange {
 
   var done = 0
   while done < bytes.size {
-    edit part = @to_write(address + done).first_items(bytes.size - done)
-    part.copy_from(bytes[done..done + part.size])
-    done += part.size
+    count = min(bytes.size - done, @homes.layout.left_in_page(address + done))
+    @to_write(address + done)[..count].copy_from(bytes[done..done + count])
+    done += count
   }
 }
 
