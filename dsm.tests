@@ -176,3 +176,16 @@ test "the others wait for nodes that failed, and aren't run twice" {
   _ = cluster.run_round((edit node) => node.write_bytes(node.id, [2]))
   expect cluster.get(1, 0, 3) == [2, 1, 2]
 }
+
+test "a cluster knows its shape" {
+  cluster = Cluster.new(3, 10_000)
+  expect (cluster.node_count(), cluster.size(), cluster.page_size()) == (3, 10_000, 4096)
+}
+
+test "failures say what was wrong" {
+  expect "{NodeError.waiting(2)}" == "node 2 is waiting at the barrier"
+  expect "{SetupError.bad_page_size}"
+    == "a page's size has to be a power of two from 64 to 1073741824"
+  expect "{OutOfRange { address: -1, size: 8 }}"
+    == "an access to 8 bytes at address -1 is outside the memory"
+}
