@@ -19,3 +19,4 @@
 - Writing the value that a byte had at the last barrier isn't a change. It isn't sent, can't conflict, and doesn't count toward moving the home.
 - The pages' first homes divide the address space into equal runs, in the order of the nodes.
 - A barrier's report goes to the caller that ended the round. Each node in a conflict can also ask for its own, until the next barrier.
+- Writing a float stores every NaN as the same one. To keep a NaN's payload, write its bits as an integer.

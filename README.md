@@ -1,3 +1,66 @@
 # dsm
 
-A distributed shared memory for simulated nodes, as a Stet package. SPEC.md describes it.
+A distributed shared memory for simulated nodes, as a Stet package. The nodes share one address space, and several may write the same page at once. A node fetches a page when it first touches it, and keeps an untouched twin of each page that it writes. At a barrier, each changed page's home moves to the node that changed it most, and the other writers send it only their changed bytes.
+
+Add it with `stet add DIR local/dsm`, where DIR is this folder.
+
+```stet
+import local/dsm { Cluster }
+
+fn main() {
+  var cluster = Cluster.new(node_count: 4, size: 1 << 20)
+
+  // All four nodes write the same page, and then meet at the barrier.
+  report = cluster.run_round((edit node) => node.write_f64(8 * node.id, F64(node.id) + 0.5))
+  for conflict in report.conflicts { Log.line("{conflict}") }
+
+  // Now any node sees all four writes.
+  var row = [0.0; 4]
+  cluster.run_on(3, (edit node) => node.read_f64s(0, edit row))
+  Console.print("{row[0]} {row[1]} {row[2]} {row[3]}")  // 0.5 1.5 2.5 3.5
+}
+```
+
+demo/ runs a small monsoon model on four nodes, and draws it: `stet build demo/main.stet -o tmp/demo && tmp/demo`.
+
+## Calls
+
+| On a Cluster | What it does |
+|-|-|
+| `Cluster.new(node_count, size, page_size = 4096)` | Makes `size` bytes of zeros. A page's size is a power of two from 64 bytes to 1 GiB. |
+| `run_round(work)` | Runs `work` on every node that isn't waiting, on real threads, and then the barrier. Returns a Report. `work` can't use ports. If it fails on a node, that node doesn't arrive, and the others wait. |
+| `run_on(id, work)` | Runs `work` on one node and returns its result, with no barrier. It fails if the node is waiting. |
+| `arrive(id)` | Brings one node to the barrier, where it waits. The last arrival returns the Report. |
+| `home_of(address)`, `node_count()`, `size()`, `page_size()` | Describe the cluster. |
+
+| On a Node | What it does |
+|-|-|
+| `id` | Is its number, from 0. |
+| `read_bytes`, `read_into`, `write_bytes` | Copy any run of bytes. |
+| `read_u32`, `read_u64`, `read_f32`, `read_f64`, and a `write_` for each | Copy one little-endian number, at any address. |
+| `read_f64s`, `write_f64s` | Copy a row of floats, much faster than one at a time. |
+| `conflicts()` | Returns the last barrier's conflicts that this node had a part in. |
+
+Between barriers, a node sees the memory as it was at the last one, plus its own writes. An access that isn't wholly in the memory fails with `OutOfRange`.
+
+A Report has the round's `conflicts`, the `moves` of homes, and its `traffic`. **Look at the conflicts,** since each is a lost write: it gives a byte's address and what each node wrote there, and the lowest-numbered node's value is kept. They're found byte by byte, so give each number one writer in a round. NOTES.md has the finer rules.
+
+## What's proved
+- Where several nodes changed a page, the choice of its home moves it only to one that changed at least as many bytes as any other, and always does if one changed more than the home. Counting those bytes is only tested, as is the move to a page's only writer.
+- The barrier's record of who is waiting releases everyone exactly when the last node arrives. That a waiting node can't run is only tested.
+- A write is refused exactly when it isn't wholly in the memory, and then leaves the node's pages as they were. That's proved of `write_bytes`, `write_u32`, `write_u64` and `write_f64s`, which the other writes call.
+
+## What's only tested
+That every node sees all earlier writes after a barrier, that conflicts are reported exactly, that only changed bytes are sent, and that the order of the nodes doesn't matter. Random reads, writes and arrivals are compared with a plain version that has no twins or diffs (tests/), and the demo's model with the same one in ordinary memory. test/large.stet runs 256 MiB, 2 MiB pages and 500 nodes on real threads. Indexes and sums inside the package are checked at run time where they aren't proved.
+
+## Speed and memory
+bench/ times a round on 256 MiB, with four nodes on four cores:
+
+| Round | Time | Traffic |
+|-|-:|-:|
+| A step of a 4096 by 4096 grid, which takes 30 ms in ordinary memory on one core | 27 ms | 96 KiB |
+| Every float updated singly, in a band for each node | 100 ms | 0 |
+| The same, with every node writing every page | 400 ms | 1.1 GiB |
+| A million conflicting bytes | 85 ms | 6.3 MiB |
+
+A node holds the pages whose home it is, a second copy of each page that it's writing, and each page that it has fetched, until that page changes. Nothing is evicted, so a node that reads the whole memory holds all of it. A page that nobody touches takes only its entries in the tables, which are 32 bytes, and 8 more for each node.
