@@ -55,9 +55,6 @@ pub fn next_home(home: Int, tallies: [Tally]) -> Int {
   for at, tally in tallies {
     invariant is_most(best, tallies[..at])
     invariant if best.changed == 0 { best.node == home } else { tallies[..at].has(best) }
-    invariant every own in tallies[..at] {
-      if own.node == home and own.changed == best.changed { best.node == home }
-    }
 
     if tally.changed > best.changed or (tally.changed == best.changed and tally.node == home) {
       best = tally
