@@ -2,7 +2,6 @@
 
 part numbers
 
-import hint
 import ./homes { Homes }
 import ./layout { OutOfRange }
 import ./merge { Conflict }
@@ -103,13 +102,11 @@ inline fn Node.to_write(edit self, address: Size) -> edit [u8] {
 }
 
 fn Node.fetch(edit self, page: Int) {
-  hint.no_inline()
   @memory.copies.add(page, copy @homes.contents(page))
   @memory.faults += 1
 }
 
 fn Node.start_draft(edit self, page: Int) {
-  hint.no_inline()
   if @homes.home(page) != @id and not @memory.copies.has(page) { @fetch(page) }
   bytes = copy @memory.twin(@id, page, @homes)
   @memory.drafts.add(page, bytes)
