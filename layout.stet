@@ -59,6 +59,7 @@ pub inline fn Layout.locate(self, address: Size) -> (Size, Size) {
 // The number of bytes from an address to the end of its page.
 pub inline fn Layout.left_in_page(self, address: Size) -> Size {
   claim result > 0
+  claim result <= @page_size() and (address + result) % @page_size() == 0
 
   @page_size() - @locate(address).1
 }
