@@ -59,8 +59,8 @@ bench/ times a round on 256 MiB, with four nodes on four cores:
 | Round | Time | Traffic |
 |-|-:|-:|
 | A step of a 4096 by 4096 grid, which takes 30 ms in ordinary memory on one core | 27 ms | 96 KiB |
-| Every float updated singly, in a band for each node | 100 ms | 0 |
-| The same, with every node writing every page | 400 ms | 1.1 GiB |
-| A million conflicting bytes | 85 ms | 6.3 MiB |
+| Every float updated singly, in a band for each node | 80 ms | 0 |
+| The same, with every node writing every page | 360 ms | 1.1 GiB |
+| A million conflicting bytes | 90 ms | 6.3 MiB |
 
 A node holds the pages whose home it is, a second copy of each page that it's writing, and each page that it has fetched, until that page changes. Nothing is evicted, so a node that reads the whole memory holds all of it. A page that nobody touches takes only its entries in the tables, which are 32 bytes, and 8 more for each node.
