@@ -1,0 +1,212 @@
+// Draws programs that use every call, on clusters of many shapes, and runs them on both the cluster
+// and the plain version.
+
+import dsm { Cluster, Node, NodeError, OutOfRange }
+import random { Rng }
+import ./plain { Plain }
+
+// Which of a node's reads and writes moves the bytes.
+type Call = bytes | into | int32 | int64 | float32 | float64 | row
+
+// A write of these bytes, or a read that should find them. It may be out of range.
+data Access { is_write: Bool, call: Call, address: Int, bytes: List<u8> }
+
+// One node's work, which ends early with `failure` if its last access is out of range.
+data Work { accesses: List<Access> = [], failure: OutOfRange? = none }
+
+fn Work.run(self, edit node: Node) fails OutOfRange {
+  for access in @accesses {
+    if access.is_write { access.write(edit node) } else { access.read(edit node) }
+  }
+}
+
+fn Access.write(self, edit node: Node) fails OutOfRange {
+  match @call {
+    :bytes | :into => node.write_bytes(@address, @bytes)
+    :int32 => node.write_u32(@address, @bytes.load_le32(0))
+    :int64 => node.write_u64(@address, @bytes.load_le64(0))
+    :float32 => node.write_f32(@address, F32.from_bits(@bytes.load_le32(0)))
+    :float64 => node.write_f64(@address, F64.from_bits(@bytes.load_le64(0)))
+    :row => node.write_f64s(@address, floats_in(@bytes))
+  }
+}
+
+fn Access.read(self, edit node: Node) fails OutOfRange {
+  var found = List.filled(@bytes.size, u8(0xee))
+  match @call {
+    :bytes => found = node.read_bytes(@address, @bytes.size)
+    :into => node.read_into(@address, edit found)
+    :int32 => found.store_le32(0, node.read_u32(@address))
+    :int64 => found.store_le64(0, node.read_u64(@address))
+    :float32 => found.store_le32(0, node.read_f32(@address).bits())
+    :float64 => found.store_le64(0, node.read_f64(@address).bits())
+    :row => {
+      var row = floats_in(found)
+      node.read_f64s(@address, edit row)
+      for i, float in row { found.store_le64(8 * i, float.bits()) }
+    }
+  }
+
+  expect found == @bytes
+}
+
+fn floats_in(bytes: [u8]) -> List<F64> {
+  List.filled_by(bytes.size / 8, i => F64.from_bits(bytes.load_le64(8 * i)))
+}
+
+// Most accesses start near the edge of a page or a block, so that nodes meet there. A few are out
+// of range.
+fn any_access(plain: Plain, edit rng: Rng) -> Access {
+  memory_size = plain.agreed.size
+  call = Call.all[rng.below(Call.all.size)]
+  longest = min(memory_size, [3, 20, 200, 2 * plain.page_size][rng.below(4)])
+  size = match call {
+    :bytes | :into => rng.between(0, longest)
+    :int32 | :float32 => 4
+    :int64 | :float64 => 8
+    :row => 8 * rng.between(0, longest / 8)
+  }
+
+  step = [1, 64, plain.page_size, plain.page_size][rng.below(4)]
+  near = rng.between(0, memory_size / step) * step + rng.between(-9, 2)
+  address = if rng.chance(0.05) {
+    [-1, memory_size - size + 1, Int.min_value(), Int.max_value()][rng.below(4)]
+  } else {
+    max(0, min(near, memory_size - size))
+  }
+
+  Access { is_write: rng.chance(0.6), call, address, bytes: any_bytes(size, edit rng) }
+}
+
+// With few values, nodes often agree, tie or write what was there. A run of one value changes whole
+// blocks. No mix of these bytes is a NaN, whose bits a float wouldn't keep.
+fn any_bytes(size: Int, edit rng: Rng) -> List<u8> {
+  values: [u8; 3] = [0, 1, 0x82]
+  if rng.chance(0.5) { return List.filled(size, values[rng.below(3)]) }
+  List.filled_by(size, _ => values[rng.below(3)])
+}
+
+// Draws a node's work and does it on the plain version, which says what each read should find.
+fn any_work(edit plain: Plain, id: Int, edit rng: Rng) -> Work {
+  var work = Work {}
+  for _ in 0..rng.below(5) {
+    var access = any_access(plain, edit rng)
+    (address, size) = (access.address, access.bytes.size)
+    if not 0 <= address <= plain.agreed.size - size {
+      work.failure = OutOfRange { address, size }
+    } else if access.is_write {
+      plain.write_bytes(id, address, access.bytes)
+    } else {
+      access.bytes = plain.read_bytes(id, address, size)
+    }
+
+    work.accesses.push(access)
+    if work.failure is not none { break }
+  }
+
+  work
+}
+
+// The two versions, and what the test knows of the barrier.
+type Pair { cluster: Cluster, plain: Plain, is_waiting: List<Bool>, last_report: dsm.Report }
+
+fn Pair.run_on(edit self, id: Int, edit rng: Rng) {
+  if @is_waiting[id] {
+    expect @cluster.run_on(id, (edit node) => node.id) fails NodeError.waiting(_)
+    return
+  }
+
+  expect @cluster.run_on(id, (edit node) => node.conflicts())
+    == @last_report.conflicts.filter(conflict => conflict.changes.map(by => by.node).has(id))
+
+  work = any_work(edit @plain, id, edit rng)
+  var failure: OutOfRange? = none
+  @cluster.run_on(id, (edit node) => work.run(edit node)) catch OutOfRange(refused) {
+    failure = refused
+  }
+
+  expect failure == work.failure
+}
+
+fn Pair.arrive(edit self, id: Int) {
+  if @is_waiting[id] {
+    expect @cluster.arrive(id) fails :waiting(id)
+    return
+  }
+
+  @is_waiting[id] = true
+  expect @cluster.arrive(id) == @end_round()
+}
+
+fn Pair.run_round(edit self, edit rng: Rng) {
+  // A waiting node mustn't run, and this write would show if it did.
+  stray = Access { is_write: true, call: :bytes, address: 0, bytes: [9] }
+  var works = List.filled(@is_waiting.size, Work { accesses: [stray] })
+  for id in 0..works.size {
+    if @is_waiting[id] { continue }
+    works[id] = any_work(edit @plain, id, edit rng)
+    @is_waiting[id] = works[id].failure is none
+  }
+
+  var failure: OutOfRange? = none
+  report = some(@cluster.run_round((edit node) => works[node.id].run(edit node))) catch refused {
+    failure = refused
+    none
+  }
+
+  expect failure == works.filter_map(work => work.failure).first()
+  expect report == @end_round()
+}
+
+// Ends the plain version's round if every node has arrived.
+fn Pair.end_round(edit self) -> dsm.Report? {
+  if @is_waiting.has(false) { return none }
+  @is_waiting.fill(false)
+  @last_report = @plain.barrier()
+  @last_report
+}
+
+fn compare(node_count: Int, page_size: Int, most_pages: Int, edit rng: Rng) {
+  size = rng.between(1, most_pages) * page_size - [0, rng.below(page_size)][rng.below(2)]
+  var pair = Pair {
+    cluster: Cluster.new(node_count, size, page_size),
+    plain: Plain.new(node_count, size, page_size),
+    is_waiting: List.filled(node_count, false),
+    last_report: dsm.Report {},
+  }
+
+  for _ in 0..20 {
+    match rng.below(5) {
+      0 | 1 => pair.run_on(rng.below(node_count), edit rng)
+      2 => pair.arrive(rng.below(node_count))
+      else => pair.run_round(edit rng)
+    }
+
+    for page, home in pair.plain.homes { expect pair.cluster.home_of(page * page_size) == home }
+  }
+
+  for id, waits in copy pair.is_waiting {
+    if not waits { pair.arrive(id) }
+  }
+
+  for id in 0..node_count {
+    expect pair.cluster.run_on(id, (edit node) => node.read_bytes(0, size)) == pair.plain.agreed
+  }
+}
+
+test "programs on small pages agree with the plain version" (seed: u32) {
+  var rng = random.new(seed)
+  compare(rng.between(1, 8), 64 << rng.below(5), most_pages: 8, edit rng)
+}
+
+test "programs on pages of the default size and larger agree with the plain version" (seed: u32) {
+  set_time_limit(120s)
+  var rng = random.new(seed)
+  compare(rng.between(2, 5), [4096, 4096, 8192, 32_768][rng.below(4)], most_pages: 3, edit rng)
+}
+
+test "programs on many nodes agree with the plain version" (seed: u32) {
+  set_time_limit(120s)
+  var rng = random.new(seed)
+  compare([rng.between(9, 40), 65, 300][rng.below(3)], 64 << rng.below(2), most_pages: 5, edit rng)
+}
