@@ -51,13 +51,26 @@ pub fn next_home(home: Int, tallies: [Tally]) -> Int {
     == ((every tally in tallies { tally.changed == 0 })
       or any own in tallies { own.node == home and is_most(own, tallies) })
 
+  // When it moves, it's to the first of the nodes that changed it most.
+  claim result == home or any first, winner in tallies {
+    winner.node == result
+      and is_most(winner, tallies)
+      and every earlier in tallies[..first] { earlier.changed < winner.changed }
+  }
+
+  spec var best_at = 0
   var best = Tally { node: home, changed: 0 }
   for at, tally in tallies {
     invariant is_most(best, tallies[..at])
     invariant if best.changed == 0 { best.node == home } else { tallies[..at].has(best) }
+    invariant best.node == home
+      or (0 <= best_at < at
+        and tallies[best_at] == best
+        and every earlier in tallies[..best_at] { earlier.changed < best.changed })
 
     if tally.changed > best.changed or (tally.changed == best.changed and tally.node == home) {
       best = tally
+      spec best_at = at
     }
   }
 
