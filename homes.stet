@@ -8,10 +8,15 @@ import ./layout { Layout }
 type Entry { home: Int, bytes: List<u8> = [] }
 
 pub type Homes { pub readonly layout: Layout, entries: List<Entry>, zeros: List<u8> }
+  claim @entries.size == @layout.page_count()
+  claim every entry in @entries { entry.bytes.is_empty() or entry.bytes.size == @zeros.size }
+  claim @zeros.size == @layout.page_size() and every byte in @zeros { byte == 0 }
 
 // Gives each node an equal run of pages, which are all zeros.
 pub fn Homes.new(layout: Layout, node_count: Int) -> Homes {
   require node_count > 0
+
+  claim result.layout == layout and every address: Int { result.byte(address) == 0 }
 
   page_count = layout.page_count()
   entries =
@@ -32,7 +37,32 @@ pub inline fn Homes.contents(self, page: Int) -> [u8] {
 pub fn Homes.publish(edit self, page: Int, home: Int, take bytes: List<u8>) {
   require bytes.size == @zeros.size
 
+  claim @layout == old @layout and @home_of(page) == home and @page(page) == bytes
+  claim every other: Int {
+    other == page
+      or (@home_of(other) == (old self).home_of(other) and @page(other) == (old self).page(other))
+  }
+
   @entries[page] = Entry { home, bytes }
+}
+
+// What `home` returns, or none if there's no such page.
+pub spec fn Homes.home_of(self, page: Int) -> Int? { @entries.get(page)?.home }
+
+// What `contents` returns.
+pub spec fn Homes.page(self, page: Int) -> List<u8> {
+  claim result.size == @layout.page_size()
+
+  if @entries.get(page) is some(entry) and not entry.bytes.is_empty() {
+    entry.bytes
+  } else {
+    @zeros
+  }
+}
+
+// A byte as it was at the last barrier.
+pub spec fn Homes.byte(self, address: Int) -> u8 {
+  @page(@layout.page_of(address))[@layout.offset_of(address)]
 }
 
 // How many bytes of a page a node changed in one round.

@@ -37,6 +37,8 @@ type PageBits = Int where 6 <= it <= 30
 pub type Layout { pub readonly size: Size, page_bits: PageBits }
 
 pub fn Layout.new(size: Int, page_size: Int) -> Layout fails SetupError {
+  claim if succeeds { result.size == size and result.page_size() == page_size }
+
   if size < 0 { fail :negative_size }
   if not (block_size <= page_size <= max_page_size and page_size.is_power_of_two()) {
     fail :bad_page_size
@@ -53,6 +55,8 @@ pub fn Layout.page_count(self) -> Int { @size.ceil_div(@page_size()) }
 
 // Returns the page that an address is in, and its offset there.
 pub inline fn Layout.locate(self, address: Size) -> (Size, Size) {
+  claim result.0 == @page_of(address) and result.1 == @offset_of(address) by { cases @page_bits }
+
   (address >> @page_bits, address & (@page_size() - 1))
 }
 
@@ -60,6 +64,7 @@ pub inline fn Layout.locate(self, address: Size) -> (Size, Size) {
 pub inline fn Layout.left_in_page(self, address: Size) -> Size {
   claim result > 0
   claim result <= @page_size() and (address + result) % @page_size() == 0
+  claim result == @page_size() - @offset_of(address)
 
   @page_size() - @locate(address).1
 }
@@ -74,4 +79,42 @@ pub inline fn Layout.check_range(self, address: Int, size: Int) fails OutOfRange
   claim never panics
 
   if size < 0 or address < 0 or address > @size - size { fail OutOfRange { address, size } }
+}
+
+pub spec fn Layout.page_of(self, address: Int) -> Int {
+  opaque
+
+  claim if 0 <= address < @size { 0 <= result < @page_count() } by { cases @page_bits }
+
+  address.floor_div(@page_size())
+}
+
+pub spec fn Layout.offset_of(self, address: Int) -> Int {
+  opaque
+
+  claim 0 <= result < @page_size()
+
+  address.floor_mod(@page_size())
+}
+
+pub spec fn Layout.start_of(self, page: Int) -> Int {
+  opaque
+
+  page * @page_size()
+}
+
+// A page is a run of addresses, and no other address is in it.
+pub proof fn page_is_a_run(layout: Layout, page: Int) {
+  spec start = layout.start_of(page)
+  claim every at: Int {
+    (layout.page_of(at) == page) == (start <= at < start + layout.page_size())
+  } by {
+    cases layout.page_bits
+  }
+
+  claim every at in start..start + layout.page_size() {
+    layout.page_of(at) == page and layout.offset_of(at) == at - start
+  } by {
+    cases layout.page_bits
+  }
 }

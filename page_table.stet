@@ -4,8 +4,14 @@ pub data Frame { page: Int, bytes: List<u8> }
 
 // For each page, `slots` has its position in `frames` plus one, or 0 if it isn't held.
 pub type PageTable { slots: List<u32>, pub readonly frames: List<Frame> = [] }
+  claim every page, slot in @slots {
+    slot == 0 or (slot <= @frames.size and @frames[slot - 1].page == page)
+  }
+  claim every at, frame in @frames { @slots.get(frame.page) is some(slot) and slot == at + 1 }
 
 pub fn PageTable.new(page_count: Size) -> PageTable {
+  claim result.page_count() == page_count and every page: Int { result.get(page) is none }
+
   PageTable { slots: List.filled(page_count, u32(0)) }
 }
 
@@ -19,12 +25,18 @@ pub inline fn PageTable.bytes(self, page: Int) -> edit List<u8> {
 pub fn PageTable.add(edit self, page: Int, take bytes: List<u8>) {
   require not @has(page)
 
+  claim @page_count() == (old self).page_count() and @get(page) == some(bytes)
+  claim every other: Int { other == page or @get(other) == (old self).get(other) }
+
   @frames.push(Frame { page, bytes })
   @slots[page] = u32(@frames.size)
 }
 
 // Does nothing if the page isn't held.
 pub fn PageTable.remove(edit self, page: Int) {
+  claim @page_count() == (old self).page_count() and @get(page) is none
+  claim every other: Int { other == page or @get(other) == (old self).get(other) }
+
   slot = @slots[page]
   if slot == 0 { return }
   @slots[@frames[@frames.size - 1].page] = slot  // The last frame fills the gap.
@@ -33,6 +45,24 @@ pub fn PageTable.remove(edit self, page: Int) {
 }
 
 pub fn PageTable.clear(edit self) {
-  for frame in @frames { @slots[frame.page] = 0 }
+  claim @page_count() == (old self).page_count() and every page: Int { @get(page) is none }
+
+  for done, frame in @frames {
+    invariant @slots.size == old @slots.size
+    invariant every page, slot in @slots {
+      slot == 0 or (slot > done and slot == (old @slots)[page])
+    }
+
+    @slots[frame.page] = 0
+  }
+
   @frames.clear()
 }
+
+// The page's bytes, or none if it isn't held.
+pub spec fn PageTable.get(self, page: Int) -> List<u8>? {
+  slot = @slots.get(page) else return none
+  @frames.get(slot - 1)?.bytes
+}
+
+pub spec fn PageTable.page_count(self) -> Int { @slots.size }
