@@ -1,9 +1,9 @@
 // One node's view of the shared memory, and the faults that fill it.
 
-part numbers
+part numbers, proofs/node
 
 import ./homes { Homes }
-import ./layout { OutOfRange }
+import ./layout { OutOfRange, page_is_a_run }
 import ./merge { Conflict }
 import ./page_table { PageTable }
 
@@ -13,6 +13,10 @@ import ./page_table { PageTable }
 pub data Memory { copies: PageTable, drafts: PageTable, faults: Int = 0 }
 
 pub fn Memory.new(page_count: Size) -> Memory {
+  claim every page: Int {
+    result.copies.get(page) is none and result.drafts.get(page) is none
+  }
+
   Memory { copies: PageTable.new(page_count), drafts: PageTable.new(page_count) }
 }
 
@@ -24,6 +28,13 @@ pub unique type Node {
   all_conflicts: [Conflict],
   memory: Memory,
 }
+  // These are all that `work` can do to a node, so it hands back a coherent one. That can't be a
+  // claim on every Node, since the prover supposes that `work` could swap in another cluster's.
+  claim every pub method {
+    @id == old @id
+      and identical(@homes, old @homes)
+      and if (old self).is_coherent() { @is_coherent() }
+  }
 
 // Calls `work` as the node that has this memory. A node only reads `homes`, so several can run at
 // the same time.
@@ -52,10 +63,21 @@ pub fn Node.conflicts(self) -> List<Conflict> {
 
 // Fills `out` with the bytes that start at `address`.
 pub fn Node.read_into(edit self, address: Int, edit out: [u8]) fails OutOfRange {
+  claim succeeds == (old @homes.layout).holds(address, out.size)
+  claim if succeeds and (old self).is_coherent() { @sees_bytes(address, out) }
+  claim if fails { identical(@memory, old @memory) and out == old out }
+  claim identical(@memory.drafts, old @memory.drafts)
+
   @homes.layout.check_range(address, out.size)
 
   var done = 0
   while done < out.size {
+    invariant identical(@memory.drafts, old @memory.drafts)
+    invariant if (old self).is_coherent() {
+      @is_coherent() and every i in 0..done { out[i] == @sees(address + i) }
+    }
+
+    proof rest_of_page(self, address + done)
     count = min(out.size - done, @homes.layout.left_in_page(address + done))
     @reading(address + done, rest => out[done..done + count].copy_from(rest[..count]))
     done += count
@@ -64,6 +86,12 @@ pub fn Node.read_into(edit self, address: Int, edit out: [u8]) fails OutOfRange 
 
 // Returns the `size` bytes that start at `address`.
 pub fn Node.read_bytes(edit self, address: Int, size: Int) -> List<u8> fails OutOfRange {
+  claim succeeds == (old @homes.layout).holds(address, size)
+  claim if succeeds { result.size == size }
+  claim if succeeds and (old self).is_coherent() { @sees_bytes(address, result) }
+  claim if fails { identical(@memory, old @memory) }
+  claim identical(@memory.drafts, old @memory.drafts)
+
   @homes.layout.check_range(address, size)  // A bad size mustn't be allocated.
   var out = List.filled(size, u8(0))
   @read_into(address, edit out)
@@ -73,14 +101,27 @@ pub fn Node.read_bytes(edit self, address: Int, size: Int) -> List<u8> fails Out
 // Writes `bytes` from `address` on. Other nodes see them after the next barrier.
 pub fn Node.write_bytes(edit self, address: Int, bytes: [u8]) fails OutOfRange {
   claim succeeds == (old @homes.layout).holds(address, bytes.size)
+  claim if succeeds and (old self).is_coherent() {
+    @sees_bytes(address, bytes) and @differs_only_in(address, bytes.size, old self)
+  }
+
   claim if fails { identical(@memory, old @memory) }
 
   @homes.layout.check_range(address, bytes.size)
 
   var done = 0
   while done < bytes.size {
+    invariant if (old self).is_coherent() {
+      @is_coherent()
+        and @differs_only_in(address, done, old self)
+        and every at in address..address + done { @sees(at) == bytes[at - address] }
+    }
+
+    spec before = self
     count = min(bytes.size - done, @homes.layout.left_in_page(address + done))
     @to_write(address + done)[..count].copy_from(bytes[done..done + count])
+    proof if before.is_coherent() { wrote_in_page(before, self, address + done, count) }
+    proof rest_of_page(self, address + done)
     done += count
   }
 }
@@ -102,11 +143,22 @@ inline fn Node.to_write(edit self, address: Size) -> edit [u8] {
 }
 
 fn Node.fetch(edit self, page: Int) {
+  claim identical(@memory.drafts, old @memory.drafts) and @memory.copies.get(page) is not none
+  claim if (old self).is_coherent() { @is_coherent() }
+
   @memory.copies.add(page, copy @homes.contents(page))
   @memory.faults += 1
 }
 
 fn Node.start_draft(edit self, page: Int) {
+  claim if (old self).is_coherent() {
+    @is_coherent() and @memory.drafts.get(page) == some(@homes.page(page))
+  }
+
+  claim every other: Int {
+    other == page or @memory.drafts.get(other) == (old @memory.drafts).get(other)
+  }
+
   if @homes.home(page) != @id and not @memory.copies.has(page) { @fetch(page) }
   bytes = copy @memory.twin(@id, page, @homes)
   @memory.drafts.add(page, bytes)
@@ -114,13 +166,69 @@ fn Node.start_draft(edit self, page: Int) {
 
 // Returns the untouched twin of a page that node `id` is writing.
 pub fn Memory.twin(self, id: Int, page: Int, homes: Homes) -> [u8] {
+  claim if @is_coherent(homes) { result == homes.page(page) }
+
   if homes.home(page) == id { homes.contents(page) } else { @copies.bytes(page)[..] }
 }
 
 // Drops the round's drafts, and the copies that its changes made stale. A home only moves when its
 // page changes, so a node is never left with a copy of a page whose home it is.
 pub fn Memory.start_round(edit self, changed_pages: [Int]) {
+  claim every page: Int { @drafts.get(page) is none }
+  claim every page: Int {
+    @copies.get(page) == if changed_pages.has(page) { none } else { (old @copies).get(page) }
+  }
+
   @drafts.clear()
-  for page in changed_pages { @copies.remove(page) }
+  for done, page in changed_pages {
+    invariant every other: Int {
+      @copies.get(other)
+        == if changed_pages[..done].has(other) { none } else { (old @copies).get(other) }
+    }
+
+    @copies.remove(page)
+  }
+
   @faults = 0
+}
+
+// The byte that the node sees at an address.
+pub spec fn Node.sees(self, address: Int) -> u8 { byte_in(@memory.drafts, @homes, address) }
+
+// Whether the node sees `bytes` from `address` on.
+pub spec fn Node.sees_bytes(self, address: Int, bytes: [u8]) -> Bool {
+  every i, byte in bytes { @sees(address + i) == byte }
+}
+
+// Whether it sees what `before` did, apart from the `size` bytes at `address`.
+pub spec fn Node.differs_only_in(self, address: Int, size: Int, before: Node) -> Bool {
+  every at: Int {
+    address <= at < address + size or @sees(at) == before.sees(at)
+  }
+}
+
+pub spec fn Node.is_coherent(self) -> Bool { @memory.is_coherent(@homes) }
+
+// The page that a node with these drafts sees: its draft, or else the page as it was at the last
+// barrier.
+pub spec fn page_in(drafts: PageTable, homes: Homes, page: Int) -> List<u8> {
+  drafts.get(page) else homes.page(page)
+}
+
+pub spec fn byte_in(drafts: PageTable, homes: Homes, address: Int) -> u8 {
+  page_in(drafts, homes, homes.layout.page_of(address)).get(homes.layout.offset_of(address)) else 0
+}
+
+// Whether no copy is stale, each draft is a whole page, and nothing has been written past the end
+// of the memory.
+pub spec fn Memory.is_coherent(self, homes: Homes) -> Bool {
+  (every page: Int {
+    if @copies.get(page) is some(bytes) { bytes == homes.page(page) }
+  })
+    and (every page: Int {
+      if @drafts.get(page) is some(bytes) { bytes.size == homes.layout.page_size() }
+    })
+    and every at: Int {
+      0 <= at < homes.layout.size or byte_in(@drafts, homes, at) == homes.byte(at)
+    }
 }

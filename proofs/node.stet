@@ -1,0 +1,46 @@
+// Lemmas that relate a node's pages to the bytes that it sees.
+
+part of node
+
+// The addresses from `address` to the end of its page are the rest of that page.
+proof fn rest_of_page(node: Node, address: Int) {
+  spec layout = node.homes.layout
+  spec page = page_in(node.memory.drafts, node.homes, layout.page_of(address))
+  spec offset = layout.offset_of(address)
+
+  require 0 <= address < layout.size
+
+  claim if node.is_coherent() { page.size == layout.page_size() }
+  claim every at in address..address + layout.page_size() - offset {
+    node.sees(at) == (page.get(offset + at - address) else 0)
+  }
+
+  page_is_a_run(layout, layout.page_of(address))
+}
+
+// Changing some bytes of a draft changes what the node sees at just their addresses.
+proof fn wrote_in_page(before: Node, after: Node, address: Int, count: Int) {
+  spec homes = before.homes
+  spec page = homes.layout.page_of(address)
+  spec offset = homes.layout.offset_of(address)
+  spec was = page_in(before.memory.drafts, homes, page)
+  spec now = page_in(after.memory.drafts, homes, page)
+
+  require before.is_coherent(), identical(after.homes, homes)
+  require homes.layout.holds(address, count), offset + count <= homes.layout.page_size()
+  require every other: Int {
+    if after.memory.copies.get(other) is some(bytes) { bytes == homes.page(other) }
+  }
+
+  require every other: Int {
+    other == page or after.memory.drafts.get(other) == before.memory.drafts.get(other)
+  }
+
+  require now.size == was.size,
+    every i in 0..was.size { offset <= i < offset + count or now[i] == was[i] }
+
+  claim after.differs_only_in(address, count, before)
+  claim after.is_coherent()
+
+  page_is_a_run(homes.layout, page)
+}
