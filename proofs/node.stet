@@ -18,6 +18,21 @@ proof fn rest_of_page(node: Node, address: Int) {
   page_is_a_run(layout, layout.page_of(address))
 }
 
+// So are the eight-byte numbers that end in that page.
+proof fn words_in_rest_of_page(node: Node, address: Int) {
+  spec layout = node.homes.layout
+  spec rest =
+    page_in(node.memory.drafts, node.homes, layout.page_of(address))[layout.offset_of(address)..]
+
+  require 0 <= address < layout.size
+
+  claim if node.is_coherent() {
+    every i in 0..rest.size / 8 { node.sees_u64(address + 8 * i) == rest.load_le64(8 * i) }
+  }
+
+  rest_of_page(node, address)
+}
+
 // Changing some bytes of a draft changes what the node sees at just their addresses.
 proof fn wrote_in_page(before: Node, after: Node, address: Int, count: Int) {
   spec homes = before.homes
