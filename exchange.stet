@@ -5,11 +5,15 @@
 //    comes first, so that the largest diff is the one that isn't sent, and no page has to be.
 // 3. Each node drops its copies of the changed pages, and will fetch them again if it needs them.
 
+part proofs/exchange
+
 import parallel
 import ./diff { Diff }
-import ./homes { Homes, Tally, next_home }
-import ./merge { Conflict, Writer }
-import ./node { Memory }
+import ./homes { Homes, Tally, is_most, next_home }
+import ./layout { page_is_a_run }
+import ./merge { Change, Conflict, Writer, are_by_address, disagree, settled }
+import ./node { Memory, byte_in, page_in }
+import ./proofs/runs
 
 // A page that has a new home. The page starts at address `page * page_size`.
 pub data Move { page: Int, from: Int, to: Int }
@@ -45,13 +49,7 @@ data Outcome {
 
 // Publishes every node's changes, and leaves the nodes ready for the next round.
 pub fn exchange(edit homes: Homes, edit memories: [Memory]) -> Report {
-  var notices =
-    parallel.filled_by(memories.size, id => notices_from(id, memories[id], homes)).flatten()
-  notices.sort_by_int(notice => notice.page)  // It's stable, so a page's writers stay in order.
-  var outcomes = parallel.map(
-    notices.chunks_by(notice => notice.page),
-    same_page => settle(same_page, memories, homes),
-  )
+  var outcomes = settle_pages(memories, homes)
 
   var report = Report {}
   report.traffic.fetched_pages = memories.sum(memory => memory.faults)
@@ -73,31 +71,155 @@ pub fn exchange(edit homes: Homes, edit memories: [Memory]) -> Report {
   report
 }
 
+// Returns an outcome for each page that changed, in order.
+fn settle_pages(memories: [Memory], homes: Homes) -> List<Outcome> {
+  claim are_by_page(result)
+  claim if are_coherent(memories, homes) { settle_every_page(result, memories, homes) }
+
+  each_nodes = parallel.filled_by(memories.size, id => notices_from(id, memories[id], homes))
+  var notices = each_nodes.flatten()
+  proof joined_notices(each_nodes)
+  prove if are_coherent(memories, homes) { are_all_notices(notices, memories, homes) }
+
+  notices.sort_by_int(notice => notice.page)  // It's stable, so a page's writers stay in order.
+  prove runs.are_ranked(notices, notice => notice.page, notice => notice.node)
+  prove if are_coherent(memories, homes) { are_all_notices(notices, memories, homes) }
+  proof runs.one_run_for_each_key(notices, notice => notice.page, notice => notice.node)
+
+  pages = notices.chunks_by(notice => notice.page)
+  prove every notice in notices {
+    any same_page in pages { same_page[0].page == notice.page and same_page.has(notice) }
+  }
+
+  prove every same_page in pages {
+    every notice in notices { notice.page != same_page[0].page or same_page.has(notice) }
+  }
+
+  prove if are_coherent(memories, homes) {
+    every same_page in pages { name_the_writers(same_page, memories, homes) }
+  }
+
+  parallel.map(pages, same_page => settle(same_page, memories, homes))
+}
+
 fn notices_from(id: Int, memory: Memory, homes: Homes) -> List<Notice> {
-  memory.drafts.frames.filter_map(draft => {
-    if draft.bytes[..] == memory.twin(id, draft.page, homes) { return none }
-    Notice { page: draft.page, node: id }
-  })
+  claim every j, notice in result {
+    notice.node == id and every i in 0..j { result[i].page != notice.page }
+  }
+
+  claim if memory.is_coherent(homes) {
+    every page: Int {
+      has_changed(memory, homes, page) == any notice in result { notice.page == page }
+    }
+  }
+
+  var notices = List<Notice>()
+  for done, draft in memory.drafts.frames {
+    invariant every j, notice in notices {
+      notice.node == id
+        and (any earlier in memory.drafts.frames[..done] { earlier.page == notice.page })
+        and every i in 0..j { notices[i].page != notice.page }
+    }
+
+    invariant if memory.is_coherent(homes) {
+      every earlier in memory.drafts.frames[..done] {
+        has_changed(memory, homes, earlier.page)
+          == any notice in notices { notice.page == earlier.page }
+      }
+    }
+
+    if draft.bytes[..] == memory.twin(id, draft.page, homes) { continue }
+    notices.push(Notice { page: draft.page, node: id })
+  }
+
+  notices
 }
 
 // The notices are all of those for one page.
 fn settle(notices: [Notice], memories: [Memory], homes: Homes) -> Outcome {
+  proved require notices.size > 0
+  proved require every j in 0..notices.size {
+    every i in 0..j { notices[i].node < notices[j].node }
+  }
+
+  claim result.page == notices[0].page
+  claim if are_coherent(memories, homes) and name_the_writers(notices, memories, homes) {
+    is_right(result, memories, homes)
+  }
+
+  spec is_given = are_coherent(memories, homes) and name_the_writers(notices, memories, homes)
   page = notices[0].page
 
   // Most pages have one writer, which changed the page most without any need to count.
-  if notices is [only] { return Outcome { page, home: only.node } }
+  if notices is [only] {
+    proof if is_given { one_writer_settles(only, memories, homes) }
+    return Outcome { page, home: only.node }
+  }
 
-  writers = notices.map(notice => {
-    memory = memories[notice.node]
-    diff = Diff.between(memory.twin(notice.node, page, homes), memory.drafts.bytes(page))
-    Writer { node: notice.node, diff }
-  })
-
+  writers = notices.map(notice => writer_of(notice.node, page, memories, homes))
+  prove if is_given { are_the_writers(writers, page, memories, homes) }
   tallies = writers.map(writer => Tally { node: writer.node, changed: writer.diff.values.size })
   home = next_home(homes.home(page), tallies)
+  proof if is_given {
+    tallies_choose_home(home, tallies, writers, page, memories, homes)
+  }
+
   var merged = copy memories[home].drafts.bytes(page)
+  prove memories[home].drafts.get(page) == some(merged)
   conflicts = merge.merge(edit merged, page * homes.layout.page_size(), home, writers)
+  proof if is_given { writers_have_the_changes(writers, page, memories, homes) }
+  prove homes.layout.start_of(page) == page * homes.layout.page_size()
+  prove if is_given { has_every_write(merged, page, memories, homes) }
+  prove if is_given { has_every_conflict(conflicts, page, memories, homes) }
   diff_bytes =
     writers.sum(writer => if writer.node == home { 0 } else { writer.diff.message_size() })
   Outcome { page, home, merged, conflicts, diffs: writers.size - 1, diff_bytes }
+}
+
+fn writer_of(node: Int, page: Int, memories: [Memory], homes: Homes) -> Writer {
+  claim result.node == node and 0 <= node < memories.size
+  claim memories[node].drafts.get(page) is some(draft)
+    and every at, byte in draft { (result.diff.change_at(at) else byte) == byte }
+  claim if memories[node].is_coherent(homes) { has_the_diff(result, page, memories, homes) }
+
+  memory = memories[node]
+  Writer { node, diff: Diff.between(memory.twin(node, page, homes), memory.drafts.bytes(page)) }
+}
+
+pub spec fn are_coherent(memories: [Memory], homes: Homes) -> Bool {
+  every memory in memories { memory.is_coherent(homes) }
+}
+
+// The nodes that have changed a byte in this round and their values, in the order of the nodes.
+pub spec fn changes_to(memories: [Memory], homes: Homes, address: Int) -> List<Change> {
+  opaque
+
+  last = memories.last() else return []
+  earlier = changes_to(memories[..memories.size - 1], homes, address)
+  value = byte_in(last.drafts, homes, address)
+  if value == homes.byte(address) {
+    earlier
+  } else {
+    earlier + [Change { node: memories.size - 1, value }]
+  }
+}
+
+// How many bytes of a page a node has changed in this round.
+pub spec fn changed_by(node: Int, page: Int, memories: [Memory], homes: Homes) -> Int {
+  opaque
+
+  memory = memories.get(node) else return 0
+  diff.changed_count(homes.page(page), page_in(memory.drafts, homes, page))
+}
+
+// A page stays unless some node changed it more than its home did. It then goes to the
+// lowest-numbered of those that changed it most.
+pub spec fn is_next_home(home: Int, page: Int, memories: [Memory], homes: Homes) -> Bool {
+  was = homes.home_of(page) else return false
+  most = changed_by(home, page, memories, homes)
+  (every node in 0..memories.size { changed_by(node, page, memories, homes) <= most })
+    and (home == was
+      or (0 <= home < memories.size
+        and changed_by(was, page, memories, homes) < most
+        and every node in 0..home { changed_by(node, page, memories, homes) < most }))
 }

@@ -107,6 +107,6 @@ pub fn next_home(home: Int, tallies: [Tally]) -> Int {
   best.node
 }
 
-spec fn is_most(tally: Tally, tallies: [Tally]) -> Bool {
+pub spec fn is_most(tally: Tally, tallies: [Tally]) -> Bool {
   every other in tallies { other.changed <= tally.changed }
 }

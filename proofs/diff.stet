@@ -140,3 +140,15 @@ proof fn is_between(diff: Diff, twin: [u8], page: [u8]) {
     }
   }
 }
+
+pub proof fn count_is_zero_if_equal(twin: [u8], page: [u8]) {
+  require twin.size == page.size
+  claim (changed_count(twin, page) == 0) == (twin == page)
+
+  count_range(range_list(0, page.size), at => twin.get(at) != page.get(at))
+  if changed_count(twin, page) == 0 {
+    prove every at in 0..page.size { twin[at] == page[at] } by {
+      prove range_list(0, page.size)[at] == at
+    }
+  }
+}

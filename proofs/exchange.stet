@@ -1,0 +1,270 @@
+// Lemmas about the barrier, and the terms for what each of its stages has done.
+
+part of exchange
+
+spec fn has_changed(memory: Memory, homes: Homes, page: Int) -> Bool {
+  page_in(memory.drafts, homes, page) != homes.page(page)
+}
+
+spec fn is_true(notice: Notice, memories: [Memory], homes: Homes) -> Bool {
+  0 <= notice.node < memories.size and has_changed(memories[notice.node], homes, notice.page)
+}
+
+// Whether there's a notice for each page that each node changed, and no other.
+spec fn are_all_notices(notices: [Notice], memories: [Memory], homes: Homes) -> Bool {
+  (every notice in notices { is_true(notice, memories, homes) })
+    and every node, memory in memories {
+      every page: Int {
+        if has_changed(memory, homes, page) {
+          any notice in notices { notice.page == page and notice.node == node }
+        }
+      }
+    }
+}
+
+// The same, for one page.
+spec fn name_the_writers(notices: [Notice], memories: [Memory], homes: Homes) -> Bool {
+  notices.size > 0
+    and (every notice in notices {
+      notice.page == notices[0].page and is_true(notice, memories, homes)
+    })
+    and every node, memory in memories {
+      if has_changed(memory, homes, notices[0].page) {
+        any notice in notices { notice.node == node }
+      }
+    }
+}
+
+// Whether a writer's diff is what its node changed in the page.
+spec fn has_the_diff(writer: Writer, page: Int, memories: [Memory], homes: Homes) -> Bool {
+  memory = memories.get(writer.node) else return false
+  twin = homes.page(page)
+  draft = page_in(memory.drafts, homes, page)
+  writer.diff.values.size == changed_by(writer.node, page, memories, homes)
+    and draft.size == twin.size
+    and every at in 0..twin.size {
+      writer.diff.change_at(at) == if draft[at] != twin[at] { some(draft[at]) } else { none }
+    }
+}
+
+spec fn are_the_writers(writers: [Writer], page: Int, memories: [Memory], homes: Homes) -> Bool {
+  merge.are_in_order(writers)
+    and (every writer in writers { has_the_diff(writer, page, memories, homes) })
+    and every node, memory in memories {
+      has_changed(memory, homes, page) == any writer in writers { writer.node == node }
+    }
+}
+
+spec fn has_every_write(bytes: [u8], page: Int, memories: [Memory], homes: Homes) -> Bool {
+  start = homes.layout.start_of(page)
+  bytes.size == homes.layout.page_size() and every at in start..start + bytes.size {
+    bytes[at - start] == settled(changes_to(memories, homes, at), homes.byte(at))
+  }
+}
+
+spec fn has_every_conflict(
+  conflicts: [Conflict],
+  page: Int,
+  memories: [Memory],
+  homes: Homes,
+) -> Bool {
+  start = homes.layout.start_of(page)
+  end = start + homes.layout.page_size()
+  are_by_address(conflicts)
+    and (every conflict in conflicts {
+      start <= conflict.address < end
+        and conflict.changes == changes_to(memories, homes, conflict.address)
+        and disagree(conflict.changes)
+    })
+    and every at in start..end {
+      if disagree(changes_to(memories, homes, at)) {
+        any conflict in conflicts { conflict.address == at }
+      }
+    }
+}
+
+// The bytes that an outcome publishes.
+spec fn Outcome.bytes(self, memories: [Memory]) -> List<u8> {
+  if @merged is some(bytes) { return bytes }
+  memory = memories.get(@home) else return []
+  memory.drafts.get(@page) else []
+}
+
+spec fn is_right(outcome: Outcome, memories: [Memory], homes: Homes) -> Bool {
+  has_every_write(outcome.bytes(memories), outcome.page, memories, homes)
+    and has_every_conflict(outcome.conflicts, outcome.page, memories, homes)
+    and (homes.home_of(outcome.page) is none
+      or is_next_home(outcome.home, outcome.page, memories, homes))
+}
+
+spec fn are_by_page(outcomes: [Outcome]) -> Bool {
+  every j in 0..outcomes.size {
+    every i in 0..j { outcomes[i].page < outcomes[j].page }
+  }
+}
+
+spec fn settle_every_page(outcomes: [Outcome], memories: [Memory], homes: Homes) -> Bool {
+  (every outcome in outcomes { is_right(outcome, memories, homes) }) and every memory in memories {
+    every page: Int {
+      if has_changed(memory, homes, page) {
+        any outcome in outcomes { outcome.page == page }
+      }
+    }
+  }
+}
+
+// Joining the nodes' notices leaves each page's in the order of the nodes.
+proof fn joined_notices(lists: [List<Notice>]) {
+  spec notices = lists.flat_map(list => list)
+
+  require every id, list in lists {
+    every j, notice in list {
+      notice.node == id and every i in 0..j { list[i].page != notice.page }
+    }
+  }
+
+  decreases lists.size
+
+  claim every notice in notices {
+    0 <= notice.node < lists.size and lists[notice.node].has(notice)
+  }
+
+  claim every list in lists {
+    every notice in list { notices.has(notice) }
+  }
+
+  claim every j in 0..notices.size {
+    every i in 0..j {
+      notices[i].page != notices[j].page or notices[i].node < notices[j].node
+    }
+  }
+
+  if lists.size > 0 {
+    joined_notices(lists[..lists.size - 1])
+    prove notices == lists[..lists.size - 1].flat_map(list => list) + lists[lists.size - 1]
+  }
+}
+
+// `changes_to` has each node that changed the byte once, in order.
+pub proof fn changes_are_listed(memories: [Memory], homes: Homes, address: Int) {
+  spec changes = changes_to(memories, homes, address)
+
+  decreases memories.size
+
+  claim merge.are_by_node(changes)
+  claim every change in changes {
+    0 <= change.node < memories.size
+      and change.value == byte_in(memories[change.node].drafts, homes, address)
+      and change.value != homes.byte(address)
+  }
+
+  claim every node, memory in memories {
+    byte_in(memory.drafts, homes, address) == homes.byte(address)
+      or any change in changes { change.node == node }
+  }
+
+  unfold changes_to(memories, homes, address) 1
+  if memories.size > 0 {
+    changes_are_listed(memories[..memories.size - 1], homes, address)
+  }
+}
+
+// A node has changed a page exactly if its count is above zero.
+proof fn changed_by_counts(page: Int, memories: [Memory], homes: Homes) {
+  require are_coherent(memories, homes)
+  claim every node: Int { changed_by(node, page, memories, homes) >= 0 }
+  claim every node: Int {
+    0 <= node < memories.size or changed_by(node, page, memories, homes) == 0
+  }
+
+  claim every node, memory in memories {
+    (changed_by(node, page, memories, homes) > 0) == has_changed(memory, homes, page)
+  } by {
+    unfold changed_by(node, page, memories, homes) 1
+    diff.count_is_zero_if_equal(homes.page(page), page_in(memory.drafts, homes, page))
+  }
+}
+
+proof fn one_writer_settles(only: Notice, memories: [Memory], homes: Homes) {
+  require are_coherent(memories, homes), is_true(only, memories, homes)
+  require every node, memory in memories {
+    node == only.node or not has_changed(memory, homes, only.page)
+  }
+
+  claim is_right(Outcome { page: only.page, home: only.node }, memories, homes)
+
+  start = homes.layout.start_of(only.page)
+  draft = page_in(memories[only.node].drafts, homes, only.page)
+  page_is_a_run(homes.layout, only.page)
+  changed_by_counts(only.page, memories, homes)
+  prove every at in start..start + draft.size {
+    changes = changes_to(memories, homes, at)
+    draft[at - start] == settled(changes, homes.byte(at)) and not disagree(changes)
+  } by {
+    changes_are_listed(memories, homes, at)
+  }
+}
+
+// The tallies are the bytes that each node changed, so what `next_home` claims of its answer makes
+// it the next home.
+proof fn tallies_choose_home(
+  home: Int,
+  tallies: [Tally],
+  writers: [Writer],
+  page: Int,
+  memories: [Memory],
+  homes: Homes,
+) {
+  require are_coherent(memories, homes), are_the_writers(writers, page, memories, homes)
+  require tallies.size == writers.size, writers.size > 0
+  require every i, tally in tallies {
+    tally.node == writers[i].node and tally.changed == writers[i].diff.values.size
+  }
+
+  require homes.home_of(page) is some(was)
+    and (home == was)
+      == ((every tally in tallies { tally.changed == 0 })
+        or any own in tallies { own.node == was and is_most(own, tallies) })
+    and (home == was or any first, winner in tallies {
+      winner.node == home
+        and is_most(winner, tallies)
+        and every earlier in tallies[..first] { earlier.changed < winner.changed }
+    })
+
+  claim is_next_home(home, page, memories, homes)
+  claim any writer in writers { writer.node == home }
+
+  changed_by_counts(page, memories, homes)
+  prove every tally in tallies {
+    tally.changed > 0 and tally.changed == changed_by(tally.node, page, memories, homes)
+  }
+
+  prove every node: Int {
+    changed_by(node, page, memories, homes) == 0 or any tally in tallies { tally.node == node }
+  }
+}
+
+// The changes in the writers' diffs are those that the nodes made.
+proof fn writers_have_the_changes(writers: [Writer], page: Int, memories: [Memory], homes: Homes) {
+  spec start = homes.layout.start_of(page)
+
+  require are_coherent(memories, homes), are_the_writers(writers, page, memories, homes)
+
+  claim every at in start..start + homes.layout.page_size() {
+    changes_to(memories, homes, at) == merge.changes_to(writers, at - start)
+      and if changes_to(memories, homes, at).is_empty() {
+        every memory in memories {
+          page_in(memory.drafts, homes, page).get(at - start) == homes.byte(at)
+        }
+      }
+  } by {
+    page_is_a_run(homes.layout, page)
+    changes_are_listed(memories, homes, at)
+    prove every writer in writers {
+      value = byte_in(memories[writer.node].drafts, homes, at)
+      writer.diff.change_at(at - start) == if value != homes.byte(at) { some(value) } else { none }
+    }
+
+    merge.only_list_of_changes(changes_to(memories, homes, at), writers, at - start)
+  }
+}
