@@ -49,25 +49,82 @@ data Outcome {
 
 // Publishes every node's changes, and leaves the nodes ready for the next round.
 pub fn exchange(edit homes: Homes, edit memories: [Memory]) -> Report {
-  var outcomes = settle_pages(memories, homes)
+  claim homes.layout == old homes.layout
+  claim every memory in memories {
+    every page: Int { memory.drafts.get(page) is none }
+  }
 
+  claim if are_coherent(old memories, old homes) {
+    are_coherent(memories, homes) and is_the_barrier(result, homes, old memories, old homes)
+  }
+
+  var outcomes = settle_pages(memories, homes)
+  spec settled_pages = outcomes
+  changed = outcomes.map(outcome => outcome.page)
+  report = publish(outcomes, edit homes, edit memories)
+  spec published = memories
+  memories.parallel_each((_id, edit memory) => {
+    invariant every later in _id..memories.size { identical(memories[later], published[later]) }
+    invariant every earlier in 0.._id {
+      memories[earlier].has_started_round(published[earlier], changed)
+    }
+
+    memory.start_round(changed)
+  })
+
+  proof if are_coherent(old memories, old homes) {
+    outcomes_make_the_barrier(settled_pages, report, homes, old memories, old homes)
+  }
+
+  prove if are_coherent(old memories, old homes) {
+    every memory in memories { memory.is_coherent(homes) }
+  } by {
+    prove every page: Int {
+      changed.has(page) or homes.page(page) == (old homes).page(page)
+    }
+  }
+
+  report
+}
+
+// Gives each outcome's page its new bytes and home. It may take the bytes out of the home's draft.
+fn publish(take outcomes: List<Outcome>, edit homes: Homes, edit memories: [Memory]) -> Report {
+  proved require are_by_page(outcomes)
+  claim homes.layout == old homes.layout
+  claim every id, memory in memories { identical(memory.copies, (old memories)[id].copies) }
+  claim are_published(outcomes, result, homes, old memories, old homes)
+
+  spec all = outcomes
   var report = Report {}
   report.traffic.fetched_pages = memories.sum(memory => memory.faults)
   report.traffic.fetched_bytes = report.traffic.fetched_pages * homes.layout.page_size()
-  for edit outcome in outcomes {
-    (page, home) = (outcome.page, outcome.home)
+  for done, outcome in take outcomes {
+    invariant homes.layout == old homes.layout
+    invariant every id, memory in memories { identical(memory.copies, (old memories)[id].copies) }
+    invariant every id, memory in memories {
+      every later in all[done..] {
+        memory.drafts.get(later.page) == (old memories)[id].drafts.get(later.page)
+      }
+    }
+
+    invariant have_their_pages(all[..done], homes, old memories, old homes)
+    invariant have_their_moves(all[..done], report.moves, old homes)
+    invariant report.conflicts == all[..done].flat_map(outcome => outcome.conflicts)
+
+    Outcome { page, home, merged, conflicts, diffs, diff_bytes } = take outcome
+    prove homes.home_of(page) == (old homes).home_of(page)
     if home != homes.home(page) {
       report.moves.push(Move { page, from: homes.home(page), to: home })
     }
 
-    report.conflicts.append(outcome.conflicts.take())
-    report.traffic.diffs += outcome.diffs
-    report.traffic.diff_bytes += outcome.diff_bytes
-    homes.publish(page, home, outcome.merged.take() else memories[home].drafts.bytes(page).take())
+    report.conflicts.append(conflicts)
+    report.traffic.diffs += diffs
+    report.traffic.diff_bytes += diff_bytes
+    bytes = take merged else memories[home].drafts.bytes(page).take()
+    prove bytes == all[done].bytes(old memories)
+    homes.publish(page, home, bytes)
   }
 
-  changed = outcomes.map(outcome => outcome.page)
-  memories.parallel_each((_, edit memory) => memory.start_round(changed))
   report
 }
 
@@ -184,6 +241,54 @@ fn writer_of(node: Int, page: Int, memories: [Memory], homes: Homes) -> Writer {
 
   memory = memories[node]
   Writer { node, diff: Diff.between(memory.twin(node, page, homes), memory.drafts.bytes(page)) }
+}
+
+// What a barrier does. `now` is the homes after it, and `memories` and `was` are from before it.
+pub spec fn is_the_barrier(report: Report, now: Homes, memories: [Memory], was: Homes) -> Bool {
+  keeps_writes(now, memories, was)
+    and reports_conflicts(report.conflicts, memories, was)
+    and moves_homes(now, memories, was)
+    and reports_moves(report.moves, now, was)
+}
+
+// Each byte has the value of the lowest-numbered node that changed it, if any did.
+pub spec fn keeps_writes(now: Homes, memories: [Memory], was: Homes) -> Bool {
+  every at: Int {
+    now.byte(at) == settled(changes_to(memories, was, at), was.byte(at))
+  }
+}
+
+// Each byte on which nodes disagree is listed once, in order, with every change that was made to
+// it.
+pub spec fn reports_conflicts(conflicts: [Conflict], memories: [Memory], was: Homes) -> Bool {
+  are_by_address(conflicts)
+    and (every conflict in conflicts {
+      conflict.changes == changes_to(memories, was, conflict.address) and disagree(conflict.changes)
+    })
+    and every at: Int {
+      if disagree(changes_to(memories, was, at)) {
+        any conflict in conflicts { conflict.address == at }
+      }
+    }
+}
+
+pub spec fn moves_homes(now: Homes, memories: [Memory], was: Homes) -> Bool {
+  every page in 0..was.layout.page_count() {
+    now.home_of(page) is some(home) and is_next_home(home, page, memories, was)
+  }
+}
+
+// Each page whose home is new is listed once, in order.
+pub spec fn reports_moves(moves: [Move], now: Homes, was: Homes) -> Bool {
+  (every j, move in moves {
+    was.home_of(move.page) == move.from
+      and now.home_of(move.page) == move.to
+      and move.from != move.to
+      and every i in 0..j { moves[i].page < move.page }
+  })
+    and every page: Int {
+      now.home_of(page) == was.home_of(page) or any move in moves { move.page == page }
+    }
 }
 
 pub spec fn are_coherent(memories: [Memory], homes: Homes) -> Bool {

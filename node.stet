@@ -174,10 +174,7 @@ pub fn Memory.twin(self, id: Int, page: Int, homes: Homes) -> [u8] {
 // Drops the round's drafts, and the copies that its changes made stale. A home only moves when its
 // page changes, so a node is never left with a copy of a page whose home it is.
 pub fn Memory.start_round(edit self, changed_pages: [Int]) {
-  claim every page: Int { @drafts.get(page) is none }
-  claim every page: Int {
-    @copies.get(page) == if changed_pages.has(page) { none } else { (old @copies).get(page) }
-  }
+  claim @has_started_round(old self, changed_pages)
 
   @drafts.clear()
   for done, page in changed_pages {
@@ -231,4 +228,11 @@ pub spec fn Memory.is_coherent(self, homes: Homes) -> Bool {
     and every at: Int {
       0 <= at < homes.layout.size or byte_in(@drafts, homes, at) == homes.byte(at)
     }
+}
+
+// Whether it has no drafts, and has kept just the copies of the pages that didn't change.
+pub spec fn Memory.has_started_round(self, before: Memory, changed_pages: [Int]) -> Bool {
+  (every page: Int { @drafts.get(page) is none }) and every page: Int {
+    @copies.get(page) == if changed_pages.has(page) { none } else { before.copies.get(page) }
+  }
 }

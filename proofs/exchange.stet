@@ -113,6 +113,41 @@ spec fn settle_every_page(outcomes: [Outcome], memories: [Memory], homes: Homes)
   }
 }
 
+// Whether the outcomes' pages have their new bytes and homes, and the others are as they were.
+spec fn have_their_pages(outcomes: [Outcome], now: Homes, memories: [Memory], was: Homes) -> Bool {
+  (every outcome in outcomes {
+    now.page(outcome.page) == outcome.bytes(memories) and now.home_of(outcome.page) == outcome.home
+  })
+    and every page: Int {
+      (any outcome in outcomes { outcome.page == page })
+        or (now.page(page) == was.page(page) and now.home_of(page) == was.home_of(page))
+    }
+}
+
+spec fn have_their_moves(outcomes: [Outcome], moves: [Move], was: Homes) -> Bool {
+  (every j, move in moves {
+    was.home_of(move.page) == move.from
+      and move.from != move.to
+      and (any outcome in outcomes { outcome.page == move.page and outcome.home == move.to })
+      and every i in 0..j { moves[i].page < move.page }
+  })
+    and every outcome in outcomes {
+      was.home_of(outcome.page) == outcome.home or any move in moves { move.page == outcome.page }
+    }
+}
+
+spec fn are_published(
+  outcomes: [Outcome],
+  report: Report,
+  now: Homes,
+  memories: [Memory],
+  was: Homes,
+) -> Bool {
+  have_their_pages(outcomes, now, memories, was)
+    and have_their_moves(outcomes, report.moves, was)
+    and report.conflicts == outcomes.flat_map(outcome => outcome.conflicts)
+}
+
 // Joining the nodes' notices leaves each page's in the order of the nodes.
 proof fn joined_notices(lists: [List<Notice>]) {
   spec notices = lists.flat_map(list => list)
@@ -267,4 +302,90 @@ proof fn writers_have_the_changes(writers: [Writer], page: Int, memories: [Memor
 
     merge.only_list_of_changes(changes_to(memories, homes, at), writers, at - start)
   }
+}
+
+// Joining the pages' conflicts leaves them in order.
+proof fn joined_conflicts(outcomes: [Outcome], memories: [Memory], homes: Homes) {
+  spec conflicts = outcomes.flat_map(outcome => outcome.conflicts)
+
+  require are_by_page(outcomes)
+  require every outcome in outcomes {
+    has_every_conflict(outcome.conflicts, outcome.page, memories, homes)
+  }
+
+  decreases outcomes.size
+
+  claim every conflict in conflicts {
+    any outcome in outcomes { outcome.conflicts.has(conflict) }
+  }
+
+  claim every outcome in outcomes {
+    every conflict in outcome.conflicts { conflicts.has(conflict) }
+  }
+
+  claim are_by_address(conflicts)
+
+  if outcomes.size > 0 {
+    earlier = outcomes[..outcomes.size - 1]
+    last = outcomes[outcomes.size - 1]
+    joined_conflicts(earlier, memories, homes)
+    prove conflicts == earlier.flat_map(outcome => outcome.conflicts) + last.conflicts
+    prove every outcome in earlier {
+      homes.layout.start_of(outcome.page) + homes.layout.page_size()
+        <= homes.layout.start_of(last.page)
+    }
+
+    prove every conflict in earlier.flat_map(outcome => outcome.conflicts) {
+      conflict.address < homes.layout.start_of(last.page)
+    }
+  }
+}
+
+// Publishing the right outcome for each changed page is all that a barrier has to do.
+proof fn outcomes_make_the_barrier(
+  outcomes: [Outcome],
+  report: Report,
+  now: Homes,
+  memories: [Memory],
+  was: Homes,
+) {
+  require are_coherent(memories, was), now.layout == was.layout
+  require are_by_page(outcomes), settle_every_page(outcomes, memories, was)
+  require are_published(outcomes, report, now, memories, was)
+  claim is_the_barrier(report, now, memories, was)
+
+  prove every at: Int {
+    changes_to(memories, was, at).is_empty()
+      or any outcome in outcomes { outcome.page == was.layout.page_of(at) }
+  } by {
+    changes_are_listed(memories, was, at)
+    if changes_to(memories, was, at).first() is some(change) {
+      prove has_changed(memories[change.node], was, was.layout.page_of(at))
+    }
+  }
+
+  prove every at: Int {
+    now.byte(at) == settled(changes_to(memories, was, at), was.byte(at))
+  } by {
+    page_is_a_run(was.layout, was.layout.page_of(at))
+  }
+
+  joined_conflicts(outcomes, memories, was)
+  prove every at: Int {
+    if disagree(changes_to(memories, was, at)) {
+      any conflict in report.conflicts { conflict.address == at }
+    }
+  } by {
+    page_is_a_run(was.layout, was.layout.page_of(at))
+  }
+
+  prove reports_conflicts(report.conflicts, memories, was)
+
+  prove every page in 0..was.layout.page_count() {
+    now.home_of(page) is some(home) and is_next_home(home, page, memories, was)
+  } by {
+    changed_by_counts(page, memories, was)
+  }
+
+  prove reports_moves(report.moves, now, was)
 }
