@@ -7,12 +7,12 @@
 pub module
 
 import parallel
-import ./exchange
+import ./exchange { are_coherent }
 import ./gate { Gate }
 import ./homes { Homes }
 import ./layout { Layout }
 import ./merge
-import ./node { Memory }
+import ./node { Memory, byte_in }
 
 pub type Node = node.Node
 pub type Report = exchange.Report
@@ -41,9 +41,20 @@ pub type Cluster {
   gate: Gate,
   last_conflicts: List<Conflict> = [],
 }
+  claim @gate.is_waiting.size == @memories.size
 
 // Returns a cluster whose nodes, numbered from 0, share `size` bytes that are all zero.
 pub fn Cluster.new(node_count: Int, size: Int, page_size: Int = 4096) -> Cluster fails SetupError {
+  claim if succeeds {
+    result.node_count() == node_count
+      and result.size() == size
+      and result.page_size() == page_size
+      and result.is_coherent()
+      and every id in 0..node_count {
+        not result.is_waiting(id) and every at: Int { result.sees(id, at) == 0 }
+      }
+  }
+
   if node_count < 1 { fail :no_nodes }
   pages = Layout.new(size, page_size)
   Cluster {
@@ -61,6 +72,9 @@ pub fn Cluster.page_size(self) -> Int { @homes.layout.page_size() }
 
 // Returns the home of the page that holds `address`.
 pub fn Cluster.home_of(self, address: Int) -> Int fails OutOfRange {
+  claim succeeds == (0 <= address < @size())
+  claim if succeeds { @homes.home_of(@homes.layout.page_of(address)) == result }
+
   @homes.layout.check_range(address, 1)
   @homes.home(@homes.layout.locate(address).0)
 }
@@ -72,7 +86,16 @@ pub fn Cluster.home_of(self, address: Int) -> Int fails OutOfRange {
 // then wait, and the call fails as the lowest-numbered such node did. Calling it again runs only
 // the nodes that haven't arrived.
 pub fn Cluster.run_round<E>(edit self, work: pure fn(edit Node) fails E) -> Report fails E {
-  runners = List.filled_by(@memories.size, id => id).filter(id => not @gate.is_waiting[id])
+  claim if succeeds { @has_released_everyone() }
+
+  // If it fails, there's been no barrier, and the nodes that were waiting haven't run.
+  claim if fails {
+    identical(self, Cluster { ..old self, memories: @memories, gate: @gate })
+      and every id, memory in old @memories {
+        if (old self).is_waiting(id) { @is_waiting(id) and identical(@memories[id], memory) }
+      }
+  }
+
   var failures = List<E?>.filled_by(@memories.size, _ => none)
   edit memories = @memories[..]
   parallel.each_index(memories.size, id => {
@@ -82,9 +105,8 @@ pub fn Cluster.run_round<E>(edit self, work: pure fn(edit Node) fails E) -> Repo
     }
   })
 
-  for id in runners {
-    if failures[id] is none and @bring_to_barrier(id) is some(report) { return report }
-  }
+  has_finished = failures.map(failure => failure is none)
+  if @bring_all_to_barrier(has_finished) is some(report) { return report }
 
   for failure in take failures {
     if take failure is some(first) { fail first }
@@ -96,6 +118,14 @@ pub fn Cluster.run_round<E>(edit self, work: pure fn(edit Node) fails E) -> Repo
 // Runs `work` on one node, and returns its result. If it fails, its earlier writes are kept.
 pub fn Cluster.run_on<T: Owned, E>(edit self, id: Int, work: fn(edit Node) -> T fails E) -> T
     fails NodeError | E {
+  claim if not (old self).can_run(id) { fails and identical(self, old self) }
+
+  // Whatever the work is, no other node can tell that it ran.
+  claim identical(self, Cluster { ..old self, memories: @memories })
+  claim every other, memory in @memories {
+    other == id or identical(memory, (old @memories)[other])
+  }
+
   @check_can_run(id)
   node.run(id, @homes, @last_conflicts, edit @memories[id], work)
 }
@@ -103,6 +133,10 @@ pub fn Cluster.run_on<T: Owned, E>(edit self, id: Int, work: fn(edit Node) -> T 
 // Brings a node to the barrier, where it waits, and can't run, until every node has arrived. The
 // last one to arrive ends the round, and only that call returns a report.
 pub fn Cluster.arrive(edit self, id: Int) -> Report? fails NodeError {
+  claim succeeds == (old self).can_run(id)
+  claim if fails { identical(self, old self) }
+  claim if succeeds { @has_arrived(id, result, old self) }
+
   @check_can_run(id)
   @bring_to_barrier(id)
 }
@@ -112,9 +146,81 @@ fn Cluster.check_can_run(self, id: Int) fails NodeError {
   if @gate.is_waiting[id] { fail :waiting(id) }
 }
 
+// Brings each node that has finished to the barrier, unless it's there already.
+fn Cluster.bring_all_to_barrier(edit self, has_finished: [Bool]) -> Report? {
+  proved require has_finished.size == @memories.size
+  claim (result is not none)
+    == every id, finished in has_finished { finished or (old self).is_waiting(id) }
+  claim if result is some(report) {
+    @has_ended_round(report, old self)
+  } else {
+    identical(self, Cluster { ..old self, gate: @gate }) and every id, finished in has_finished {
+      @is_waiting(id) == (finished or (old self).is_waiting(id))
+    }
+  }
+
+  for id, finished in has_finished {
+    invariant identical(self, Cluster { ..old self, gate: @gate })
+    invariant every other, waits in @gate.is_waiting {
+      waits == ((old self).is_waiting(other) or (other < id and has_finished[other]))
+    }
+
+    if finished and not @gate.is_waiting[id] and @bring_to_barrier(id) is some(report) {
+      return report
+    }
+  }
+
+  none
+}
+
 fn Cluster.bring_to_barrier(edit self, id: Int) -> Report? {
+  claim @has_arrived(id, result, old self)
+
   if not @gate.arrive(id) { return none }
   report = exchange.exchange(edit @homes, edit @memories)
   @last_conflicts = report.conflicts
   report
 }
+
+// The last node to arrive ends the round. Any other just waits.
+pub spec fn Cluster.has_arrived(self, id: Int, report: Report?, before: Cluster) -> Bool {
+  is_last = every other in 0..before.node_count() { other == id or before.is_waiting(other) }
+  if report is some(last_report) { return is_last and @has_ended_round(last_report, before) }
+  not is_last
+    and identical(self, Cluster { ..before, gate: @gate })
+    and every other in 0..@node_count() {
+      @is_waiting(other) == (other == id or before.is_waiting(other))
+    }
+}
+
+pub spec fn Cluster.has_ended_round(self, report: Report, before: Cluster) -> Bool {
+  @memories.size == before.memories.size
+    and @homes.layout == before.homes.layout
+    and @last_conflicts == report.conflicts
+    and @has_released_everyone()
+    and if before.is_coherent() {
+      @is_coherent() and exchange.is_the_barrier(report, @homes, before.memories, before.homes)
+    }
+}
+
+// Every node can run again, and sees what the barrier published.
+pub spec fn Cluster.has_released_everyone(self) -> Bool {
+  every id in 0..@node_count() {
+    @can_run(id) and every at: Int { @sees(id, at) == @published(at) }
+  }
+}
+
+// The byte that a node sees at an address.
+pub spec fn Cluster.sees(self, id: Int, address: Int) -> u8 {
+  memory = @memories.get(id) else return 0
+  byte_in(memory.drafts, @homes, address)
+}
+
+// A byte as it was at the last barrier.
+pub spec fn Cluster.published(self, address: Int) -> u8 { @homes.byte(address) }
+
+pub spec fn Cluster.is_waiting(self, id: Int) -> Bool { @gate.is_waiting.get(id) == true }
+
+pub spec fn Cluster.can_run(self, id: Int) -> Bool { @gate.is_waiting.get(id) == false }
+
+pub spec fn Cluster.is_coherent(self) -> Bool { are_coherent(@memories, @homes) }

@@ -58,6 +58,11 @@ pub fn run<T, E>(
 
 // Returns the conflicts at the last barrier that this node had a part in.
 pub fn Node.conflicts(self) -> List<Conflict> {
+  claim every conflict in result { @all_conflicts.has(conflict) }
+  claim every conflict in @all_conflicts {
+    result.has(conflict) == any change in conflict.changes { change.node == @id }
+  }
+
   @all_conflicts.filter(conflict => conflict.changes.any(change => change.node == @id))
 }
 
