@@ -6,11 +6,13 @@
 
 pub module
 
+part promises, proofs/promises
+
 import parallel
 import ./exchange { are_coherent }
 import ./gate { Gate }
 import ./homes { Homes }
-import ./layout { Layout }
+import ./layout { Layout, page_is_a_run }
 import ./merge
 import ./node { Memory, byte_in }
 
@@ -166,6 +168,7 @@ fn Cluster.bring_all_to_barrier(edit self, has_finished: [Bool]) -> Report? {
     }
 
     if finished and not @gate.is_waiting[id] and @bring_to_barrier(id) is some(report) {
+      proof if (old self).is_coherent() { barrier_keeps_promises(self, report, old self) }
       return report
     }
   }
@@ -179,48 +182,6 @@ fn Cluster.bring_to_barrier(edit self, id: Int) -> Report? {
   if not @gate.arrive(id) { return none }
   report = exchange.exchange(edit @homes, edit @memories)
   @last_conflicts = report.conflicts
+  proof if (old self).is_coherent() { barrier_keeps_promises(self, report, old self) }
   report
 }
-
-// The last node to arrive ends the round. Any other just waits.
-pub spec fn Cluster.has_arrived(self, id: Int, report: Report?, before: Cluster) -> Bool {
-  is_last = every other in 0..before.node_count() { other == id or before.is_waiting(other) }
-  if report is some(last_report) { return is_last and @has_ended_round(last_report, before) }
-  not is_last
-    and identical(self, Cluster { ..before, gate: @gate })
-    and every other in 0..@node_count() {
-      @is_waiting(other) == (other == id or before.is_waiting(other))
-    }
-}
-
-pub spec fn Cluster.has_ended_round(self, report: Report, before: Cluster) -> Bool {
-  @memories.size == before.memories.size
-    and @homes.layout == before.homes.layout
-    and @last_conflicts == report.conflicts
-    and @has_released_everyone()
-    and if before.is_coherent() {
-      @is_coherent() and exchange.is_the_barrier(report, @homes, before.memories, before.homes)
-    }
-}
-
-// Every node can run again, and sees what the barrier published.
-pub spec fn Cluster.has_released_everyone(self) -> Bool {
-  every id in 0..@node_count() {
-    @can_run(id) and every at: Int { @sees(id, at) == @published(at) }
-  }
-}
-
-// The byte that a node sees at an address.
-pub spec fn Cluster.sees(self, id: Int, address: Int) -> u8 {
-  memory = @memories.get(id) else return 0
-  byte_in(memory.drafts, @homes, address)
-}
-
-// A byte as it was at the last barrier.
-pub spec fn Cluster.published(self, address: Int) -> u8 { @homes.byte(address) }
-
-pub spec fn Cluster.is_waiting(self, id: Int) -> Bool { @gate.is_waiting.get(id) == true }
-
-pub spec fn Cluster.can_run(self, id: Int) -> Bool { @gate.is_waiting.get(id) == false }
-
-pub spec fn Cluster.is_coherent(self) -> Bool { are_coherent(@memories, @homes) }

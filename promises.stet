@@ -1,0 +1,107 @@
+// What a barrier promises, in the terms that the claims on a Cluster use.
+
+part of dsm
+
+// The last node to arrive ends the round. Any other just waits.
+pub spec fn Cluster.has_arrived(self, id: Int, report: Report?, before: Cluster) -> Bool {
+  is_last = every other in 0..before.node_count() { other == id or before.is_waiting(other) }
+  if report is some(last_report) { return is_last and @has_ended_round(last_report, before) }
+  not is_last
+    and identical(self, Cluster { ..before, gate: @gate })
+    and every other in 0..@node_count() {
+      @is_waiting(other) == (other == id or before.is_waiting(other))
+    }
+}
+
+pub spec fn Cluster.has_ended_round(self, report: Report, before: Cluster) -> Bool {
+  @memories.size == before.memories.size
+    and @homes.layout == before.homes.layout
+    and @last_conflicts == report.conflicts
+    and @has_released_everyone()
+    and if before.is_coherent() {
+      @is_coherent()
+        and exchange.is_the_barrier(report, @homes, before.memories, before.homes)
+        and @has_lost_no_write(before)
+        and before.clashes_are(report.conflicts)
+        and @has_moved_homes_fairly(before)
+    }
+}
+
+// The next three are the spec's promises, worded only by what the nodes see. `is_the_barrier` is
+// the exact rule, so they'd catch a mistake in that.
+
+// A byte keeps its value if nobody changed it, and otherwise has one that somebody gave it. So if
+// only one node changed it, or all who did agree, it has theirs.
+pub spec fn Cluster.has_lost_no_write(self, before: Cluster) -> Bool {
+  every at: Int {
+    if any id in 0..@node_count() { before.has_changed(id, at) } {
+      any id in 0..@node_count() {
+        before.has_changed(id, at) and before.sees(id, at) == @published(at)
+      }
+    } else {
+      @published(at) == before.published(at)
+    }
+  }
+}
+
+// A byte is reported exactly if two nodes changed it to different values.
+pub spec fn Cluster.clashes_are(self, conflicts: [Conflict]) -> Bool {
+  (every conflict in conflicts { 0 <= conflict.address < @size() }) and every at: Int {
+    @has_clash(at) == any conflict in conflicts { conflict.address == at }
+  }
+}
+
+// A page only moves to a node that changed more of it than its home did, and no less than any
+// other.
+pub spec fn Cluster.has_moved_homes_fairly(self, before: Cluster) -> Bool {
+  every page in 0..before.homes.layout.page_count() {
+    was = before.homes.home_of(page) else -1
+    home = @homes.home_of(page) else -1
+    home == was
+      or (0 <= home < @node_count()
+        and before.changed_in(page, home) > before.changed_in(page, was)
+        and every id in 0..@node_count() {
+          before.changed_in(page, id) <= before.changed_in(page, home)
+        })
+  }
+}
+
+pub spec fn Cluster.has_clash(self, at: Int) -> Bool {
+  any a in 0..@node_count() {
+    any b in 0..@node_count() {
+      @has_changed(a, at) and @has_changed(b, at) and @sees(a, at) != @sees(b, at)
+    }
+  }
+}
+
+// The number of bytes of a page that a node has changed in this round.
+pub spec fn Cluster.changed_in(self, page: Int, id: Int) -> Int {
+  start = @homes.layout.start_of(page)
+  range_list(0, @homes.layout.page_size()).count(offset => @has_changed(id, start + offset))
+}
+
+pub spec fn Cluster.has_changed(self, id: Int, address: Int) -> Bool {
+  0 <= id < @node_count() and @sees(id, address) != @published(address)
+}
+
+// Every node can run again, and sees what the barrier published.
+pub spec fn Cluster.has_released_everyone(self) -> Bool {
+  every id in 0..@node_count() {
+    @can_run(id) and every at: Int { @sees(id, at) == @published(at) }
+  }
+}
+
+// The byte that a node sees at an address.
+pub spec fn Cluster.sees(self, id: Int, address: Int) -> u8 {
+  memory = @memories.get(id) else return 0
+  byte_in(memory.drafts, @homes, address)
+}
+
+// A byte as it was at the last barrier.
+pub spec fn Cluster.published(self, address: Int) -> u8 { @homes.byte(address) }
+
+pub spec fn Cluster.is_waiting(self, id: Int) -> Bool { @gate.is_waiting.get(id) == true }
+
+pub spec fn Cluster.can_run(self, id: Int) -> Bool { @gate.is_waiting.get(id) == false }
+
+pub spec fn Cluster.is_coherent(self) -> Bool { are_coherent(@memories, @homes) }
