@@ -88,7 +88,12 @@ pub fn Cluster.home_of(self, address: Int) -> Int fails OutOfRange {
 // then wait, and the call fails as the lowest-numbered such node did. Calling it again runs only
 // the nodes that haven't arrived.
 pub fn Cluster.run_round<E>(edit self, work: pure fn(edit Node) fails E) -> Report fails E {
-  claim if succeeds { @has_released_everyone() }
+  // It's as if each node had run alone, and then they had met.
+  claim if succeeds {
+    any met: Cluster {
+      met.has_run_each_alone(work, old self) and @has_ended_round(result, met)
+    }
+  }
 
   // If it fails, there's been no barrier, and the nodes that were waiting haven't run.
   claim if fails {
@@ -101,12 +106,23 @@ pub fn Cluster.run_round<E>(edit self, work: pure fn(edit Node) fails E) -> Repo
   var failures = List<E?>.filled_by(@memories.size, _ => none)
   edit memories = @memories[..]
   parallel.each_index(memories.size, id => {
+    invariant every other in 0..memories.size {
+      if other >= id or @gate.is_waiting[other] {
+        identical(memories[other], (old @memories)[other]) and failures[other] is none
+      } else {
+        failures[other] is not none
+          or ((old self).after_running(other, work) is some(alone)
+            and identical(some(memories[other]), alone.memories.get(other)))
+      }
+    }
+
     if @gate.is_waiting[id] { return }
     node.run(id, @homes, @last_conflicts, edit memories[id], work) catch failure {
       failures[id] = failure
     }
   })
 
+  prove if every failure in failures { failure is none } { @has_run_each_alone(work, old self) }
   has_finished = failures.map(failure => failure is none)
   if @bring_all_to_barrier(has_finished) is some(report) { return report }
 

@@ -84,6 +84,32 @@ pub spec fn Cluster.has_changed(self, id: Int, address: Int) -> Bool {
   0 <= id < @node_count() and @sees(id, address) != @published(address)
 }
 
+// Whether each node that wasn't waiting is as it would be if it had been the only one to run.
+pub spec fn Cluster.has_run_each_alone<E>(
+  self,
+  work: pure fn(edit Node) fails E,
+  before: Cluster,
+) -> Bool {
+  identical(self, Cluster { ..before, memories: @memories }) and every id in 0..@node_count() {
+    if before.is_waiting(id) {
+      @has_same_node(id, before)
+    } else {
+      before.after_running(id, work) is some(alone) and @has_same_node(id, alone)
+    }
+  }
+}
+
+// Returns a copy on which one node has run, or none if that failed. Only claims call this.
+internal fn Cluster.after_running<E>(self, id: Int, work: pure fn(edit Node) fails E) -> Cluster? {
+  var alone = copy self
+  alone.run_on(id, work) catch _ { return none }
+  alone
+}
+
+pub spec fn Cluster.has_same_node(self, id: Int, other: Cluster) -> Bool {
+  identical(@memories.get(id), other.memories.get(id)) and identical(@homes, other.homes)
+}
+
 // Every node can run again, and sees what the barrier published.
 pub spec fn Cluster.has_released_everyone(self) -> Bool {
   every id in 0..@node_count() {

@@ -1,0 +1,199 @@
+// Claims about the package's calls as a program makes them. Users can't import this file.
+//
+// The barrier's claims are about a coherent cluster. These show that a new one stays so, and follow
+// a write from the call that makes it to the read that finds it.
+
+import ./dsm { Cluster, Node, Report }
+
+// Each call that a node's work can make.
+pub type Call =
+  | read_bytes(Int, Int)
+  | read_into(Int, Size)
+  | read_u32(Int)
+  | read_u64(Int)
+  | read_f32(Int)
+  | read_f64(Int)
+  | read_f64s(Int, Size)
+  | write_bytes(Int, List<u8>)
+  | write_u32(Int, u32)
+  | write_u64(Int, u64)
+  | write_f32(Int, F32)
+  | write_f64(Int, F64)
+  | write_f64s(Int, List<F64>)
+
+// A round has a list of calls for each node.
+pub type Step = run_on(Int, List<Call>) | arrive(Int) | run_round(List<List<Call>>)
+
+// No node ever holds a stale copy, whatever the steps are and whichever of them fail.
+pub fn after_any_steps(node_count: Int, size: Int, page_size: Int, steps: [Step]) -> Cluster {
+  claim if succeeds { result.is_coherent() }
+
+  var cluster = Cluster.new(node_count, size, page_size)
+  for step in steps {
+    invariant cluster.is_coherent()
+
+    take_step(edit cluster, step) catch _ {}
+  }
+
+  cluster
+}
+
+fn take_step(edit cluster: Cluster, step: Step) {
+  claim if (old cluster).is_coherent() { cluster.is_coherent() }
+
+  match step {
+    :run_on(id, calls) => cluster.run_on(id, (edit node) => make_calls(edit node, calls))
+    :arrive(id) => _ = cluster.arrive(id)
+    :run_round(calls) => _ = cluster.run_round((edit node) => make_calls(edit node, calls[node.id]))
+  }
+}
+
+fn make_calls(edit node: Node, calls: [Call]) {
+  claim if (old node).is_coherent() { node.is_coherent() }
+
+  for call in calls {
+    invariant if (old node).is_coherent() { node.is_coherent() }
+
+    match call {
+      :read_bytes(address, size) => _ = node.read_bytes(address, size)
+      :read_into(address, size) => {
+        var out = List.filled(size, u8(0))
+        node.read_into(address, edit out)
+      }
+      :read_u32(address) => _ = node.read_u32(address)
+      :read_u64(address) => _ = node.read_u64(address)
+      :read_f32(address) => _ = node.read_f32(address)
+      :read_f64(address) => _ = node.read_f64(address)
+      :read_f64s(address, count) => {
+        var out = List.filled(count, 0.0)
+        node.read_f64s(address, edit out)
+      }
+      :write_bytes(address, bytes) => node.write_bytes(address, bytes)
+      :write_u32(address, value) => node.write_u32(address, value)
+      :write_u64(address, value) => node.write_u64(address, value)
+      :write_f32(address, value) => node.write_f32(address, value)
+      :write_f64(address, value) => node.write_f64(address, value)
+      :write_f64s(address, values) => node.write_f64s(address, values)
+    }
+  }
+}
+
+pub data Write { address: Int, bytes: List<u8> }
+
+// What some writes leave at an address that held `was`.
+spec fn left_by(writes: [Write], at: Int, was: u8) -> u8 {
+  last = writes.last() else return was
+  last.bytes.get(at - last.address) else left_by(writes[..writes.size - 1], at, was)
+}
+
+fn make_writes(edit node: Node, writes: [Write]) {
+  claim if (old node).is_coherent() { node.is_coherent() }
+  claim if succeeds and (old node).is_coherent() {
+    every at: Int { node.sees(at) == left_by(writes, at, (old node).sees(at)) }
+  }
+
+  for done, write in writes {
+    invariant if (old node).is_coherent() {
+      node.is_coherent() and every at: Int {
+        node.sees(at) == left_by(writes[..done], at, (old node).sees(at))
+      }
+    }
+
+    node.write_bytes(write.address, write.bytes)
+  }
+}
+
+// Until the barrier, a node sees its own writes and no other node does.
+pub fn write_on(edit cluster: Cluster, id: Int, writes: [Write]) {
+  proved require cluster.is_coherent()
+  claim if succeeds {
+    every at: Int {
+      cluster.sees(id, at) == left_by(writes, at, (old cluster).sees(id, at))
+    }
+  }
+
+  claim every other: Int {
+    other == id or every at: Int { cluster.sees(other, at) == (old cluster).sees(other, at) }
+  }
+
+  cluster.run_on(id, (edit node) => make_writes(edit node, writes))
+}
+
+// A read returns what the node sees.
+pub fn read_on(edit cluster: Cluster, id: Int, address: Int, size: Int) -> List<u8> {
+  proved require cluster.is_coherent()
+  claim succeeds
+    == ((old cluster).can_run(id) and size >= 0 and 0 <= address <= (old cluster).size() - size)
+  claim if succeeds {
+    result.size == size and every i, byte in result { byte == (old cluster).sees(id, address + i) }
+  }
+
+  cluster.run_on(id, (edit node) => node.read_bytes(address, size))
+}
+
+// All of the nodes make their writes at once, in a round of their own.
+pub fn write_in_a_round(edit cluster: Cluster, writes: [List<Write>]) -> Report {
+  proved require cluster.is_coherent() and cluster.has_released_everyone()
+  proved require writes.size == cluster.node_count()
+
+  // If one node changes a byte and no other does, every node sees that afterward.
+  claim if succeeds {
+    every writer, own in writes {
+      every at: Int {
+        was = (old cluster).published(at)
+        if every other, theirs in writes { other == writer or left_by(theirs, at, was) == was } {
+          every reader in 0..writes.size { cluster.sees(reader, at) == left_by(own, at, was) }
+        }
+      }
+    }
+  }
+
+  // A byte is reported exactly if two nodes changed it to different values.
+  claim if succeeds {
+    every at: Int {
+      was = (old cluster).published(at)
+      (any conflict in result.conflicts { conflict.address == at }) == any a in writes {
+        any b in writes {
+          left_by(a, at, was) != was
+            and left_by(b, at, was) != was
+            and left_by(a, at, was) != left_by(b, at, was)
+        }
+      }
+    }
+  }
+
+  report = cluster.run_round((edit node) => make_writes(edit node, writes[node.id]))
+  prove any met: Cluster {
+    cluster.has_ended_round(report, met)
+      and met.node_count() == writes.size
+      and every id in 0..writes.size {
+        after_writing(old cluster, id, writes) is some(alone) and met.has_same_node(id, alone)
+      }
+  }
+
+  prove any met: Cluster {
+    cluster.has_ended_round(report, met)
+      and met.node_count() == writes.size
+      and met.is_coherent()
+      and every id, own in writes {
+        every at: Int {
+          met.published(at) == (old cluster).published(at)
+            and met.sees(id, at) == left_by(own, at, met.published(at))
+        }
+      }
+  }
+
+  report
+}
+
+// A step can't have a closure that edits, so it calls this.
+fn after_writing(cluster: Cluster, id: Int, writes: [List<Write>]) -> Cluster? {
+  claim if result is some(alone) and cluster.is_coherent() {
+    alone.is_coherent() and every at: Int {
+      alone.published(at) == cluster.published(at)
+        and alone.sees(id, at) == left_by(writes[id], at, cluster.sees(id, at))
+    }
+  }
+
+  cluster.after_running(id, (edit node) => make_writes(edit node, writes[node.id]))
+}
