@@ -95,6 +95,10 @@ pub fn Cluster.run_round<E>(edit self, work: pure fn(edit Node) fails E) -> Repo
     }
   }
 
+  claim succeeds == every id in 0..(old self).node_count() {
+    (old self).is_waiting(id) or (old self).after_running(id, work) is not none
+  }
+
   // If it fails, there's been no barrier, and the nodes that were waiting haven't run.
   claim if fails {
     identical(self, Cluster { ..old self, memories: @memories, gate: @gate })
@@ -110,9 +114,11 @@ pub fn Cluster.run_round<E>(edit self, work: pure fn(edit Node) fails E) -> Repo
       if other >= id or @gate.is_waiting[other] {
         identical(memories[other], (old @memories)[other]) and failures[other] is none
       } else {
-        failures[other] is not none
-          or ((old self).after_running(other, work) is some(alone)
-            and identical(some(memories[other]), alone.memories.get(other)))
+        if (old self).after_running(other, work) is some(alone) {
+          failures[other] is none and identical(some(memories[other]), alone.memories.get(other))
+        } else {
+          failures[other] is not none
+        }
       }
     }
 

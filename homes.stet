@@ -17,6 +17,9 @@ pub fn Homes.new(layout: Layout, node_count: Int) -> Homes {
   require node_count > 0
 
   claim result.layout == layout and every address: Int { result.byte(address) == 0 }
+  claim every page in 0..layout.page_count() {
+    result.home_of(page) is some(home) and 0 <= home < node_count
+  }
 
   page_count = layout.page_count()
   entries =

@@ -209,6 +209,8 @@ pub spec fn Node.differs_only_in(self, address: Int, size: Int, before: Node) ->
   }
 }
 
+pub spec fn Node.memory_size(self) -> Int { @homes.layout.size }
+
 pub spec fn Node.is_coherent(self) -> Bool { @memory.is_coherent(@homes) }
 
 // The page that a node with these drafts sees: its draft, or else the page as it was at the last

@@ -86,13 +86,19 @@ spec fn left_by(writes: [Write], at: Int, was: u8) -> u8 {
   last.bytes.get(at - last.address) else left_by(writes[..writes.size - 1], at, was)
 }
 
+spec fn are_in_range(writes: [Write], size: Int) -> Bool {
+  every write in writes { 0 <= write.address <= size - write.bytes.size }
+}
+
 fn make_writes(edit node: Node, writes: [Write]) {
+  claim succeeds == are_in_range(writes, (old node).memory_size())
   claim if (old node).is_coherent() { node.is_coherent() }
   claim if succeeds and (old node).is_coherent() {
     every at: Int { node.sees(at) == left_by(writes, at, (old node).sees(at)) }
   }
 
   for done, write in writes {
+    invariant are_in_range(writes[..done], (old node).memory_size())
     invariant if (old node).is_coherent() {
       node.is_coherent() and every at: Int {
         node.sees(at) == left_by(writes[..done], at, (old node).sees(at))
@@ -106,6 +112,7 @@ fn make_writes(edit node: Node, writes: [Write]) {
 // Until the barrier, a node sees its own writes and no other node does.
 pub fn write_on(edit cluster: Cluster, id: Int, writes: [Write]) {
   proved require cluster.is_coherent()
+  claim succeeds == ((old cluster).can_run(id) and are_in_range(writes, (old cluster).size()))
   claim if succeeds {
     every at: Int {
       cluster.sees(id, at) == left_by(writes, at, (old cluster).sees(id, at))
