@@ -39,7 +39,6 @@ pub simd fn Diff.between(twin: [u8], page: [u8]) -> Diff {
 
   var blocks = List<Block>(), count = 0
   for index in 0..page.size / block_size {
-    invariant are_in_order(blocks)
     invariant count == value_count(blocks)
     invariant count == range_list(0, index * block_size).count(at => twin.get(at) != page.get(at))
     invariant every block in blocks {
@@ -60,16 +59,15 @@ pub simd fn Diff.between(twin: [u8], page: [u8]) -> Diff {
   var values = List.filled(count, u8(0)), at = 0
   for done, block in blocks {
     invariant values.size == count and at == value_count(blocks[..done])
+
+    // Each block's values follow those of the blocks before it.
     invariant every i in 0..done {
       has_values(values, value_count(blocks[..i]), blocks[i], page)
     }
 
     proof values_are_in_order(blocks, done)
-    proof values_have_room(block.mask)
-    spec before = values
     end = at + block.mask.count_ones()
     pack(page.chunk(block.index, block_size), block.mask, edit values[at..end])
-    prove has_values(values, at, block, page)
     prove every i in 0..done {
       has_values(values, value_count(blocks[..i]), blocks[i], page)
     } by {
@@ -97,14 +95,9 @@ pub simd fn Diff.apply(self, edit page: [u8]) {
 
     proof changes_in_block(self, done)
     prove block == @blocks[done]
-    spec before = page
     spec start = block.index * block_size
     unpack(values, block.mask, edit page.chunk(block.index, block_size))
     prove every at in start..start + block_size { page[at] == (@change_at(at) else (old page)[at]) }
-    prove every at in 0..page.size { start <= at < start + block_size or page[at] == before[at] }
-    prove every at in start + block_size..page.size {
-      if @is_before(at, done + 1) { @change_at(at) is none }
-    }
 
     spec done += 1
   })

@@ -64,7 +64,6 @@ pub fn exchange(edit homes: Homes, edit memories: [Memory]) -> Report {
   report = publish(outcomes, edit homes, edit memories)
   spec published = memories
   memories.parallel_each((_id, edit memory) => {
-    invariant every later in _id..memories.size { identical(memories[later], published[later]) }
     invariant every earlier in 0.._id {
       memories[earlier].has_started_round(published[earlier], changed)
     }
@@ -99,8 +98,6 @@ fn publish(take outcomes: List<Outcome>, edit homes: Homes, edit memories: [Memo
   report.traffic.fetched_pages = memories.sum(memory => memory.faults)
   report.traffic.fetched_bytes = report.traffic.fetched_pages * homes.layout.page_size()
   for done, outcome in take outcomes {
-    invariant homes.layout == old homes.layout
-    invariant every id, memory in memories { identical(memory.copies, (old memories)[id].copies) }
     invariant every id, memory in memories {
       every later in all[done..] {
         memory.drafts.get(later.page) == (old memories)[id].drafts.get(later.page)
@@ -109,10 +106,11 @@ fn publish(take outcomes: List<Outcome>, edit homes: Homes, edit memories: [Memo
 
     invariant have_their_pages(all[..done], homes, old memories, old homes)
     invariant have_their_moves(all[..done], report.moves, old homes)
+
+    // The pages are in order, so their conflicts only have to be joined.
     invariant report.conflicts == all[..done].flat_map(outcome => outcome.conflicts)
 
     Outcome { page, home, merged, conflicts, diffs, diff_bytes } = take outcome
-    prove homes.home_of(page) == (old homes).home_of(page)
     if home != homes.home(page) {
       report.moves.push(Move { page, from: homes.home(page), to: home })
     }
@@ -121,7 +119,6 @@ fn publish(take outcomes: List<Outcome>, edit homes: Homes, edit memories: [Memo
     report.traffic.diffs += diffs
     report.traffic.diff_bytes += diff_bytes
     bytes = take merged else memories[home].drafts.bytes(page).take()
-    prove bytes == all[done].bytes(old memories)
     homes.publish(page, home, bytes)
   }
 

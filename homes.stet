@@ -91,19 +91,13 @@ pub fn next_home(home: Int, tallies: [Tally]) -> Int {
       and every earlier in tallies[..first] { earlier.changed < winner.changed }
   }
 
-  spec var best_at = 0
   var best = Tally { node: home, changed: 0 }
   for at, tally in tallies {
     invariant is_most(best, tallies[..at])
     invariant if best.changed == 0 { best.node == home } else { tallies[..at].has(best) }
-    invariant best.node == home
-      or (0 <= best_at < at
-        and tallies[best_at] == best
-        and every earlier in tallies[..best_at] { earlier.changed < best.changed })
 
     if tally.changed > best.changed or (tally.changed == best.changed and tally.node == home) {
       best = tally
-      spec best_at = at
     }
   }
 

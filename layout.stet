@@ -55,7 +55,7 @@ pub fn Layout.page_count(self) -> Int { @size.ceil_div(@page_size()) }
 
 // Returns the page that an address is in, and its offset there.
 pub inline fn Layout.locate(self, address: Size) -> (Size, Size) {
-  claim result.0 == @page_of(address) and result.1 == @offset_of(address) by { cases @page_bits }
+  claim result.0 == @page_of(address) and result.1 == @offset_of(address)
 
   (address >> @page_bits, address & (@page_size() - 1))
 }
@@ -108,13 +108,9 @@ pub proof fn page_is_a_run(layout: Layout, page: Int) {
   spec start = layout.start_of(page)
   claim every at: Int {
     (layout.page_of(at) == page) == (start <= at < start + layout.page_size())
-  } by {
-    cases layout.page_bits
   }
 
   claim every at in start..start + layout.page_size() {
     layout.page_of(at) == page and layout.offset_of(at) == at - start
-  } by {
-    cases layout.page_bits
   }
 }

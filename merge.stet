@@ -64,8 +64,6 @@ pub fn merge(edit page: [u8], start: Int, home: Int, writers: [Writer]) -> List<
     } else {
       any change in changes { change.value == page[at] }
     }
-  } by {
-    changes_are_listed(writers, at)
   }
 
   if not overlap(page.size, writers) {
@@ -129,11 +127,6 @@ fn overlap(page_size: Size, writers: [Writer]) -> Bool {
       proof bits_of_both(changed[block.index], block.mask)
       changed[block.index] |= block.mask
     }
-
-    proof diff.changes_are_in_blocks(writer.diff)
-    prove every at in 0..page_size {
-      writer.diff.change_at(at) is none or is_in(writer.diff.blocks, at)
-    }
   }
 
   false
@@ -149,7 +142,7 @@ simd fn disputed(merged: [u8], writers: [Writer]) -> List<u64> {
 
   var found = List.filled(merged.size / block_size, u64(0)), scratch = copy merged
   for done, writer in writers {
-    invariant scratch.size == merged.size and found.size == merged.size / block_size
+    // The bytes found so far are those that an earlier writer's diff would alter.
     invariant every at in 0..merged.size {
       is_marked(found, at) == would_alter(writers[..done], at, merged[at])
     }
@@ -160,7 +153,6 @@ simd fn disputed(merged: [u8], writers: [Writer]) -> List<u64> {
     writer.diff.apply(edit scratch)
     spec before = found
     for blocks_done, block in writer.diff.blocks {
-      invariant found.size == before.size
       invariant every at in 0..merged.size {
         is_marked(found, at)
           == (is_marked(before, at)
@@ -169,15 +161,10 @@ simd fn disputed(merged: [u8], writers: [Writer]) -> List<u64> {
       }
 
       altered = diff.differences(merged, scratch, block.index)
-      proof bits_of_both(found[block.index], altered)
       found[block.index] |= altered
     }
 
     proof diff.changes_are_in_blocks(writer.diff)
-    prove every at in 0..merged.size {
-      is_marked(found, at)
-        == (is_marked(before, at) or (writer.diff.change_at(at) else merged[at]) != merged[at])
-    }
   }
 
   found

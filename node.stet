@@ -182,14 +182,7 @@ pub fn Memory.start_round(edit self, changed_pages: [Int]) {
   claim @has_started_round(old self, changed_pages)
 
   @drafts.clear()
-  for done, page in changed_pages {
-    invariant every other: Int {
-      @copies.get(other)
-        == if changed_pages[..done].has(other) { none } else { (old @copies).get(other) }
-    }
-
-    @copies.remove(page)
-  }
+  for page in changed_pages { @copies.remove(page) }
 
   @faults = 0
 }

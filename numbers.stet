@@ -40,7 +40,6 @@ pub inline fn Node.write_u32(edit self, address: Int, value: u32) fails OutOfRan
     proof if (old self).is_coherent() { wrote_in_page(old self, self, address, 4) }
     proof rest_of_page(self, address)
   } else {
-    proof if (old self).is_coherent() { wrote_in_page(old self, self, address, 0) }
     @write_bytes(address, value.le_bytes())
   }
 }
@@ -60,7 +59,6 @@ pub inline fn Node.write_u64(edit self, address: Int, value: u64) fails OutOfRan
     proof if (old self).is_coherent() { wrote_in_page(old self, self, address, 8) }
     proof rest_of_page(self, address)
   } else {
-    proof if (old self).is_coherent() { wrote_in_page(old self, self, address, 0) }
     @write_bytes(address, value.le_bytes())
   }
 }
@@ -177,12 +175,6 @@ pub simd fn Node.write_f64s(edit self, address: Int, values: [F64]) fails OutOfR
     if count == 0 { @write_f64(address + 8 * done, values[done]) }  // It's across two pages.
     prove if before.is_coherent() {
       @differs_only_in(address + 8 * done, 8 * max(count, 1), before)
-    }
-
-    prove if before.is_coherent() {
-      every i in 0..done {
-        @sees_u64(address + 8 * i) == before.sees_u64(address + 8 * i)
-      }
     }
 
     done += max(count, 1)

@@ -47,14 +47,7 @@ pub fn PageTable.remove(edit self, page: Int) {
 pub fn PageTable.clear(edit self) {
   claim @page_count() == (old self).page_count() and every page: Int { @get(page) is none }
 
-  for done, frame in @frames {
-    invariant @slots.size == old @slots.size
-    invariant every page, slot in @slots {
-      slot == 0 or (slot > done and slot == (old @slots)[page])
-    }
-
-    @slots[frame.page] = 0
-  }
+  for frame in @frames { @slots[frame.page] = 0 }
 
   @frames.clear()
 }

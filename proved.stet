@@ -30,8 +30,6 @@ pub fn after_any_steps(node_count: Int, size: Int, page_size: Int, steps: [Step]
 
   var cluster = Cluster.new(node_count, size, page_size)
   for step in steps {
-    invariant cluster.is_coherent()
-
     take_step(edit cluster, step) catch _ {}
   }
 
@@ -52,8 +50,6 @@ fn make_calls(edit node: Node, calls: [Call]) {
   claim if (old node).is_coherent() { node.is_coherent() }
 
   for call in calls {
-    invariant if (old node).is_coherent() { node.is_coherent() }
-
     match call {
       :read_bytes(address, size) => _ = node.read_bytes(address, size)
       :read_into(address, size) => {
@@ -97,16 +93,7 @@ fn make_writes(edit node: Node, writes: [Write]) {
     every at: Int { node.sees(at) == left_by(writes, at, (old node).sees(at)) }
   }
 
-  for done, write in writes {
-    invariant are_in_range(writes[..done], (old node).memory_size())
-    invariant if (old node).is_coherent() {
-      node.is_coherent() and every at: Int {
-        node.sees(at) == left_by(writes[..done], at, (old node).sees(at))
-      }
-    }
-
-    node.write_bytes(write.address, write.bytes)
-  }
+  for write in writes { node.write_bytes(write.address, write.bytes) }
 }
 
 // Until the barrier, a node sees its own writes and no other node does.

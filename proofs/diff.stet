@@ -117,7 +117,6 @@ pub proof fn changes_in_block(diff: Diff, position: Int) {
     }
   }
 
-  values_are_in_order(diff.blocks, position)
   values_have_room(block.mask)
 }
 
@@ -134,21 +133,10 @@ proof fn is_between(diff: Diff, twin: [u8], page: [u8]) {
 
   claim every at in 0..page.size {
     diff.change_at(at) == if page[at] != twin[at] { some(page[at]) } else { none }
-  } by {
-    if diff.blocks.find_where(block => block.index == at / block_size) is some(position) {
-      changes_in_block(diff, position)
-    }
   }
 }
 
 pub proof fn count_is_zero_if_equal(twin: [u8], page: [u8]) {
   require twin.size == page.size
   claim (changed_count(twin, page) == 0) == (twin == page)
-
-  count_range(range_list(0, page.size), at => twin.get(at) != page.get(at))
-  if changed_count(twin, page) == 0 {
-    prove every at in 0..page.size { twin[at] == page[at] } by {
-      prove range_list(0, page.size)[at] == at
-    }
-  }
 }

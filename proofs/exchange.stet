@@ -174,10 +174,7 @@ proof fn joined_notices(lists: [List<Notice>]) {
     }
   }
 
-  if lists.size > 0 {
-    joined_notices(lists[..lists.size - 1])
-    prove notices == lists[..lists.size - 1].flat_map(list => list) + lists[lists.size - 1]
-  }
+  if lists.size > 0 { joined_notices(lists[..lists.size - 1]) }
 }
 
 // `changes_to` has each node that changed the byte once, in order.
@@ -198,7 +195,6 @@ pub proof fn changes_are_listed(memories: [Memory], homes: Homes, address: Int) 
       or any change in changes { change.node == node }
   }
 
-  unfold changes_to(memories, homes, address) 1
   if memories.size > 0 {
     changes_are_listed(memories[..memories.size - 1], homes, address)
   }
@@ -215,7 +211,6 @@ proof fn changed_by_counts(page: Int, memories: [Memory], homes: Homes) {
   claim every node, memory in memories {
     (changed_by(node, page, memories, homes) > 0) == has_changed(memory, homes, page)
   } by {
-    unfold changed_by(node, page, memories, homes) 1
     diff.count_is_zero_if_equal(homes.page(page), page_in(memory.drafts, homes, page))
   }
 }
@@ -231,7 +226,6 @@ proof fn one_writer_settles(only: Notice, memories: [Memory], homes: Homes) {
   start = homes.layout.start_of(only.page)
   draft = page_in(memories[only.node].drafts, homes, only.page)
   page_is_a_run(homes.layout, only.page)
-  changed_by_counts(only.page, memories, homes)
   prove every at in start..start + draft.size {
     changes = changes_to(memories, homes, at)
     draft[at - start] == settled(changes, homes.byte(at)) and not disagree(changes)
@@ -334,10 +328,6 @@ proof fn joined_conflicts(outcomes: [Outcome], memories: [Memory], homes: Homes)
       homes.layout.start_of(outcome.page) + homes.layout.page_size()
         <= homes.layout.start_of(last.page)
     }
-
-    prove every conflict in earlier.flat_map(outcome => outcome.conflicts) {
-      conflict.address < homes.layout.start_of(last.page)
-    }
   }
 }
 
@@ -375,17 +365,11 @@ proof fn outcomes_make_the_barrier(
     if disagree(changes_to(memories, was, at)) {
       any conflict in report.conflicts { conflict.address == at }
     }
-  } by {
-    page_is_a_run(was.layout, was.layout.page_of(at))
   }
-
-  prove reports_conflicts(report.conflicts, memories, was)
 
   prove every page in 0..was.layout.page_count() {
     now.home_of(page) is some(home) and is_next_home(home, page, memories, was)
   } by {
     changed_by_counts(page, memories, was)
   }
-
-  prove reports_moves(report.moves, now, was)
 }

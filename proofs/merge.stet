@@ -102,7 +102,6 @@ pub proof fn changes_are_listed(writers: [Writer], at: Int) {
     }
   }
 
-  unfold changes_to(writers, at) 1
   if writers.size > 0 { changes_are_listed(writers[..writers.size - 1], at) }
 }
 
@@ -142,8 +141,5 @@ proof fn run_lists_changes(
   claim listed == changes_to(writers, run[0].0 - start)
 
   at = run[0].0 - start
-  prove is_marked(marks, at)
-  prove every change in listed { was_made(change, writers, at) }
-  prove every pair in run { listed.has(pair.1) }
   only_list_of_changes(listed, writers, at)
 }

@@ -14,8 +14,6 @@ proof fn rest_of_page(node: Node, address: Int) {
   claim every at in address..address + layout.page_size() - offset {
     node.sees(at) == (page.get(offset + at - address) else 0)
   }
-
-  page_is_a_run(layout, layout.page_of(address))
 }
 
 // So are the eight-byte numbers that end in that page.
@@ -56,6 +54,4 @@ proof fn wrote_in_page(before: Node, after: Node, address: Int, count: Int) {
 
   claim after.differs_only_in(address, count, before)
   claim after.is_coherent()
-
-  page_is_a_run(homes.layout, page)
 }

@@ -23,8 +23,6 @@ proof fn barrier_keeps_promises(after: Cluster, report: Report, before: Cluster)
 
   prove every at: Int {
     before.has_clash(at) == merge.disagree(exchange.changes_to(before.memories, before.homes, at))
-  } by {
-    changes_are_seen(before, at)
   }
 
   prove every page in 0..before.homes.layout.page_count() {
@@ -71,8 +69,6 @@ proof fn counts_agree(cluster: Cluster, page: Int) {
         offset => cluster.has_changed(id, start + offset),
         at => twin.get(at) != draft.get(at),
       )
-    } else {
-      count_range(offsets, offset => cluster.has_changed(id, start + offset))
     }
   }
 }

@@ -38,14 +38,10 @@ pub proof fn one_run_for_each_key<T: Exact>(items: [T], key: fn(T) -> Int, rank:
 
   if items.size > 0 {
     end = runs[0].size
-    prove identical(runs, [items[..end]] + items[end..].chunks_by(key)) by {
-      unfold items.chunks_by(key) 1
-    }
+    prove identical(runs, [items[..end]] + items[end..].chunks_by(key))
 
-    prove every i in 0..end { key(items[i]) == key(items[0]) } by { unfold items.chunks_by(key) 1 }
-    prove every i in end..items.size { key(items[0]) < key(items[i]) } by {
-      unfold items.chunks_by(key) 1
-    }
+    prove every i in 0..end { key(items[i]) == key(items[0]) }
+    prove every i in end..items.size { key(items[0]) < key(items[i]) }
 
     one_run_for_each_key(items[end..], key, rank)
   }
