@@ -130,7 +130,8 @@ pub inline fn differences(page: [u8], other_page: [u8], index: Size) -> u64 {
 }
 
 inline fn pack(block: [u8], mask: u64, edit values: [u8]) {
-  proved require block.size == block_size and values.size == mask.count_ones()
+  require block.size == block_size, values.size == mask.count_ones()
+
   claim every k in 0..block_size {
     if has_bit(mask, k) { values.get(bits_below(mask, k)) == block[k] }
   }
@@ -164,7 +165,8 @@ inline fn pack(block: [u8], mask: u64, edit values: [u8]) {
 }
 
 inline fn unpack(values: [u8], mask: u64, edit block: [u8]) {
-  proved require block.size == block_size and values.size == mask.count_ones()
+  require block.size == block_size, values.size == mask.count_ones()
+
   claim every k in 0..block_size {
     if has_bit(mask, k) {
       values.get(bits_below(mask, k)) == block[k]

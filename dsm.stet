@@ -172,7 +172,8 @@ fn Cluster.check_can_run(self, id: Int) fails NodeError {
 
 // Brings each node that has finished to the barrier, unless it's there already.
 fn Cluster.bring_all_to_barrier(edit self, has_finished: [Bool]) -> Report? {
-  proved require has_finished.size == @memories.size
+  require has_finished.size == @memories.size
+
   claim (result is not none)
     == every id, finished in has_finished { finished or (old self).is_waiting(id) }
   claim if result is some(report) {

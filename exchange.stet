@@ -58,7 +58,7 @@ pub fn exchange(edit homes: Homes, edit memories: [Memory]) -> Report {
     are_coherent(memories, homes) and is_the_barrier(result, homes, old memories, old homes)
   }
 
-  var outcomes = settle_pages(memories, homes)
+  outcomes = settle_pages(memories, homes)
   spec settled_pages = outcomes
   changed = outcomes.map(outcome => outcome.page)
   report = publish(outcomes, edit homes, edit memories)
@@ -88,24 +88,29 @@ pub fn exchange(edit homes: Homes, edit memories: [Memory]) -> Report {
 
 // Gives each outcome's page its new bytes and home. It may take the bytes out of the home's draft.
 fn publish(take outcomes: List<Outcome>, edit homes: Homes, edit memories: [Memory]) -> Report {
-  proved require are_by_page(outcomes)
   claim homes.layout == old homes.layout
   claim every id, memory in memories { identical(memory.copies, (old memories)[id].copies) }
-  claim are_published(outcomes, result, homes, old memories, old homes)
+  claim if are_by_page(outcomes) {
+    are_published(outcomes, result, homes, old memories, old homes)
+  }
 
   spec all = outcomes
   var report = Report {}
   report.traffic.fetched_pages = memories.sum(memory => memory.faults)
   report.traffic.fetched_bytes = report.traffic.fetched_pages * homes.layout.page_size()
   for done, outcome in take outcomes {
-    invariant every id, memory in memories {
-      every later in all[done..] {
-        memory.drafts.get(later.page) == (old memories)[id].drafts.get(later.page)
-      }
+    invariant if are_by_page(all) {
+      have_their_pages(all[..done], homes, old memories, old homes)
+        and have_their_moves(all[..done], report.moves, old homes)
     }
 
-    invariant have_their_pages(all[..done], homes, old memories, old homes)
-    invariant have_their_moves(all[..done], report.moves, old homes)
+    invariant if are_by_page(all) {
+      every id, memory in memories {
+        every later in all[done..] {
+          memory.drafts.get(later.page) == (old memories)[id].drafts.get(later.page)
+        }
+      }
+    }
 
     // The pages are in order, so their conflicts only have to be joined.
     invariant report.conflicts == all[..done].flat_map(outcome => outcome.conflicts)
@@ -130,9 +135,9 @@ fn settle_pages(memories: [Memory], homes: Homes) -> List<Outcome> {
   claim are_by_page(result)
   claim if are_coherent(memories, homes) { settle_every_page(result, memories, homes) }
 
-  each_nodes = parallel.filled_by(memories.size, id => notices_from(id, memories[id], homes))
-  var notices = each_nodes.flatten()
-  proof joined_notices(each_nodes)
+  by_node = parallel.filled_by(memories.size, id => notices_from(id, memories[id], homes))
+  var notices = by_node.flatten()
+  proof joined_notices(by_node)
   prove if are_coherent(memories, homes) { are_all_notices(notices, memories, homes) }
 
   notices.sort_by_int(notice => notice.page)  // It's stable, so a page's writers stay in order.
@@ -153,7 +158,18 @@ fn settle_pages(memories: [Memory], homes: Homes) -> List<Outcome> {
     every same_page in pages { name_the_writers(same_page, memories, homes) }
   }
 
-  parallel.map(pages, same_page => settle(same_page, memories, homes))
+  outcomes = parallel.map(pages, same_page => settle(same_page, memories, homes))
+
+  // Each notice's page has an outcome, and so each changed page does.
+  prove every notice in notices {
+    any outcome in outcomes { outcome.page == notice.page }
+  }
+
+  prove if are_coherent(memories, homes) {
+    every outcome in outcomes { is_right(outcome, memories, homes) }
+  }
+
+  outcomes
 }
 
 fn notices_from(id: Int, memory: Memory, homes: Homes) -> List<Notice> {
@@ -191,11 +207,6 @@ fn notices_from(id: Int, memory: Memory, homes: Homes) -> List<Notice> {
 
 // The notices are all of those for one page.
 fn settle(notices: [Notice], memories: [Memory], homes: Homes) -> Outcome {
-  proved require notices.size > 0
-  proved require every j in 0..notices.size {
-    every i in 0..j { notices[i].node < notices[j].node }
-  }
-
   claim result.page == notices[0].page
   claim if are_coherent(memories, homes) and name_the_writers(notices, memories, homes) {
     is_right(result, memories, homes)
@@ -289,7 +300,7 @@ pub spec fn reports_moves(moves: [Move], now: Homes, was: Homes) -> Bool {
 }
 
 pub spec fn are_coherent(memories: [Memory], homes: Homes) -> Bool {
-  every memory in memories { memory.is_coherent(homes) }
+  memories.size <= Size.max_items() and every memory in memories { memory.is_coherent(homes) }
 }
 
 // The nodes that have changed a byte in this round and their values, in the order of the nodes.
@@ -298,12 +309,11 @@ pub spec fn changes_to(memories: [Memory], homes: Homes, address: Int) -> List<C
 
   last = memories.last() else return []
   earlier = changes_to(memories[..memories.size - 1], homes, address)
+
+  // A proof's lists can be longer than any real one.
+  node = Size.of(memories.size - 1) else return []
   value = byte_in(last.drafts, homes, address)
-  if value == homes.byte(address) {
-    earlier
-  } else {
-    earlier + [Change { node: memories.size - 1, value }]
-  }
+  if value == homes.byte(address) { earlier } else { earlier + [Change { node, value }] }
 }
 
 // How many bytes of a page a node has changed in this round.

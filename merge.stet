@@ -26,71 +26,84 @@ pub data Writer { node: Int, diff: Diff }
 // The writers are in the order of their numbers, and `start` is the page's address. Returns the
 // conflicts in the order of their addresses.
 pub fn merge(edit page: [u8], start: Int, home: Int, writers: [Writer]) -> List<Conflict> {
-  proved require are_in_order(writers)
-  proved require every writer in writers {
-    writer.node != home
-      or every at in 0..page.size { (writer.diff.change_at(at) else page[at]) == page[at] }
+  spec is_given = are_in_order(writers) and has_own_changes(old page, home, writers)
+
+  claim if is_given {
+    every at in 0..page.size { page[at] == settled(changes_to(writers, at), (old page)[at]) }
   }
 
-  claim every at in 0..page.size { page[at] == settled(changes_to(writers, at), (old page)[at]) }
-  claim are_by_address(result)
-  claim every conflict in result {
-    start <= conflict.address < start + page.size
-      and conflict.changes == changes_to(writers, conflict.address - start)
-      and disagree(conflict.changes)
+  claim if is_given { are_by_address(result) }
+  claim if is_given {
+    every conflict in result {
+      start <= conflict.address < start + page.size
+        and conflict.changes == changes_to(writers, conflict.address - start)
+        and disagree(conflict.changes)
+    }
   }
 
-  claim every at in 0..page.size {
-    if disagree(changes_to(writers, at)) {
-      any conflict in result { conflict.address == start + at }
+  claim if is_given {
+    every at in 0..page.size {
+      if disagree(changes_to(writers, at)) {
+        any conflict in result { conflict.address == start + at }
+      }
     }
   }
 
   for done, writer in writers {
-    invariant every at in 0..page.size {
-      (any by in writers { by.diff.change_at(at) == page[at] })
-        or (page[at] == (old page)[at] and every i, by in writers {
-          by.diff.change_at(at) is none or (i >= done and by.node != home)
-        })
+    invariant if is_given {
+      every at in 0..page.size {
+        (any by in writers { by.diff.change_at(at) == page[at] })
+          or (page[at] == (old page)[at] and every i, by in writers {
+            by.diff.change_at(at) is none or (i >= done and by.node != home)
+          })
+      }
     }
 
     if writer.node != home { writer.diff.apply(edit page) }
   }
 
-  prove every at in 0..page.size {
-    changes = changes_to(writers, at)
-    if changes.is_empty() {
-      page[at] == (old page)[at]
-    } else {
-      any change in changes { change.value == page[at] }
+  proof if is_given {
+    prove every at in 0..page.size {
+      changes = changes_to(writers, at)
+      if changes.is_empty() {
+        page[at] == (old page)[at]
+      } else {
+        any change in changes { change.value == page[at] }
+      }
     }
   }
 
   if not overlap(page.size, writers) {
-    prove every at in 0..page.size { not disagree(changes_to(writers, at)) } by {
-      changes_are_listed(writers, at)
+    proof if is_given {
+      prove every at in 0..page.size { not disagree(changes_to(writers, at)) } by {
+        changes_are_listed(writers, at)
+      }
     }
 
     return []
   }
 
   disputed_bytes = disputed(page, writers)
-  prove every at in 0..page.size {
-    is_marked(disputed_bytes, at) == disagree(changes_to(writers, at))
-  } by {
-    changes_are_listed(writers, at)
+  proof if is_given {
+    prove every at in 0..page.size {
+      is_marked(disputed_bytes, at) == disagree(changes_to(writers, at))
+    } by {
+      changes_are_listed(writers, at)
+    }
   }
 
   conflicts = conflicts_in(disputed_bytes, start, writers)
   spec merged = page
   for done, conflict in conflicts {
-    invariant every at in 0..page.size {
-      page[at]
-        == if any fixed in conflicts[..done] { fixed.address == start + at } {
-          settled(changes_to(writers, at), (old page)[at])
-        } else {
-          merged[at]
-        }
+    invariant if is_given {
+      every at in 0..page.size {
+        page[at]
+          == if any fixed in conflicts[..done] { fixed.address == start + at } {
+            settled(changes_to(writers, at), (old page)[at])
+          } else {
+            merged[at]
+          }
+      }
     }
 
     page[conflict.address - start] = conflict.changes[0].value
@@ -171,53 +184,61 @@ simd fn disputed(merged: [u8], writers: [Writer]) -> List<u64> {
 }
 
 fn conflicts_in(disputed_bytes: [u64], start: Int, writers: [Writer]) -> List<Conflict> {
-  proved require are_in_order(writers)
-  claim are_by_address(result)
-  claim every conflict in result {
-    is_marked(disputed_bytes, conflict.address - start)
-      and conflict.changes == changes_to(writers, conflict.address - start)
+  claim if are_in_order(writers) { are_by_address(result) }
+  claim if are_in_order(writers) {
+    every conflict in result {
+      is_marked(disputed_bytes, conflict.address - start)
+        and conflict.changes == changes_to(writers, conflict.address - start)
+    }
   }
 
-  claim every at in 0..disputed_bytes.size * block_size {
-    if is_marked(disputed_bytes, at) and not changes_to(writers, at).is_empty() {
-      any conflict in result { conflict.address == start + at }
+  claim if are_in_order(writers) {
+    every at in 0..disputed_bytes.size * block_size {
+      if is_marked(disputed_bytes, at) and not changes_to(writers, at).is_empty() {
+        any conflict in result { conflict.address == start + at }
+      }
     }
   }
 
   var changes = List<(Int, Change)>()
   for done, writer in writers {
-    invariant runs.are_ranked(changes, pair => pair.1.node, pair => pair.0)
+    invariant if are_in_order(writers) {
+      runs.are_ranked(changes, pair => pair.1.node, pair => pair.0)
+    }
+
     invariant lists_marked(changes, disputed_bytes, start, writers[..done])
 
     changes.append(marked_changes(writer, disputed_bytes, start))
   }
 
   changes.sort_by_int(((address, _)) => address)  // It's stable, so the nodes stay in order.
-  prove runs.are_ranked(changes, pair => pair.0, pair => pair.1.node)
-  prove lists_marked(changes, disputed_bytes, start, writers)
-  proof runs.one_run_for_each_key(changes, pair => pair.0, pair => pair.1.node)
   same_bytes = changes.chunks_by(((address, _)) => address)
-  prove every pair in changes {
-    any same_byte in same_bytes { same_byte[0].0 == pair.0 and same_byte.has(pair) }
-  }
-
-  prove every same_byte in same_bytes {
-    every pair in changes { pair.0 != same_byte[0].0 or same_byte.has(pair) }
-  }
-
-  prove every same_byte in same_bytes {
-    same_byte.map(pair => pair.1) == changes_to(writers, same_byte[0].0 - start)
-  } by {
-    run_lists_changes(same_byte, changes, disputed_bytes, start, writers)
-  }
-
-  prove every at in 0..disputed_bytes.size * block_size {
-    if is_marked(disputed_bytes, at) and not changes_to(writers, at).is_empty() {
-      any same_byte in same_bytes { same_byte[0].0 == start + at }
+  proof if are_in_order(writers) {
+    prove runs.are_ranked(changes, pair => pair.0, pair => pair.1.node)
+    prove lists_marked(changes, disputed_bytes, start, writers)
+    runs.one_run_for_each_key(changes, pair => pair.0, pair => pair.1.node)
+    prove every pair in changes {
+      any same_byte in same_bytes { same_byte[0].0 == pair.0 and same_byte.has(pair) }
     }
-  } by {
-    changes_are_listed(writers, at)
-    prove changes_to(writers, at).is_empty() or was_made(changes_to(writers, at)[0], writers, at)
+
+    prove every same_byte in same_bytes {
+      every pair in changes { pair.0 != same_byte[0].0 or same_byte.has(pair) }
+    }
+
+    prove every same_byte in same_bytes {
+      same_byte.map(pair => pair.1) == changes_to(writers, same_byte[0].0 - start)
+    } by {
+      run_lists_changes(same_byte, changes, disputed_bytes, start, writers)
+    }
+
+    prove every at in 0..disputed_bytes.size * block_size {
+      if is_marked(disputed_bytes, at) and not changes_to(writers, at).is_empty() {
+        any same_byte in same_bytes { same_byte[0].0 == start + at }
+      }
+    } by {
+      changes_are_listed(writers, at)
+      prove changes_to(writers, at).is_empty() or was_made(changes_to(writers, at)[0], writers, at)
+    }
   }
 
   same_bytes.map(same_byte => Conflict {
@@ -312,6 +333,13 @@ pub spec fn changes_to(writers: [Writer], at: Int) -> List<Change> {
   earlier = changes_to(writers[..writers.size - 1], at)
   value = last.diff.change_at(at) else return earlier
   earlier + [Change { node: last.node, value }]
+}
+
+// Whether the page already has the changes that its home made.
+pub spec fn has_own_changes(page: [u8], home: Int, writers: [Writer]) -> Bool {
+  every writer in writers {
+    writer.node != home or every at, byte in page { (writer.diff.change_at(at) else byte) == byte }
+  }
 }
 
 pub spec fn are_in_order(writers: [Writer]) -> Bool {

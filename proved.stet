@@ -93,6 +93,14 @@ fn make_writes(edit node: Node, writes: [Write]) {
     every at: Int { node.sees(at) == left_by(writes, at, (old node).sees(at)) }
   }
 
+  claim if fails and (old node).is_coherent() {
+    any done in 0..writes.size {
+      every at: Int {
+        node.sees(at) == left_by(writes[..done], at, (old node).sees(at))
+      }
+    }
+  }
+
   for write in writes { node.write_bytes(write.address, write.bytes) }
 }
 
@@ -103,6 +111,15 @@ pub fn write_on(edit cluster: Cluster, id: Int, writes: [Write]) {
   claim if succeeds {
     every at: Int {
       cluster.sees(id, at) == left_by(writes, at, (old cluster).sees(id, at))
+    }
+  }
+
+  // If one is refused, those before it stand.
+  claim if fails and (old cluster).can_run(id) {
+    any done in 0..writes.size {
+      every at: Int {
+        cluster.sees(id, at) == left_by(writes[..done], at, (old cluster).sees(id, at))
+      }
     }
   }
 

@@ -22,9 +22,12 @@ spec fn are_all_notices(notices: [Notice], memories: [Memory], homes: Homes) -> 
     }
 }
 
-// The same, for one page.
+// The same, for one page, and in the order of the nodes.
 spec fn name_the_writers(notices: [Notice], memories: [Memory], homes: Homes) -> Bool {
   notices.size > 0
+    and (every j in 0..notices.size {
+      every i in 0..j { notices[i].node < notices[j].node }
+    })
     and (every notice in notices {
       notice.page == notices[0].page and is_true(notice, memories, homes)
     })
@@ -181,6 +184,7 @@ proof fn joined_notices(lists: [List<Notice>]) {
 pub proof fn changes_are_listed(memories: [Memory], homes: Homes, address: Int) {
   spec changes = changes_to(memories, homes, address)
 
+  require memories.size <= Size.max_items()
   decreases memories.size
 
   claim merge.are_by_node(changes)
