@@ -57,7 +57,7 @@ These hold for any number of nodes and any sizes. promises.stet has the barrier'
 
 Where the proofs stop:
 - What they say of the memory's contents, conflicts and homes is about a *coherent* cluster, in which no copy is stale and no draft is the wrong size or written past the memory's end. A new cluster is proved to be coherent, and to stay so through any sequence of `run_on`, `arrive` and `run_round` whose work is any list of reads and writes, refused or not.
-- Your own `work` is covered in that each of a Node's methods is proved to keep it coherent. That work has no other way to change a Node rests on the compiler, and test/misuse.sh checks that it refuses some attempts. The claims on `run_round` are proved for the closures in this package, one of which makes any list of reads and writes.
+- Your own `work` is covered in that each of a Node's methods is proved to keep it coherent. That work has no other way to change a Node rests on the compiler, and test/misuse.sh checks that it refuses some attempts. The claims on `run_on` and `run_round` are proved for the closures in this package, one of which makes any list of reads and writes.
 - They're about calls that return. Nothing proves that a call can't panic, and indexes and sums are checked at run time where they aren't proved.
 - They take it that a parallel loop gives a plain loop's result.
 

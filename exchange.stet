@@ -141,18 +141,13 @@ fn settle_pages(memories: [Memory], homes: Homes) -> List<Outcome> {
   prove if are_coherent(memories, homes) { are_all_notices(notices, memories, homes) }
 
   notices.sort_by_int(notice => notice.page)  // It's stable, so a page's writers stay in order.
+
+  // They're now by page, and then by node.
   prove runs.are_ranked(notices, notice => notice.page, notice => notice.node)
   prove if are_coherent(memories, homes) { are_all_notices(notices, memories, homes) }
   proof runs.one_run_for_each_key(notices, notice => notice.page, notice => notice.node)
 
   pages = notices.chunks_by(notice => notice.page)
-  prove every notice in notices {
-    any same_page in pages { same_page[0].page == notice.page and same_page.has(notice) }
-  }
-
-  prove every same_page in pages {
-    every notice in notices { notice.page != same_page[0].page or same_page.has(notice) }
-  }
 
   prove if are_coherent(memories, homes) {
     every same_page in pages { name_the_writers(same_page, memories, homes) }

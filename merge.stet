@@ -176,8 +176,6 @@ simd fn disputed(merged: [u8], writers: [Writer]) -> List<u64> {
       altered = diff.differences(merged, scratch, block.index)
       found[block.index] |= altered
     }
-
-    proof diff.changes_are_in_blocks(writer.diff)
   }
 
   found

@@ -58,7 +58,6 @@ proof fn counts_agree(cluster: Cluster, page: Int) {
     cluster.changed_in(page, id) == exchange.changed_by(id, page, cluster.memories, cluster.homes)
   } by {
     page_is_a_run(cluster.homes.layout, page)
-    unfold exchange.changed_by(id, page, cluster.memories, cluster.homes) 1
     offsets = range_list(0, cluster.homes.layout.page_size())
     start = cluster.homes.layout.start_of(page)
     if cluster.memories.get(id) is some(memory) {

@@ -41,7 +41,6 @@ pub proof fn one_run_for_each_key<T: Exact>(items: [T], key: fn(T) -> Int, rank:
     prove identical(runs, [items[..end]] + items[end..].chunks_by(key))
 
     prove every i in 0..end { key(items[i]) == key(items[0]) }
-    prove every i in end..items.size { key(items[0]) < key(items[i]) }
 
     one_run_for_each_key(items[end..], key, rank)
   }
