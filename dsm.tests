@@ -149,6 +149,19 @@ test "the nodes in a conflict are told of it, until the next barrier" {
   expect cluster.run_on(0, (edit node) => node.conflicts()).is_empty()
 }
 
+// This runs out of steps if each node has to look through all the others' conflicts.
+test "each of many nodes can ask for its own conflicts" {
+  var cluster = Cluster.new(16_384, 1 << 18)
+  report = cluster.run_round((edit node) => {
+    node.write_bytes(node.id / 2 * 32, List.filled(32, u8(1 + node.id % 2)))
+  })
+
+  expect report.conflicts.size == 1 << 18
+  for id in 0..cluster.node_count() {
+    expect cluster.run_on(id, (edit node) => node.conflicts()) == report.conflicts.chunk(id / 2, 32)
+  }
+}
+
 test "a round runs every node, and ends at the barrier" {
   var cluster = small_cluster()
   _ = cluster.run_round((edit node) => node.write_bytes(node.id, [u8(10 + node.id)]))
