@@ -9,6 +9,7 @@ pub module
 part promises, proofs/promises
 
 import parallel
+import ./conflict_index { ConflictIndex }
 import ./exchange { are_coherent }
 import ./gate { Gate }
 import ./homes { Homes }
@@ -37,12 +38,7 @@ NodeError is Shown {
   }
 }
 
-pub type Cluster {
-  homes: Homes,
-  memories: List<Memory>,
-  gate: Gate,
-  last_conflicts: List<Conflict> = [],
-}
+pub type Cluster { homes: Homes, memories: List<Memory>, gate: Gate, last_conflicts: ConflictIndex }
   claim @gate.is_waiting.size == @memories.size
 
 // Returns a cluster whose nodes, numbered from 0, share `size` bytes that are all zero.
@@ -63,6 +59,7 @@ pub fn Cluster.new(node_count: Int, size: Int, page_size: Int = 4096) -> Cluster
     homes: Homes.new(pages, node_count),
     memories: List.filled_by(node_count, _ => Memory.new(pages.page_count())),
     gate: Gate.new(node_count),
+    last_conflicts: ConflictIndex.new([], node_count),
   }
 }
 
@@ -203,8 +200,11 @@ fn Cluster.bring_to_barrier(edit self, id: Int) -> Report? {
   claim @has_arrived(id, result, old self)
 
   if not @gate.arrive(id) { return none }
+
+  // Conflicts can take far more room than the pages do, so the old ones go before the new are made.
+  @last_conflicts = ConflictIndex.new([], @memories.size)
   report = exchange.exchange(edit @homes, edit @memories)
-  @last_conflicts = report.conflicts
+  @last_conflicts = ConflictIndex.new(report.conflicts, @memories.size)
   proof if (old self).is_coherent() { barrier_keeps_promises(self, report, old self) }
   report
 }

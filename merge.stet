@@ -316,6 +316,11 @@ pub spec fn disagree(changes: [Change]) -> Bool {
   any change in changes { change.value != changes[0].value }
 }
 
+// Whether the node is one of those that changed the byte.
+pub spec fn Conflict.involves(self, node: Int) -> Bool {
+  any change in @changes { change.node == node }
+}
+
 // Whether the conflicts are in the order of their addresses, with none repeated.
 pub spec fn are_by_address(conflicts: [Conflict]) -> Bool {
   every j in 0..conflicts.size {

@@ -2,6 +2,7 @@
 
 part numbers, proofs/node
 
+import ./conflict_index { ConflictIndex }
 import ./homes { Homes }
 import ./layout { OutOfRange, page_is_a_run }
 import ./merge { Conflict }
@@ -25,7 +26,7 @@ pub fn Memory.new(page_count: Size) -> Memory {
 pub unique type Node {
   pub readonly id: Int,
   homes: read Homes,
-  all_conflicts: [Conflict],
+  last_conflicts: read ConflictIndex,
   memory: Memory,
 }
   // These are all that `work` can do to a node, so it hands back a coherent one. That can't be a
@@ -41,12 +42,12 @@ pub unique type Node {
 pub fn run<T, E>(
   id: Int,
   homes: Homes,
-  all_conflicts: [Conflict],
+  last_conflicts: ConflictIndex,
   edit memory: Memory,
   work: fn(edit Node) -> T fails E,
 ) -> T fails E {
   // A record can't borrow a value to edit it, so the memory moves into the Node and back.
-  var node = Node { id, homes, all_conflicts, memory: replace(edit memory, Memory.new(0)) }
+  var node = Node { id, homes, last_conflicts, memory: replace(edit memory, Memory.new(0)) }
   answer = work(edit node) catch failure {
     memory = take node.memory
     fail failure
@@ -56,14 +57,14 @@ pub fn run<T, E>(
   answer
 }
 
-// Returns the conflicts at the last barrier that this node had a part in.
+// Returns the conflicts at the last barrier that this node had a part in, in address order.
 pub fn Node.conflicts(self) -> List<Conflict> {
-  claim every conflict in result { @all_conflicts.has(conflict) }
-  claim every conflict in @all_conflicts {
+  claim every conflict in result { @last_conflicts.all.has(conflict) }
+  claim every conflict in @last_conflicts.all {
     result.has(conflict) == any change in conflict.changes { change.node == @id }
   }
 
-  @all_conflicts.filter(conflict => conflict.changes.any(change => change.node == @id))
+  @last_conflicts.of_node(@id)
 }
 
 // Fills `out` with the bytes that start at `address`.

@@ -16,7 +16,7 @@ pub spec fn Cluster.has_arrived(self, id: Int, report: Report?, before: Cluster)
 pub spec fn Cluster.has_ended_round(self, report: Report, before: Cluster) -> Bool {
   @memories.size == before.memories.size
     and @homes.layout == before.homes.layout
-    and @last_conflicts == report.conflicts
+    and @last_conflicts.all == report.conflicts
     and @has_released_everyone()
     and if before.is_coherent() {
       @is_coherent()
