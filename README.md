@@ -48,27 +48,28 @@ A Report has the round's `conflicts`, the `moves` of homes, and its `traffic`. *
 ## What's proved
 These hold for any number of nodes and any sizes. promises.stet has the barrier's promises, and proved.stet follows a write through the public calls.
 - **No write is lost.** After a barrier, every node sees the same memory. A byte that nobody changed is as it was, and any other has the value of the lowest-numbered node that changed it. No node is left with a stale copy.
-- **Conflicts are exact.** A byte is reported, once and in order, exactly when two nodes changed it to different values. Its report lists each node that changed it, and the value.
+- **Conflicts are exact.** A byte is reported, once and in order, exactly when two nodes changed it to different values. Its report lists each node that changed it, and the value. `conflicts()` gives a node those in the last report that it had a part in, and no others.
 - **A home moves only to the node that changed the page most,** counted in changed bytes. It moves exactly when some node changed more than the home did, and a tie goes to the lowest-numbered. The report lists exactly those moves, and `home_of` gives the new home.
 - **A diff has the changed bytes and no others,** with no mask for an unchanged block.
-- **Everyone waits.** A waiting node can't run or arrive again, and the round ends exactly when the last node arrives.
+- **Everyone waits.** A waiting node can't run or arrive again, and the round ends exactly when the last node arrives. If `run_round` fails, there's no barrier, and just the nodes whose work succeeded have newly arrived, with their writes kept.
 - **Timing doesn't matter.** Until the barrier, a node's work changes nothing that another node sees. A `run_round` that succeeds is as if each node had run alone, and then they had met.
 - **Each read and write does just what it says,** for bytes, numbers and rows. A read returns what the node sees. A write stores its bytes and alters no others. Either is refused exactly when it isn't wholly in the memory, and then changes nothing.
+- **`Cluster.new` accepts exactly these shapes:** at least one node, a page size as above, and from 0 to 2^56 bytes in fewer than 2^32 pages.
 
 Where the proofs stop:
 - What they say of the memory's contents, conflicts and homes is about a *coherent* cluster, in which no copy is stale and no draft is the wrong size or written past the memory's end. A new cluster is proved to be coherent, and to stay so through any sequence of `run_on`, `arrive` and `run_round` whose work is any list of reads and writes, refused or not.
 - Your own `work` is covered in that each of a Node's methods is proved to keep it coherent. That work has no other way to change a Node rests on the compiler, and test/misuse.sh checks that it refuses some attempts. The claims on `run_on` and `run_round` are proved for the closures in this package, one of which makes any list of reads and writes.
-- They're about calls that return. Nothing proves that a call can't panic, and indexes and sums are checked at run time where they aren't proved.
+- They're about calls that return. Nothing proves that a call can't panic or run out of memory, and indexes and sums are checked at run time where they aren't proved.
 - They take it that a parallel loop gives a plain loop's result.
 
 ## What's only tested
 - The report's `traffic`, and so that a page is fetched only when it has to be, and that the new home's diff isn't sent.
-- That the first homes are equal runs, and which shapes `Cluster.new` accepts.
-- What a failed `run_round` leaves: which failure it returns, which nodes have newly arrived, and that their writes are kept. It's proved that there was no barrier.
-- That `conflicts()` is given the last barrier's list. Picking the node's own from it is proved.
-- The messages of failures and conflicts, and the address and size in an `OutOfRange`.
+- That the first homes are equal runs.
+- Which failure a failed `run_round` returns, and that the nodes whose work failed keep their writes.
+- That `conflicts()` lists each conflict once, and in order.
+- Which `SetupError` a refused shape gets, the messages of failures and conflicts, and the address and size in an `OutOfRange`.
 
-Drawn programs are compared with a plain version that has no twins or diffs (tests/). They use every read and write, all three ways to run, and work that fails, on up to 300 nodes and pages of up to 32 KiB. The demo's model is compared with the same one in ordinary memory, and test/large.stet runs 256 MiB, 2 MiB pages and 500 nodes on real threads.
+Drawn programs are compared with a plain version that has no twins or diffs (tests/). They use every read and write, all three ways to run, and work that fails, on up to 300 nodes and pages of up to 32 KiB. The demo's model is compared with the same one in ordinary memory, and test/large.stet runs 256 MiB, 2 MiB pages and 500 nodes on real threads. test/growth.sh checks that a round's work grows in step with the number of nodes.
 
 ## Speed and memory
 bench/ times a round on 256 MiB, with four nodes on four cores:

@@ -43,6 +43,7 @@ pub type Cluster { homes: Homes, memories: List<Memory>, gate: Gate, last_confli
 
 // Returns a cluster whose nodes, numbered from 0, share `size` bytes that are all zero.
 pub fn Cluster.new(node_count: Int, size: Int, page_size: Int = 4096) -> Cluster fails SetupError {
+  claim succeeds == (node_count >= 1 and layout.is_allowed(size, page_size))
   claim if succeeds {
     result.node_count() == node_count
       and result.size() == size
@@ -102,6 +103,18 @@ pub fn Cluster.run_round<E>(edit self, work: pure fn(edit Node) fails E) -> Repo
       and every id, memory in old @memories {
         if (old self).is_waiting(id) { @is_waiting(id) and identical(@memories[id], memory) }
       }
+  }
+
+  // Of the others, just those whose work succeeded have arrived, and their writes are kept.
+  claim if fails {
+    every id in 0..(old self).node_count() {
+      (old self).is_waiting(id)
+        or if (old self).after_running(id, work) is some(alone) {
+          @is_waiting(id) and @has_same_node(id, alone)
+        } else {
+          @can_run(id)
+        }
+    }
   }
 
   var failures = List<E?>.filled_by(@memories.size, _ => none)

@@ -37,6 +37,7 @@ type PageBits = Int where 6 <= it <= 30
 pub type Layout { pub readonly size: Size, page_bits: PageBits }
 
 pub fn Layout.new(size: Int, page_size: Int) -> Layout fails SetupError {
+  claim succeeds == is_allowed(size, page_size)
   claim if succeeds { result.size == size and result.page_size() == page_size }
 
   if size < 0 { fail :negative_size }
@@ -47,6 +48,14 @@ pub fn Layout.new(size: Int, page_size: Int) -> Layout fails SetupError {
   if size.ceil_div(page_size) > max_page_count { fail :too_large }
   page_bits = u64(page_size).trailing_zeros()
   Layout { size: Size.of(size) else fail :too_large, page_bits }
+}
+
+// Whether a memory can have this shape. The limits are written out, so that a slip in the constants
+// would show.
+pub spec fn is_allowed(size: Int, page_size: Int) -> Bool {
+  (any bits in 6..=30 { page_size == 1 << bits })
+    and 0 <= size <= 1 << 56
+    and size <= page_size * 0xffff_ffff
 }
 
 pub fn Layout.page_size(self) -> Int { 1 << @page_bits }

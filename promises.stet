@@ -16,7 +16,7 @@ pub spec fn Cluster.has_arrived(self, id: Int, report: Report?, before: Cluster)
 pub spec fn Cluster.has_ended_round(self, report: Report, before: Cluster) -> Bool {
   @memories.size == before.memories.size
     and @homes.layout == before.homes.layout
-    and @last_conflicts.all == report.conflicts
+    and @reported() == report.conflicts
     and @has_released_everyone()
     and if before.is_coherent() {
       @is_coherent()
@@ -125,6 +125,9 @@ pub spec fn Cluster.sees(self, id: Int, address: Int) -> u8 {
 
 // A byte as it was at the last barrier.
 pub spec fn Cluster.published(self, address: Int) -> u8 { @homes.byte(address) }
+
+// The conflicts in the last barrier's report.
+pub spec fn Cluster.reported(self) -> List<Conflict> { @last_conflicts.all }
 
 pub spec fn Cluster.is_waiting(self, id: Int) -> Bool { @gate.is_waiting.get(id) == true }
 

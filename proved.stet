@@ -3,7 +3,7 @@
 // The barrier's claims are about a coherent cluster. These show that a new one stays so, and follow
 // a write from the call that makes it to the read that finds it.
 
-import ./dsm { Cluster, Node, Report }
+import ./dsm { Cluster, Conflict, Node, Report }
 
 // Each call that a node's work can make.
 pub type Call =
@@ -140,6 +140,19 @@ pub fn read_on(edit cluster: Cluster, id: Int, address: Int, size: Int) -> List<
   }
 
   cluster.run_on(id, (edit node) => node.read_bytes(address, size))
+}
+
+// A node is told of just those conflicts in the last barrier's report that it had a part in.
+pub fn conflicts_on(edit cluster: Cluster, id: Int) -> List<Conflict> {
+  claim succeeds == (old cluster).can_run(id)
+  claim if succeeds {
+    (every conflict in result { (old cluster).reported().has(conflict) })
+      and every conflict in (old cluster).reported() {
+        result.has(conflict) == conflict.involves(id)
+      }
+  }
+
+  cluster.run_on(id, (edit node) => node.conflicts())
 }
 
 // All of the nodes make their writes at once, in a round of their own.
