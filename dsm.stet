@@ -49,6 +49,7 @@ pub fn Cluster.new(node_count: Int, size: Int, page_size: Int = 4096) -> Cluster
       and result.size() == size
       and result.page_size() == page_size
       and result.is_coherent()
+      and result.reported().is_empty()
       and every id in 0..node_count {
         not result.is_waiting(id) and every at: Int { result.sees(id, at) == 0 }
       }

@@ -4,6 +4,7 @@
 // a write from the call that makes it to the read that finds it.
 
 import ./dsm { Cluster, Conflict, Node, Report }
+import ./layout
 
 // Each call that a node's work can make.
 pub type Call =
@@ -26,6 +27,7 @@ pub type Step = run_on(Int, List<Call>) | arrive(Int) | run_round(List<List<Call
 
 // No node ever holds a stale copy, whatever the steps are and whichever of them fail.
 pub fn after_any_steps(node_count: Int, size: Int, page_size: Int, steps: [Step]) -> Cluster {
+  claim succeeds == (node_count >= 1 and layout.is_allowed(size, page_size))
   claim if succeeds { result.is_coherent() }
 
   var cluster = Cluster.new(node_count, size, page_size)
