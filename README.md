@@ -28,7 +28,7 @@ demo/ runs a small monsoon model on four nodes, and draws it: `stet build demo/m
 | On a Cluster | What it does |
 |-|-|
 | `Cluster.new(node_count, size, page_size = 4096)` | Makes `size` bytes of zeros. A page's size is a power of two from 64 bytes to 1 GiB. |
-| `run_round(work)` | Runs `work` on every node that isn't waiting, on real threads, and then the barrier. Returns a Report. `work` can't use ports. If it fails on a node, that node doesn't arrive, and the others wait. |
+| `run_round(work)` | Runs `work` on every node that isn't waiting, on real threads, and then the barrier. Returns a Report. `work` can't use ports. If it fails on a node, that node keeps its writes so far and doesn't arrive, and the others wait. |
 | `run_on(id, work)` | Runs `work` on one node and returns its result, with no barrier. It fails if the node is waiting. |
 | `arrive(id)` | Brings one node to the barrier, where it waits. The last arrival returns the Report. |
 | `home_of(address)`, `node_count()`, `size()`, `page_size()` | Describe the cluster. |
@@ -82,3 +82,5 @@ bench/ times a round on 256 MiB, with four nodes on four cores:
 | A million conflicting bytes | 90 ms | 6.3 MiB |
 
 A node holds the pages whose home it is, a second copy of each page that it's writing, and each page that it has fetched, until that page changes. Nothing is evicted, so a node that reads the whole memory holds all of it. A page that nobody touches takes only its entries in the tables, which are 32 bytes, and 8 more for each node.
+
+Conflicts take far more room than pages do: about 200 bytes for each byte on which four nodes clash, or 3.1 GiB for 16 MiB.
