@@ -69,7 +69,7 @@ Where the proofs stop:
 - That `conflicts()` lists each conflict once, and in order.
 - Which `SetupError` a refused shape gets, the messages of failures and conflicts, and the address and size in an `OutOfRange`.
 
-Drawn programs are compared with a plain version that has no twins or diffs (tests/). They use every read and write, all three ways to run, and work that fails, on up to 300 nodes and pages of up to 32 KiB. The demo's model is compared with the same one in ordinary memory, and test/large.stet runs 256 MiB, 2 MiB pages and 500 nodes on real threads. test/growth.sh checks that a round's work grows in step with the number of nodes.
+Drawn programs are compared with a plain version that has no twins or diffs (tests/). They use every read and write, all three ways to run, and work that fails, on up to 300 nodes and pages of up to 32 KiB. The demo's model is compared with the same one in ordinary memory, and test/large.stet runs 256 MiB, 2 MiB pages and 500 nodes on real threads. test/growth.sh checks that a round's work grows in step with the number of nodes, when they share a few pages.
 
 ## Speed and memory
 bench/ times a round on 256 MiB, with four nodes on four cores:
@@ -81,6 +81,8 @@ bench/ times a round on 256 MiB, with four nodes on four cores:
 | The same, with every node writing every page | 360 ms | 1.1 GiB |
 | A million conflicting bytes | 90 ms | 6.3 MiB |
 
-A node holds the pages whose home it is, a second copy of each page that it's writing, and each page that it has fetched, until that page changes. Nothing is evicted, so a node that reads the whole memory holds all of it. A page that nobody touches takes only its entries in the tables, which are 32 bytes, and 8 more for each node.
+A node holds the pages whose home it is, a second copy of each page that it's writing, and each page that it has fetched, until that page changes. Nothing is evicted, so a node that reads the whole memory holds all of it. A page that nobody touches takes only its entries in the tables, which are 32 bytes, and 8 more for each node. `Cluster.new` makes those tables at once, so an allowed shape whose tables don't fit stops the program for lack of memory.
+
+At a barrier, every node looks up every changed page. When each node changes a page of its own, a round takes under 1 ms on 1,024 nodes, and 50 ms on 16,384.
 
 Conflicts take far more room than pages do: about 200 bytes for each byte on which four nodes clash, or 3.1 GiB for 16 MiB.
