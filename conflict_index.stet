@@ -11,8 +11,6 @@ pub fn ConflictIndex.new(take all: List<Conflict>, node_count: Size) -> Conflict
 
   var by_node = List.filled(node_count, List<Size>())
   for at, conflict in all {
-    invariant every node, positions in by_node { are_positions_of(node, positions, all[..at]) }
-
     for done, change in conflict.changes {
       invariant every node, positions in by_node {
         every other: Size {

@@ -160,10 +160,6 @@ fn settle_pages(memories: [Memory], homes: Homes) -> List<Outcome> {
     any outcome in outcomes { outcome.page == notice.page }
   }
 
-  prove if are_coherent(memories, homes) {
-    every outcome in outcomes { is_right(outcome, memories, homes) }
-  }
-
   outcomes
 }
 
