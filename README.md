@@ -43,7 +43,13 @@ demo/ runs a small monsoon model on four nodes, and draws it: `stet build demo/m
 
 Between barriers, a node sees the memory as it was at the last one, plus its own writes. An access that isn't wholly in the memory fails with `OutOfRange`.
 
-A Report has the round's `conflicts`, the `moves` of homes, and its `traffic`. **Look at the conflicts,** since each is a lost write: it gives a byte's address and what each node wrote there, and the lowest-numbered node's value is kept. They're found byte by byte, so give each number one writer in a round. NOTES.md has the finer rules.
+A Report has the round's `conflicts`, the `moves` of homes, and its `traffic`. **Look at the conflicts,** since each is a lost write: it gives a byte's address and what each node wrote there, and the lowest-numbered node's value is kept.
+
+**Two writers of one number can blend it, with no report.** Conflicts go by byte, and the two may change different bytes: 1.5 and -1.0, written over 1.0, leave -1.5. So give each number one writer in a round.
+
+**Running failed work again repeats its writes,** since those that it made before it failed are kept. If a node adds 1 to a number and then fails, running the round again adds 1 a second time.
+
+NOTES.md has the finer rules.
 
 ## What's proved
 These hold for any number of nodes and any sizes. promises.stet has the barrier's promises, and proved.stet follows a write through the public calls.

@@ -190,6 +190,18 @@ test "the others wait for nodes that failed, and aren't run twice" {
   expect cluster.get(1, 0, 3) == [2, 1, 2]
 }
 
+test "running failed work again repeats its writes" {
+  var cluster = small_cluster()
+  expect cluster.run_round((edit node) => {
+    if node.id != 0 { return }
+    node.write_u32(0, node.read_u32(0) + 1)
+    fail Broke { id: 0 }
+  }) fails Broke { id: 0 }
+
+  _ = cluster.run_round((edit node) => node.write_u32(0, node.read_u32(0) + 1))
+  expect cluster.get(1, 0, 1) == [2]
+}
+
 test "a cluster knows its shape" {
   cluster = Cluster.new(3, 10_000)
   expect (cluster.node_count(), cluster.size(), cluster.page_size()) == (3, 10_000, 4096)
