@@ -1,0 +1,71 @@
+// Grids mark missing data with NaNs of many bit patterns, but a float has just one NaN.
+
+import dsm { Cluster }
+
+const marker: u64 = 0x7ff0_0000_0000_07a2
+const standard_nan: u64 = 0x7ff8_0000_0000_0000
+
+// Returns two nodes that have met at a barrier since node 0 stored these bytes.
+fn storing(address: Int, bytes: [u8], page_size: Int = 4096) -> Cluster {
+  var cluster = Cluster.new(2, 4096, page_size)
+  cluster.run_on(0, (edit node) => node.write_bytes(address, bytes))
+  _ = cluster.run_round((edit _node) => {})
+  cluster
+}
+
+test "writing a row back leaves its gap for another node to fill" {
+  gap: u64 = each(marker, 0xffff_ffff_ffff_ffff, 0xfff8_0000_0000_0000)
+  var cluster = storing(8, gap.le_bytes())
+  report = cluster.run_round((edit node) => {
+    if node.id == 0 {
+      var row = [0.0; 2]
+      node.read_f64s(0, edit row)
+      row[0] = 1.0
+      node.write_f64s(0, row)
+    } else {
+      node.write_f64(8, 12.5)
+    }
+  })
+
+  for id in 0..2 {
+    expect cluster.run_on(id, (edit node) => (node.read_f64(0), node.read_f64(8))) == (1.0, 12.5)
+  }
+
+  expect report.conflicts.is_empty()
+}
+
+test "NaNs that are written back across two pages aren't a change" {
+  ones = List.filled(24, u8(0xff))
+  var cluster = storing(60, ones, page_size: 64)
+  cluster.run_on(1, (edit node) => {
+    var row = [0.0; 3]
+    node.read_f64s(60, edit row)
+    node.write_f64s(60, row)
+    node.write_f64(62, node.read_f64(62))
+    node.write_f32(62, node.read_f32(62))
+  })
+
+  report = cluster.run_round((edit _node) => {})
+  expect report == dsm.Report { traffic: dsm.Traffic { fetched_pages: 2, fetched_bytes: 128 } }
+  expect cluster.run_on(each(0, 1), (edit node) => node.read_bytes(60, 24)) == ones
+}
+
+test "a NaN written over a number or infinity is the standard one" {
+  var cluster = storing(0, concat([marker.le_bytes(), F64.infinity().bits().le_bytes()]))
+  cluster.run_on(1, (edit node) => {
+    node.write_f64(0, 5.0)
+    node.write_f64s(0, [F64.from_bits(marker); 2])
+    expect node.read_u64(0) == standard_nan and node.read_u64(8) == standard_nan
+  })
+
+  _ = cluster.run_round((edit _node) => {})
+  address = each(0, 8)
+  expect cluster.run_on(each(0, 1), (edit node) => node.read_u64(address)) == standard_nan
+}
+
+test "an integer replaces one NaN with another" {
+  var cluster = storing(0, marker.le_bytes())
+  cluster.run_on(1, (edit node) => node.write_u64(0, standard_nan))
+  _ = cluster.run_round((edit _node) => {})
+  expect cluster.run_on(0, (edit node) => node.read_u64(0)) == standard_nan
+}
