@@ -76,6 +76,30 @@ fn make_calls(edit node: Node, calls: [Call]) {
   }
 }
 
+// Reading floats and writing them back to the same place changes no byte, whatever the memory held.
+pub fn write_back_f32(edit node: Node, address: Int) {
+  claim if (old node).is_coherent() { sees_the_same(node, old node) }
+
+  node.write_f32(address, node.read_f32(address))
+}
+
+pub fn write_back_f64(edit node: Node, address: Int) {
+  claim if (old node).is_coherent() { sees_the_same(node, old node) }
+
+  node.write_f64(address, node.read_f64(address))
+}
+
+pub fn write_back_f64s(edit node: Node, address: Int, edit row: [F64]) {
+  claim if (old node).is_coherent() { sees_the_same(node, old node) }
+
+  node.read_f64s(address, edit row)
+  node.write_f64s(address, row)
+}
+
+spec fn sees_the_same(node: Node, before: Node) -> Bool {
+  every at: Int { node.sees(at) == before.sees(at) }
+}
+
 pub data Write { address: Int, bytes: List<u8> }
 
 // What some writes leave at an address that held `was`.

@@ -1,6 +1,7 @@
 // Grids mark missing data with NaNs of many bit patterns, but a float has just one NaN.
 
 import dsm { Cluster }
+import random
 
 const marker: u64 = 0x7ff0_0000_0000_07a2
 const standard_nan: u64 = 0x7ff8_0000_0000_0000
@@ -68,4 +69,28 @@ test "an integer replaces one NaN with another" {
   cluster.run_on(1, (edit node) => node.write_u64(0, standard_nan))
   _ = cluster.run_round((edit _node) => {})
   expect cluster.run_on(0, (edit node) => node.read_u64(0)) == standard_nan
+}
+
+// Side by side, these make zeros, subnormals, infinities and NaNs, of both signs and both widths.
+const halves: [u32; 8] = [
+  0, 1, 0x8000_0000, 0x7f80_0000, 0xff80_0001, 0x7ff0_0000, 0xfff0_0000, 0xffff_ffff,
+]
+
+test "writing floats back changes no byte, whatever the memory held" (seed: u32) {
+  var rng = random.new(seed), bytes = List<u8>()
+  for _ in 0..64 {
+    if rng.chance(0.2) { bytes.append(rng.bytes(4)) } else { bytes.put_le32(halves[rng.below(8)]) }
+  }
+
+  start = rng.below(64)
+  storing(start, bytes, page_size: 64).run_on(rng.below(2), (edit node) => {
+    for address in start..start + bytes.size {
+      var row = List.filled(rng.below(20), 0.0)
+      node.read_f64s(address, edit row)
+      node.write_f64s(address, row)
+      node.write_f64(address, node.read_f64(address))
+      node.write_f32(address, node.read_f32(address))
+      expect node.read_bytes(start, bytes.size) == bytes
+    }
+  })
 }

@@ -35,6 +35,33 @@ pub fn Plain.write_bytes(edit self, node: Int, address: Int, bytes: [u8]) {
   for at, byte in bytes { @views[node][address + at] = byte }
 }
 
+// Writes the floats that have these bytes, each of which is `width` bytes long.
+pub fn Plain.write_floats(edit self, node: Int, address: Int, bytes: [u8], width: Int) {
+  for at in 0..bytes.size by width {
+    float = bytes[at..at + width]
+    seen = @read_bytes(node, address + at, width)
+    if is_nan(float) and is_nan(seen) { continue }
+    @write_bytes(node, address + at, as_floats(float, width))
+  }
+}
+
+// Returns what's left of these bytes once they've been floats, which have just one NaN.
+pub fn as_floats(bytes: [u8], width: Int) -> List<u8> {
+  nan: List<u8> = if width == 4 { [0, 0, 0xc0, 0x7f] } else { [0, 0, 0, 0, 0, 0, 0xf8, 0x7f] }
+  var floats = List<u8>()
+  for float in bytes.chunks(width) {
+    floats.extend(if is_nan(float) { nan[..] } else { float })
+  }
+
+  floats
+}
+
+// Apart from its sign, a NaN's bits are above infinity's.
+fn is_nan(float: [u8]) -> Bool {
+  if float.size == 4 { return (float.load_le32(0) & 0x7fff_ffff) > 0x7f80_0000 }
+  (float.load_le64(0) & 0x7fff_ffff_ffff_ffff) > 0x7ff0_0000_0000_0000
+}
+
 fn Plain.touch(edit self, node: Int, address: Int, size: Int) {
   for at in address..address + size {
     page = at / @page_size

@@ -3,10 +3,16 @@
 
 import dsm { Cluster, Node, NodeError, OutOfRange }
 import random { Rng }
-import ./plain { Plain }
+import ./plain { Plain, as_floats }
 
 // Which of a node's reads and writes moves the bytes.
 type Call = bytes | into | int32 | int64 | float32 | float64 | row
+
+table float_width(call: Call) -> Int? {
+  :float32                            => 4
+  :float64 or :row                    => 8
+  :bytes or :into or :int32 or :int64 => none
+}
 
 // A write of these bytes, or a read that should find them. It may be out of range.
 data Access { is_write: Bool, call: Call, address: Int, bytes: List<u8> }
@@ -79,9 +85,9 @@ fn any_access(plain: Plain, edit rng: Rng) -> Access {
 }
 
 // With few values, nodes often agree, tie or write what was there. A run of one value changes whole
-// blocks. No mix of these bytes is a NaN, whose bits a float wouldn't keep.
+// blocks. The second set of values makes many different NaNs, of both widths.
 fn any_bytes(size: Int, edit rng: Rng) -> List<u8> {
-  values: [u8; 3] = [0, 1, 0x82]
+  values: [u8; 3] = if rng.chance(0.6) { [0, 1, 0x82] } else { [0xff, 0x7f, 0xf8] }
   if rng.chance(0.5) { return List.filled(size, values[rng.below(3)]) }
   List.filled_by(size, _ => values[rng.below(3)])
 }
@@ -95,9 +101,14 @@ fn any_work(edit plain: Plain, id: Int, edit rng: Rng) -> Work {
     if not 0 <= address <= plain.agreed.size - size {
       work.failure = OutOfRange { address, size }
     } else if access.is_write {
-      plain.write_bytes(id, address, access.bytes)
+      if float_width(access.call) is some(width) {
+        plain.write_floats(id, address, access.bytes, width)
+      } else {
+        plain.write_bytes(id, address, access.bytes)
+      }
     } else {
       access.bytes = plain.read_bytes(id, address, size)
+      if float_width(access.call) is some(width) { access.bytes = as_floats(access.bytes, width) }
     }
 
     work.accesses.push(access)
