@@ -1,8 +1,7 @@
 # Notes
 
 ## Open questions about the spec
-1. **Should writing back a NaN count as a change?** Stet's floats have just one NaN, so a node that reads any other, such as a marker for missing data, and writes it back has changed those bytes. That can conflict with another node's write, and win. To keep a NaN's bits, write them as an integer. The alternative is that a NaN written over a NaN changes nothing, which adds a test to each write of a float.
-2. **Should a report list every conflict, however many there are?** It does, at about 200 bytes for each byte on which four nodes clash. So a model whose nodes all write a whole 128 MiB grid by mistake needs up to 25 GiB to be told so, and otherwise runs out of memory. The alternatives are to report runs of bytes, or the first so many and a count, and either changes the Report.
+1. **Should a report list every conflict, however many there are?** It does, at about 200 bytes for each byte on which four nodes clash. So a model whose nodes all write a whole 128 MiB grid by mistake needs up to 25 GiB to be told so, and otherwise runs out of memory. The alternatives are to report runs of bytes, or the first so many and a count, and either changes the Report.
 
 ## Rules that must always hold
 1. **No write is lost.** After a barrier, every node sees all earlier writes to distinct bytes, even where several nodes wrote the same page.
@@ -12,6 +11,7 @@
 5. **Everyone waits.** No node gets past a barrier until all have reached it.
 6. **The answer doesn't depend on timing.** Between barriers a node sees the memory as it was at the last barrier, plus its own writes, in whatever order the nodes run.
 7. **A refused read or write changes nothing.**
+8. **Reading floats and writing them back to the same place changes no byte,** whatever the memory held.
 
 ## Other rules
 - A conflicting byte takes the value of the lowest-numbered node that changed it, whichever node is the home or arrived first. The rest of the round takes effect as usual.
@@ -19,6 +19,7 @@
 - A home moves whenever another node changed the page more, counted in bytes that differ from the twin. A home that ties for the most keeps the page. Otherwise it goes to the lowest-numbered of the nodes that tie.
 - The home moves first, and the changes go to the new one, so neither the page nor its main writer's changes are sent.
 - Work that fails keeps its writes.
+- A float write of a NaN, where the node already sees a NaN of that width, leaves those bytes as they are. It fetches pages and is refused like any other write. Over anything else, it stores the standard NaN.
 - Writing the value that a byte had at the last barrier isn't a change. It isn't sent, can't conflict, and doesn't count toward moving the home.
 - The pages' first homes divide the address space into equal runs, in the order of the nodes.
 - A barrier's report goes to the caller that ended the round. Each node in a conflict can also ask for its own, until the next barrier.

@@ -43,6 +43,8 @@ demo/ runs a small monsoon model on four nodes, and draws it: `stet build demo/m
 
 Between barriers, a node sees the memory as it was at the last one, plus its own writes. An access that isn't wholly in the memory fails with `OutOfRange`.
 
+A NaN that's written as a float, where the node already sees a NaN of that width, leaves those bytes as they are. So markers for missing data survive when a row is read and written back. Over anything else it's stored as the standard NaN, 0x7ff8000000000000 or 0x7fc00000. To store a particular marker, write it as an integer or as bytes, which are always stored exactly.
+
 A Report has the round's `conflicts`, the `moves` of homes, and its `traffic`. **Look at the conflicts,** since each is a lost write: it gives a byte's address and what each node wrote there, and the lowest-numbered node's value is kept.
 
 **Two writers of one number can blend it, with no report.** Conflicts go by byte, and the two may change different bytes: 1.5 and -1.0, written over 1.0, leave -1.5. So give each number one writer in a round.
@@ -59,7 +61,8 @@ These hold for any number of nodes and any sizes. promises.stet has the barrier'
 - **A diff has the changed bytes and no others,** with no mask for an unchanged block.
 - **Everyone waits.** A waiting node can't run or arrive again, and the round ends exactly when the last node arrives. If `run_round` fails, there's no barrier, and just the nodes whose work succeeded have newly arrived, with their writes kept.
 - **Timing doesn't matter.** Until the barrier, a node's work changes nothing that another node sees. A `run_round` that succeeds is as if each node had run alone, and then they had met.
-- **Each read and write does just what it says,** for bytes, numbers and rows. A read returns what the node sees. A write stores its bytes and alters no others. Either is refused exactly when it isn't wholly in the memory, and then changes nothing.
+- **Each read and write does just what it says,** for bytes, numbers and rows. A read returns what the node sees. A write stores its bytes, except for a float's NaN over a NaN, and alters no others. Either is refused exactly when it isn't wholly in the memory, and then changes nothing.
+- **Reading floats and writing them back to the same place changes no byte,** whatever the memory held.
 - **`Cluster.new` accepts exactly these shapes:** at least one node, a page size as above, and from 0 to 2^56 bytes in fewer than 2^32 pages.
 
 Where the proofs stop:

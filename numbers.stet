@@ -1,5 +1,8 @@
 // Reads and writes of numbers. They're stored little-endian, and may be at any address, even across
 // the end of a page.
+//
+// Grids mark missing data with NaNs of many bit patterns, but a float has just one NaN. So a NaN
+// that's written over a NaN leaves its bytes alone, or writing a row back would change its markers.
 
 part of node
 
@@ -90,22 +93,26 @@ pub inline fn Node.read_f64(edit self, address: Int) -> F64 fails OutOfRange {
 pub inline fn Node.write_f32(edit self, address: Int, value: F32) fails OutOfRange {
   claim succeeds == (old @homes.layout).holds(address, 4)
   claim if succeeds and (old self).is_coherent() {
-    @sees_u32(address) == value.bits() and @differs_only_in(address, 4, old self)
+    @sees_u32(address) == after_f32(value, (old self).sees_u32(address))
+      and @differs_only_in(address, 4, old self)
   }
 
   claim if fails { identical(@memory, old @memory) }
 
+  if value.is_nan() and @read_f32(address).is_nan() { return }
   @write_u32(address, value.bits())
 }
 
 pub inline fn Node.write_f64(edit self, address: Int, value: F64) fails OutOfRange {
   claim succeeds == (old @homes.layout).holds(address, 8)
   claim if succeeds and (old self).is_coherent() {
-    @sees_u64(address) == value.bits() and @differs_only_in(address, 8, old self)
+    @sees_u64(address) == after_f64(value, (old self).sees_u64(address))
+      and @differs_only_in(address, 8, old self)
   }
 
   claim if fails { identical(@memory, old @memory) }
 
+  if value.is_nan() and @read_f64(address).is_nan() { return }
   @write_u64(address, value.bits())
 }
 
@@ -148,8 +155,9 @@ pub simd fn Node.read_f64s(edit self, address: Int, edit out: [F64]) fails OutOf
 pub simd fn Node.write_f64s(edit self, address: Int, values: [F64]) fails OutOfRange {
   claim succeeds == (old @homes.layout).holds(address, 8 * values.size)
   claim if succeeds and (old self).is_coherent() {
-    @differs_only_in(address, 8 * values.size, old self)
-      and every i, value in values { @sees_u64(address + 8 * i) == value.bits() }
+    @differs_only_in(address, 8 * values.size, old self) and every i, value in values {
+      @sees_u64(address + 8 * i) == after_f64(value, (old self).sees_u64(address + 8 * i))
+    }
   }
 
   claim if fails { identical(@memory, old @memory) }
@@ -159,17 +167,26 @@ pub simd fn Node.write_f64s(edit self, address: Int, values: [F64]) fails OutOfR
   var done = 0
   while done < values.size {
     invariant if (old self).is_coherent() {
-      @is_coherent()
-        and @differs_only_in(address, 8 * done, old self)
-        and every i in 0..done { @sees_u64(address + 8 * i) == values[i].bits() }
+      @is_coherent() and @differs_only_in(address, 8 * done, old self) and every i in 0..done {
+        @sees_u64(address + 8 * i) == after_f64(values[i], (old self).sees_u64(address + 8 * i))
+      }
     }
 
     spec before = self
+    proof words_in_rest_of_page(before, address + 8 * done)
+    prove if (old self).is_coherent() {
+      every i in done..values.size {
+        @sees_u64(address + 8 * i) == (old self).sees_u64(address + 8 * i)
+      }
+    }
+
     count = store_f64s(values[done..], edit @to_write(address + 8 * done))
     proof if before.is_coherent() { wrote_in_page(before, self, address + 8 * done, 8 * count) }
     proof words_in_rest_of_page(self, address + 8 * done)
     prove if before.is_coherent() {
-      every i in done..done + count { @sees_u64(address + 8 * i) == values[i].bits() }
+      every i in done..done + count {
+        @sees_u64(address + 8 * i) == after_f64(values[i], before.sees_u64(address + 8 * i))
+      }
     }
 
     if count == 0 { @write_f64(address + 8 * done, values[done]) }  // It's across two pages.
@@ -194,12 +211,29 @@ inline fn load_f64s(bytes: [u8], edit out: [F64]) -> Size {
 // Stores as many floats as both sides have room for, and returns how many that was.
 inline fn store_f64s(values: [F64], edit bytes: [u8]) -> Size {
   claim result == min(bytes.size / 8, values.size)
-  claim every i in 0..result { bytes.load_le64(8 * i) == values[i].bits() }
+  claim every i in 0..result {
+    bytes.load_le64(8 * i) == after_f64(values[i], (old bytes).load_le64(8 * i))
+  }
+
   claim every at in 8 * result..bytes.size { bytes[at] == (old bytes)[at] }
 
   count = min(bytes.size / 8, values.size)
-  for i in 0..count { bytes.store_le64(8 * i, values[i].bits()) }
+  for i in 0..count {
+    was = bytes.load_le64(8 * i)
+    is_kept = values[i].is_nan() and F64.from_bits(was).is_nan()
+    bytes.store_le64(8 * i, if is_kept { was } else { values[i].bits() })
+  }
+
   count
+}
+
+// The bits that writing a float leaves, in a place that had the bits `was`.
+pub spec fn after_f32(value: F32, was: u32) -> u32 {
+  if value.is_nan() and F32.from_bits(was).is_nan() { was } else { value.bits() }
+}
+
+pub spec fn after_f64(value: F64, was: u64) -> u64 {
+  if value.is_nan() and F64.from_bits(was).is_nan() { was } else { value.bits() }
 }
 
 // The little-endian number that the node sees at an address.

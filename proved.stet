@@ -94,6 +94,16 @@ pub fn write_back_f64s(edit node: Node, address: Int, edit row: [F64]) {
 
   node.read_f64s(address, edit row)
   node.write_f64s(address, row)
+  proof if (old node).is_coherent() {
+    prove every i in 0..row.size {
+      node.sees_u64(address + 8 * i) == (old node).sees_u64(address + 8 * i)
+    }
+
+    prove every at in address..address + 8 * row.size { node.sees(at) == (old node).sees(at) } by {
+      start = address + 8 * ((at - address) / 8)
+      prove node.sees_u64(start) == (old node).sees_u64(start)
+    }
+  }
 }
 
 spec fn sees_the_same(node: Node, before: Node) -> Bool {

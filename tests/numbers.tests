@@ -66,7 +66,7 @@ test "nodes that change different bytes of one float blend it, with no conflict"
   expect cluster.run_on(0, (edit node) => node.read_f64(0)) == -1.5
 }
 
-test "a NaN that's written back as a float becomes the standard one" {
+test "a NaN that's written back as a float keeps its bits" {
   address = each(0, 62)
   two_nodes().run_on(0, (edit node) => {
     node.write_bytes(address, List.filled(20, u8(0xff)))
@@ -74,12 +74,12 @@ test "a NaN that's written back as a float becomes the standard one" {
     var row = [0.0]
     node.read_f64s(address, edit row)
     node.write_f64s(address, row)
-    expect node.read_u64(address) == 0x7ff8_0000_0000_0000
+    expect node.read_u64(address) == 0xffff_ffff_ffff_ffff
 
     node.write_f64(address + 8, node.read_f64(address + 8))
-    expect node.read_u64(address + 8) == 0x7ff8_0000_0000_0000
+    expect node.read_u64(address + 8) == 0xffff_ffff_ffff_ffff
 
     node.write_f32(address + 16, node.read_f32(address + 16))
-    expect node.read_u32(address + 16) == 0x7fc0_0000
+    expect node.read_u32(address + 16) == 0xffff_ffff
   })
 }
