@@ -1,0 +1,49 @@
+#!/bin/sh
+# A round in which nodes clash should take at most 3 times the memory of one in which they agree.
+# This tries clashes of many shapes, with the caller and two nodes going through their conflicts. It
+# goes by stet's count of the heap, which is the same on any machine.
+
+# Takes the arguments of `run`, and prints the most bytes that it held.
+peak_of() {
+  stet eval dsm.stet --cost <<END | sed -n '/=> ok$/,$ s/.* \([0-9]*\) bytes of heap.*/\1/p'
+// Every node writes the whole memory. They may differ at every gap'th byte, and the rest is filler.
+fn run(node_count: Int, page_size: Int, gap: Int, filler: u8, is_clash: Bool) {
+  size = 32_768
+  var cluster = Cluster.new(node_count, size, page_size)
+  report = cluster.run_round((edit node) => {
+    value = u8(if is_clash { 1 + node.id } else { 1 })
+    node.write_bytes(0, List.filled_by(size, at => if at % gap == 0 { value } else { filler }))
+  })
+
+  var seen = 0
+  for _ in report.conflicts { seen += 1 }
+  for id in 0..2 {
+    cluster.run_on(id, (edit node) => { for _ in node.conflicts() { seen += 1 } })
+  }
+
+  if is_clash and seen != 3 * size / gap { panic("a conflict is missing") }
+}
+
+run($1)
+END
+}
+
+status=0
+for node_count in 2 32; do
+  for page_size in 64 4096 32768; do
+    for gap_and_filler in "1, 0" "4, 0" "64, 0" "1024, 255"; do
+      shape="$node_count, $page_size, $gap_and_filler"
+      agreeing=$(peak_of "$shape, false")
+      clashing=$(peak_of "$shape, true")
+      if [ -z "$agreeing" ] || [ -z "$clashing" ]; then
+        echo "$shape: the round didn't run to its end"
+        status=1
+      elif [ "$clashing" -gt $((3 * agreeing)) ]; then
+        echo "$shape: a clash took $((clashing / agreeing)) times the memory"
+        status=1
+      fi
+    done
+  done
+done
+
+exit $status
