@@ -1,6 +1,6 @@
 // A barrier's conflicts, kept so that a node can find its own without looking at the others'.
 
-import ./merge { Conflict }
+import ./clash { Conflict }
 
 // For each node, `by_node` has the positions in `all` of the conflicts that it had a part in.
 pub type ConflictIndex { pub readonly all: List<Conflict>, by_node: List<List<Size>> }

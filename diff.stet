@@ -129,7 +129,8 @@ pub inline fn differences(page: [u8], other_page: [u8], index: Size) -> u64 {
   masks.bitmask_x64(k => block[k] != other[k])
 }
 
-inline fn pack(block: [u8], mask: u64, edit values: [u8]) {
+// Copies the bytes of a block that are in `mask` to `values`, with no gaps.
+pub inline fn pack(block: [u8], mask: u64, edit values: [u8]) {
   require block.size == block_size, values.size == mask.count_ones()
 
   claim every k in 0..block_size {

@@ -9,6 +9,7 @@ pub module
 part promises, proofs/promises
 
 import parallel
+import ./clash
 import ./conflict_index { ConflictIndex }
 import ./exchange { are_coherent }
 import ./gate { Gate }
@@ -21,8 +22,8 @@ pub type Node = node.Node
 pub type Report = exchange.Report
 pub type Traffic = exchange.Traffic
 pub type Move = exchange.Move
-pub type Conflict = merge.Conflict
-pub type Change = merge.Change
+pub type Conflict = clash.Conflict
+pub type Change = clash.Change
 pub type OutOfRange = layout.OutOfRange
 pub type SetupError = layout.SetupError
 

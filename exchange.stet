@@ -8,10 +8,11 @@
 part proofs/exchange
 
 import parallel
+import ./clash { Change, Conflict, are_by_address }
 import ./diff { Diff }
 import ./homes { Homes, Tally, is_most, next_home }
 import ./layout { page_is_a_run }
-import ./merge { Change, Conflict, Writer, are_by_address, disagree, settled }
+import ./merge { Writer, disagree, settled }
 import ./node { Memory, byte_in, page_in }
 import ./proofs/runs
 

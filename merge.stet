@@ -3,22 +3,9 @@
 part proofs/merge
 
 import masks
+import ./clash { Change, Conflict, are_by_address }
 import ./diff { Diff, block_size }
 import ./proofs/runs
-
-// A value that a node gave to a byte.
-pub data Change { node: Int, value: u8 }
-
-// A byte that nodes changed to different values in one round. `changes` has every node that changed
-// it, in the order of their numbers, and the byte now has the first one's value.
-pub data Conflict { address: Int, changes: List<Change> }
-
-Conflict is Shown {
-  fn text(self) -> Text {
-    wrote = @changes.map(change => "node {change.node} wrote {change.value}")
-    "conflict at address {@address}: {wrote.join(", ")}"
-  }
-}
 
 pub data Writer { node: Int, diff: Diff }
 
@@ -314,18 +301,6 @@ pub spec fn settled(changes: [Change], was: u8) -> u8 {
 // Whether some of the changes to a byte gave it different values.
 pub spec fn disagree(changes: [Change]) -> Bool {
   any change in changes { change.value != changes[0].value }
-}
-
-// Whether the node is one of those that changed the byte.
-pub spec fn Conflict.involves(self, node: Int) -> Bool {
-  any change in @changes { change.node == node }
-}
-
-// Whether the conflicts are in the order of their addresses, with none repeated.
-pub spec fn are_by_address(conflicts: [Conflict]) -> Bool {
-  every j in 0..conflicts.size {
-    every i in 0..j { conflicts[i].address < conflicts[j].address }
-  }
 }
 
 // The writers' changes to the byte at offset `at`, in their order.

@@ -2,10 +2,10 @@
 
 part numbers, proofs/node
 
+import ./clash { Conflict }
 import ./conflict_index { ConflictIndex }
 import ./homes { Homes }
 import ./layout { OutOfRange, page_is_a_run }
-import ./merge { Conflict }
 import ./page_table { PageTable }
 
 // What a node holds, apart from the pages whose home it is. `copies` are other homes' pages as they

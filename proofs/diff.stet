@@ -22,7 +22,7 @@ proof fn bits_below_grows(mask: u64, low: Int, high: Int) {
   if low < high { bits_below_grows(mask, low, high - 1) }
 }
 
-proof fn values_have_room(mask: u64) {
+pub proof fn values_have_room(mask: u64) {
   claim every k in 0..64 {
     if has_bit(mask, k) { 0 <= bits_below(mask, k) < mask.count_ones() }
   } by {

@@ -1,0 +1,127 @@
+// Conflicts, packed a block at a time as a diff's changes are. A Conflict takes far more room than
+// the byte that it's about, so each is only made when it's asked for.
+
+part proofs/clash
+
+import masks
+import ./diff { bits_below, block_size }
+
+// A value that a node gave to a byte.
+pub data Change { node: Int, value: u8 }
+
+// A byte that nodes changed to different values in one round. `changes` has every node that changed
+// it, in the order of their numbers, and the byte now has the first one's value.
+pub data Conflict { address: Int, changes: List<Change> }
+
+Conflict is Shown {
+  fn text(self) -> Text {
+    wrote = @changes.map(change => "node {change.node} wrote {change.value}")
+    "conflict at address {@address}: {wrote.join(", ")}"
+  }
+}
+
+// A node, and a mask of the bytes that it changed.
+pub data Party { node: Int, mask: u64 }
+
+// Some nodes' changes to the block at address `start`. Each party's values follow those of the one
+// before it, with no gaps.
+pub type BlockChanges {
+  pub readonly start: Size,
+  pub readonly parties: List<Party> = [],
+  values: List<u8> = [],
+}
+  claim every j, party in @parties {
+    every i in 0..j { @parties[i].node < party.node }
+  }
+  claim @values.size == value_count(@parties)
+
+pub fn BlockChanges.new(start: Size) -> BlockChanges {
+  claim result.start == start and every k in 0..block_size { result.changes_to(k).is_empty() }
+
+  BlockChanges { start }
+}
+
+// Adds the bytes that are in `mask`, from a node's copy of the block. Nodes are added in order.
+pub inline fn BlockChanges.add(edit self, node: Int, mask: u64, bytes: [u8]) {
+  require bytes.size == block_size
+  require @parties.is_empty() or @parties[@parties.size - 1].node < node
+
+  claim @start == old @start
+  claim every k in 0..block_size {
+    @changes_to(k)
+      == if has_bit(mask, k) {
+        (old self).changes_to(k) + [Change { node, value: bytes[k] }]
+      } else {
+        (old self).changes_to(k)
+      }
+  }
+
+  first = @values.size
+  @values.grow_by(mask.count_ones(), 0)
+  diff.pack(bytes, mask, edit @values[first..])
+  @parties.push(Party { node, mask })
+  prove @values[..first] == old @values and @parties[..@parties.size - 1] == old @parties
+}
+
+// Returns the conflict at byte `k` of the block.
+pub simd fn BlockChanges.unpack(self, k: masks.Lane64) -> Conflict {
+  claim result == @conflict_at(k)
+
+  var changes = List<Change>(), first = 0
+  for done, party in @parties {
+    invariant first == value_count(@parties[..done]) and 0 <= first <= @values.size
+    invariant changes == changes_in(@parties[..done], @values[..first], k)
+
+    if ((party.mask >> k) & 1) == 1 {
+      earlier = party.mask & ((u64(1) << k) - 1)
+      prove earlier.count_ones() == bits_below(party.mask, k) by {
+        unfold bits_below(party.mask, k) 1
+      }
+
+      proof diff.values_have_room(party.mask)
+      changes.push(Change { node: party.node, value: @values[first + earlier.count_ones()] })
+    }
+
+    first += party.mask.count_ones()
+  }
+
+  Conflict { address: @start + k, changes }
+}
+
+// The conflicts at the bytes of a block that are in `mask`. A report and its nodes share the block.
+pub data Clash { block: Frozen<BlockChanges>, mask: u64 }
+
+// The conflicts that some clashes stand for.
+pub spec fn unpacked(clashes: [Clash]) -> List<Conflict> {
+  clashes.flat_map(clash => clash.block.conflicts_in(clash.mask))
+}
+
+pub spec fn BlockChanges.conflicts_in(self, mask: u64) -> List<Conflict> {
+  opaque
+
+  decreases mask
+
+  if mask == 0 { return [] }
+  [@conflict_at(masks.first_set_bit(mask))] + @conflicts_in(masks.clear_first_set_bit(mask))
+}
+
+pub spec fn BlockChanges.conflict_at(self, k: masks.Lane64) -> Conflict {
+  Conflict { address: @start + k, changes: @changes_to(k) }
+}
+
+// The changes to byte `k` of the block, in the order of the nodes.
+pub spec fn BlockChanges.changes_to(self, k: Int) -> List<Change> {
+  changes_in(@parties, @values, k)
+}
+
+// Whether the node is one of those that changed the byte.
+pub spec fn Conflict.involves(self, node: Int) -> Bool {
+  any change in @changes { change.node == node }
+}
+
+// Whether the conflicts are in the order of their addresses, with none repeated.
+pub spec fn are_by_address(conflicts: [Conflict]) -> Bool {
+  every j in 0..conflicts.size {
+    every i in 0..j { conflicts[i].address < conflicts[j].address }
+  }
+}
