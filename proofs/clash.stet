@@ -48,3 +48,13 @@ pub proof fn conflicts_are_listed(block: BlockChanges, mask: u64) {
     conflicts_are_listed(block, rest)
   }
 }
+
+pub proof fn unpacked_size(clashes: [Clash]) {
+  decreases clashes.size
+  claim unpacked(clashes).size == clashes.sum(clash => clash.mask.count_ones())
+
+  if clashes.last() is some(last) {
+    unpacked_size(clashes[..clashes.size - 1])
+    conflicts_are_listed(last.block.value, last.mask)
+  }
+}
