@@ -1,7 +1,7 @@
 # Notes
 
 ## Open questions about the spec
-1. **Should a report list every conflict, however many there are?** It does, at about 200 bytes for each byte on which four nodes clash. So a model whose nodes all write a whole 128 MiB grid by mistake needs up to 25 GiB to be told so, and otherwise runs out of memory. The alternatives are to report runs of bytes, or the first so many and a count, and either changes the Report.
+None.
 
 ## Rules that must always hold
 1. **No write is lost.** After a barrier, every node sees all earlier writes to distinct bytes, even where several nodes wrote the same page.
@@ -12,6 +12,7 @@
 6. **The answer doesn't depend on timing.** Between barriers a node sees the memory as it was at the last barrier, plus its own writes, in whatever order the nodes run.
 7. **A refused read or write changes nothing.**
 8. **Reading floats and writing them back to the same place changes no byte,** whatever the memory held.
+9. **A report has no cap.** However large a clash is, every conflicting byte is reported, once and in order, with what each node wrote, and no other byte is.
 
 ## Other rules
 - A conflicting byte takes the value of the lowest-numbered node that changed it, whichever node is the home or arrived first. The rest of the round takes effect as usual.
@@ -23,3 +24,5 @@
 - Writing the value that a byte had at the last barrier isn't a change. It isn't sent, can't conflict, and doesn't count toward moving the home.
 - The pages' first homes divide the address space into equal runs, in the order of the nodes.
 - A barrier's report goes to the caller that ended the round. Each node in a conflict can also ask for its own, until the next barrier.
+- A report that's kept stays the same after later rounds. Its count and its first few conflicts can be had without paying for the rest, and so can a node's.
+- Four nodes that clash over a whole 128 MiB grid peak under 4 GiB, also while the caller and each node go through their conflicts.

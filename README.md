@@ -12,7 +12,7 @@ fn main() {
 
   // All four nodes write the same page, and then meet at the barrier.
   report = cluster.run_round((edit node) => node.write_f64(8 * node.id, F64(node.id) + 0.5))
-  for conflict in report.conflicts { Log.line("{conflict}") }
+  for conflict in report.conflicts.first_items(10) { Log.line("{conflict}") }
 
   // Now any node sees all four writes.
   var row = [0.0; 4]
@@ -39,13 +39,21 @@ demo/ runs a small monsoon model on four nodes, and draws it: `stet build demo/m
 | `read_bytes`, `read_into`, `write_bytes` | Copy any run of bytes. |
 | `read_u32`, `read_u64`, `read_f32`, `read_f64`, and a `write_` for each | Copy one little-endian number, at any address. |
 | `read_f64s`, `write_f64s` | Copy a row of floats, much faster than one at a time. |
-| `conflicts()` | Returns the last barrier's conflicts that this node had a part in. |
+| `conflicts()` | Returns the last barrier's Conflicts that this node had a part in. |
 
 Between barriers, a node sees the memory as it was at the last one, plus its own writes. An access that isn't wholly in the memory fails with `OutOfRange`.
 
 A NaN that's written as a float, where the node already sees a NaN of that width, leaves those bytes as they are. So markers for missing data survive when a row is read and written back. Over anything else it's stored as the standard NaN, 0x7ff8000000000000 or 0x7fc00000. To store a particular marker, write it as an integer or as bytes, which are always stored exactly.
 
 A Report has the round's `conflicts`, the `moves` of homes, and its `traffic`. **Look at the conflicts,** since each is a lost write: it gives a byte's address and what each node wrote there, and the lowest-numbered node's value is kept.
+
+| On Conflicts, from a report or a node | What it does |
+|-|-|
+| `size`, `is_empty()` | Say how many there are, at once. |
+| `first_items(count)` | Returns a list of the first few, and does no work for the rest. |
+| `iter()` | Goes through them all in address order, as in `for conflict in report.conflicts.iter()`. It has an iterator's `first`, `map`, `filter` and `list`. |
+
+None is dropped, however many there are. Conflicts that you keep stay the same after later rounds, and copies share their memory.
 
 **Two writers of one number can blend it, with no report.** Conflicts go by byte, and the two may change different bytes: 1.5 and -1.0, written over 1.0, leave -1.5. So give each number one writer in a round.
 
@@ -56,7 +64,7 @@ NOTES.md has the finer rules.
 ## What's proved
 These hold for any number of nodes and any sizes. promises.stet has the barrier's promises, and proved.stet follows a write through the public calls.
 - **No write is lost.** After a barrier, every node sees the same memory. A byte that nobody changed is as it was, and any other has the value of the lowest-numbered node that changed it. No node is left with a stale copy.
-- **Conflicts are exact.** A byte is reported, once and in order, exactly when two nodes changed it to different values. Its report lists each node that changed it, and the value. `conflicts()` gives a node those in the last report that it had a part in, and no others.
+- **Conflicts are exact.** A byte is reported, once and in order, exactly when two nodes changed it to different values. Its report lists each node that changed it, and the value. `conflicts()` gives a node those in the last report that it had a part in, once and in order, and no others. For both, `size`, `is_empty`, `first_items` and `iter` give just those conflicts.
 - **A home moves only to the node that changed the page most,** counted in changed bytes. It moves exactly when some node changed more than the home did, and a tie goes to the lowest-numbered. The report lists exactly those moves, and `home_of` gives the new home.
 - **A diff has the changed bytes and no others,** with no mask for an unchanged block.
 - **Everyone waits.** A waiting node can't run or arrive again, and the round ends exactly when the last node arrives. If `run_round` fails, there's no barrier, and just the nodes whose work succeeded have newly arrived, with their writes kept.
@@ -75,10 +83,10 @@ Where the proofs stop:
 - The report's `traffic`, and so that a page is fetched only when it has to be, and that the new home's diff isn't sent.
 - That the first homes are equal runs.
 - Which failure a failed `run_round` returns, and that the nodes whose work failed keep their writes.
-- That `conflicts()` lists each conflict once, and in order.
+- The memory that a clash takes, that the first few conflicts are cheap, and `==` on Conflicts.
 - Which `SetupError` a refused shape gets, the messages of failures and conflicts, and the address and size in an `OutOfRange`.
 
-Drawn programs are compared with a plain version that has no twins or diffs (tests/). They use every read and write, all three ways to run, and work that fails, on up to 300 nodes and pages of up to 32 KiB. The demo's model is compared with the same one in ordinary memory, and test/large.stet runs 256 MiB, 2 MiB pages and 500 nodes on real threads. test/growth.sh checks that a round's work grows in step with the number of nodes, when they share a few pages.
+Drawn programs are compared with a plain version that has no twins or diffs (tests/). They use every read and write, all three ways to run, and work that fails, on up to 300 nodes and pages of up to 32 KiB. The demo's model is compared with the same one in ordinary memory, and test/large.stet runs 256 MiB, 2 MiB pages and 500 nodes on real threads. test/growth.sh checks that a round's work grows in step with the number of nodes, when they share a few pages. test/clash_size.sh checks the memory of clashes of many shapes, and test/large_clash.stet checks each conflict of one over 128 MiB.
 
 ## Speed and memory
 bench/ times a round on 256 MiB, with four nodes on four cores:
@@ -94,4 +102,4 @@ A node holds the pages whose home it is, a second copy of each page that it's wr
 
 At a barrier, every node looks up every changed page. When each node changes a page of its own, a round takes under 1 ms on 1,024 nodes, and 50 ms on 16,384.
 
-Conflicts take far more room than pages do: about 200 bytes for each byte on which four nodes clash, or 3.1 GiB for 16 MiB.
+When four nodes clash over a whole 128 MiB grid, its 105 million conflicts are kept packed, and the program peaks under 2 GiB.

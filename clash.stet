@@ -88,8 +88,8 @@ pub simd fn BlockChanges.unpack(self, k: masks.Lane64) -> Conflict {
   Conflict { address: @start + k, changes }
 }
 
-// The conflicts at the bytes of a block that are in `mask`. A report and its nodes share the block.
-pub data Clash { block: Frozen<BlockChanges>, mask: u64 }
+// The conflicts at the bytes of a block that are in `mask`.
+pub data Clash { block: BlockChanges, mask: u64 }
 
 // The conflicts that some clashes stand for.
 pub spec fn unpacked(clashes: [Clash]) -> List<Conflict> {
@@ -117,6 +117,11 @@ pub spec fn BlockChanges.changes_to(self, k: Int) -> List<Change> {
 // Whether the node is one of those that changed the byte.
 pub spec fn Conflict.involves(self, node: Int) -> Bool {
   any change in @changes { change.node == node }
+}
+
+// The conflicts that a node had a part in.
+pub spec fn involving(node: Int, conflicts: [Conflict]) -> List<Conflict> {
+  conflicts.filter(conflict => conflict.involves(node))
 }
 
 // Whether the conflicts are in the order of their addresses, with none repeated.

@@ -165,7 +165,8 @@ pub inline fn pack(block: [u8], mask: u64, edit values: [u8]) {
   prove every k in from..64 { not has_bit(mask, k) } by { bits_below_grows(mask, from, k) }
 }
 
-inline fn unpack(values: [u8], mask: u64, edit block: [u8]) {
+// Puts packed values back at the bytes of a block that are in `mask`.
+pub inline fn unpack(values: [u8], mask: u64, edit block: [u8]) {
   require block.size == block_size, values.size == mask.count_ones()
 
   claim every k in 0..block_size {

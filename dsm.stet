@@ -11,6 +11,7 @@ part promises, proofs/promises
 import parallel
 import ./clash
 import ./conflict_index { ConflictIndex }
+import ./conflicts
 import ./exchange { are_coherent }
 import ./gate { Gate }
 import ./homes { Homes }
@@ -22,6 +23,8 @@ pub type Node = node.Node
 pub type Report = exchange.Report
 pub type Traffic = exchange.Traffic
 pub type Move = exchange.Move
+pub type Conflicts = conflicts.Conflicts
+pub type ConflictIter = conflicts.ConflictIter
 pub type Conflict = clash.Conflict
 pub type Change = clash.Change
 pub type OutOfRange = layout.OutOfRange
@@ -62,7 +65,7 @@ pub fn Cluster.new(node_count: Int, size: Int, page_size: Int = 4096) -> Cluster
     homes: Homes.new(pages, node_count),
     memories: List.filled_by(node_count, _ => Memory.new(pages.page_count())),
     gate: Gate.new(node_count),
-    last_conflicts: ConflictIndex.new([], node_count),
+    last_conflicts: ConflictIndex.new(Conflicts.empty(), node_count),
   }
 }
 
@@ -216,8 +219,8 @@ fn Cluster.bring_to_barrier(edit self, id: Int) -> Report? {
 
   if not @gate.arrive(id) { return none }
 
-  // Conflicts can take far more room than the pages do, so the old ones go before the new are made.
-  @last_conflicts = ConflictIndex.new([], @memories.size)
+  // Conflicts can take as much room as the pages do, so the old ones go before the new are made.
+  @last_conflicts = ConflictIndex.new(Conflicts.empty(), @memories.size)
   report = exchange.exchange(edit @homes, edit @memories)
   @last_conflicts = ConflictIndex.new(report.conflicts, @memories.size)
   proof if (old self).is_coherent() { barrier_keeps_promises(self, report, old self) }

@@ -131,7 +131,7 @@ test "a conflict is reported by its address, and the rest of the round stands" {
   cluster.put(1, 300, [1, 7])
   cluster.put(2, 300, [2, 7, 3])
   changes: List<Change> = [Change { node: 1, value: 1 }, Change { node: 2, value: 2 }]
-  expect cluster.meet().conflicts == [Conflict { address: 300, changes }]
+  expect cluster.meet().conflicts.iter().list() == [Conflict { address: 300, changes }]
   for id in 0..3 { expect cluster.get(id, 300, 3) == [1, 7, 3] }
 }
 
@@ -157,8 +157,10 @@ test "each of many nodes can ask for its own conflicts" {
   })
 
   expect report.conflicts.size == 1 << 18
+  all = report.conflicts.iter().list()
   for id in 0..cluster.node_count() {
-    expect cluster.run_on(id, (edit node) => node.conflicts()) == report.conflicts.chunk(id / 2, 32)
+    expect cluster.run_on(id, (edit node) => node.conflicts().iter().list())
+      == all.chunk(id / 2, 32)
   }
 }
 

@@ -8,7 +8,8 @@
 part proofs/exchange
 
 import parallel
-import ./clash { Change, Conflict, are_by_address }
+import ./clash { Change, Clash, Conflict, are_by_address, unpacked }
+import ./conflicts { Conflicts }
 import ./diff { Diff }
 import ./homes { Homes, Tally, is_most, next_home }
 import ./layout { page_is_a_run }
@@ -28,9 +29,9 @@ pub data Traffic {
   diff_bytes: Int = 0,
 }
 
-// What happened in one round. Both lists are in the order of their addresses.
+// What happened in one round. The conflicts and the moves are in the order of their addresses.
 pub data Report {
-  conflicts: List<Conflict> = [],
+  conflicts: Conflicts = Conflicts.empty(),
   moves: List<Move> = [],
   traffic: Traffic = Traffic {},
 }
@@ -43,7 +44,7 @@ data Outcome {
   page: Int,
   home: Int,
   merged: List<u8>? = none,
-  conflicts: List<Conflict> = [],
+  clashes: List<Clash> = [],
   diffs: Int = 0,
   diff_bytes: Int = 0,
 }
@@ -96,7 +97,7 @@ fn publish(take outcomes: List<Outcome>, edit homes: Homes, edit memories: [Memo
   }
 
   spec all = outcomes
-  var report = Report {}
+  var report = Report {}, all_clashes = List<Clash>()
   report.traffic.fetched_pages = memories.sum(memory => memory.faults)
   report.traffic.fetched_bytes = report.traffic.fetched_pages * homes.layout.page_size()
   for done, outcome in take outcomes {
@@ -114,20 +115,21 @@ fn publish(take outcomes: List<Outcome>, edit homes: Homes, edit memories: [Memo
     }
 
     // The pages are in order, so their conflicts only have to be joined.
-    invariant report.conflicts == all[..done].flat_map(outcome => outcome.conflicts)
+    invariant unpacked(all_clashes) == all[..done].flat_map(outcome => unpacked(outcome.clashes))
 
-    Outcome { page, home, merged, conflicts, diffs, diff_bytes } = take outcome
+    Outcome { page, home, merged, clashes, diffs, diff_bytes } = take outcome
     if home != homes.home(page) {
       report.moves.push(Move { page, from: homes.home(page), to: home })
     }
 
-    report.conflicts.append(conflicts)
+    all_clashes.append(clashes)
     report.traffic.diffs += diffs
     report.traffic.diff_bytes += diff_bytes
     bytes = take merged else memories[home].drafts.bytes(page).take()
     homes.publish(page, home, bytes)
   }
 
+  report.conflicts = Conflicts.of(all_clashes)
   report
 }
 
@@ -223,14 +225,14 @@ fn settle(notices: [Notice], memories: [Memory], homes: Homes) -> Outcome {
 
   var merged = copy memories[home].drafts.bytes(page)
   prove memories[home].drafts.get(page) == some(merged)
-  conflicts = merge.merge(edit merged, page * homes.layout.page_size(), home, writers)
+  clashes = merge.merge(edit merged, page * homes.layout.page_size(), home, writers)
   proof if is_given { writers_have_the_changes(writers, page, memories, homes) }
   prove homes.layout.start_of(page) == page * homes.layout.page_size()
   prove if is_given { has_every_write(merged, page, memories, homes) }
-  prove if is_given { has_every_conflict(conflicts, page, memories, homes) }
+  prove if is_given { has_every_conflict(unpacked(clashes), page, memories, homes) }
   diff_bytes =
     writers.sum(writer => if writer.node == home { 0 } else { writer.diff.message_size() })
-  Outcome { page, home, merged, conflicts, diffs: writers.size - 1, diff_bytes }
+  Outcome { page, home, merged, clashes, diffs: writers.size - 1, diff_bytes }
 }
 
 fn writer_of(node: Int, page: Int, memories: [Memory], homes: Homes) -> Writer {
@@ -246,7 +248,7 @@ fn writer_of(node: Int, page: Int, memories: [Memory], homes: Homes) -> Writer {
 // What a barrier does. `now` is the homes after it, and `memories` and `was` are from before it.
 pub spec fn is_the_barrier(report: Report, now: Homes, memories: [Memory], was: Homes) -> Bool {
   keeps_writes(now, memories, was)
-    and reports_conflicts(report.conflicts, memories, was)
+    and reports_conflicts(report.conflicts.listed(), memories, was)
     and moves_homes(now, memories, was)
     and reports_moves(report.moves, now, was)
 }

@@ -2,26 +2,24 @@
 
 part proofs/merge
 
-import masks
-import ./clash { Change, Conflict, are_by_address }
+import ./clash { BlockChanges, Change, Clash, Conflict, are_by_address, unpacked }
 import ./diff { Diff, block_size }
-import ./proofs/runs
 
 pub data Writer { node: Int, diff: Diff }
 
 // Adds the other writers' changes to `page`, which is the home's copy and already has the home's.
 // The writers are in the order of their numbers, and `start` is the page's address. Returns the
 // conflicts in the order of their addresses.
-pub fn merge(edit page: [u8], start: Int, home: Int, writers: [Writer]) -> List<Conflict> {
+pub fn merge(edit page: [u8], start: Int, home: Int, writers: [Writer]) -> List<Clash> {
   spec is_given = are_in_order(writers) and has_own_changes(old page, home, writers)
 
   claim if is_given {
     every at in 0..page.size { page[at] == settled(changes_to(writers, at), (old page)[at]) }
   }
 
-  claim if is_given { are_by_address(result) }
+  claim if is_given { are_by_address(unpacked(result)) }
   claim if is_given {
-    every conflict in result {
+    every conflict in unpacked(result) {
       start <= conflict.address < start + page.size
         and conflict.changes == changes_to(writers, conflict.address - start)
         and disagree(conflict.changes)
@@ -31,7 +29,7 @@ pub fn merge(edit page: [u8], start: Int, home: Int, writers: [Writer]) -> List<
   claim if is_given {
     every at in 0..page.size {
       if disagree(changes_to(writers, at)) {
-        any conflict in result { conflict.address == start + at }
+        any conflict in unpacked(result) { conflict.address == start + at }
       }
     }
   }
@@ -70,33 +68,16 @@ pub fn merge(edit page: [u8], start: Int, home: Int, writers: [Writer]) -> List<
     return []
   }
 
-  disputed_bytes = disputed(page, writers)
+  disputed = settle_disputes(edit page, writers)
   proof if is_given {
     prove every at in 0..page.size {
-      is_marked(disputed_bytes, at) == disagree(changes_to(writers, at))
+      is_marked(disputed, at) == disagree(changes_to(writers, at))
     } by {
       changes_are_listed(writers, at)
     }
   }
 
-  conflicts = conflicts_in(disputed_bytes, start, writers)
-  spec merged = page
-  for done, conflict in conflicts {
-    invariant if is_given {
-      every at in 0..page.size {
-        page[at]
-          == if any fixed in conflicts[..done] { fixed.address == start + at } {
-            settled(changes_to(writers, at), (old page)[at])
-          } else {
-            merged[at]
-          }
-      }
-    }
-
-    page[conflict.address - start] = conflict.changes[0].value
-  }
-
-  conflicts
+  clashes_in(disputed, start, writers)
 }
 
 // Whether more than one writer changed any byte.
@@ -132,35 +113,49 @@ fn overlap(page_size: Size, writers: [Writer]) -> Bool {
   false
 }
 
-// Returns a mask for each block, of the bytes on which the writers disagree. Each changed byte of
-// `merged` has one writer's value, so they disagree exactly if applying some diff would alter it.
-simd fn disputed(merged: [u8], writers: [Writer]) -> List<u64> {
-  claim result.size == merged.size / block_size
-  claim every at in 0..merged.size {
-    is_marked(result, at) == would_alter(writers, at, merged[at])
+// Gives each changed byte its first writer's value, and returns a mask for each block, of the bytes
+// on which the writers disagree. Each changed byte of `page` starts with one writer's value, so
+// they disagree exactly if applying some diff would alter it.
+simd fn settle_disputes(edit page: [u8], writers: [Writer]) -> List<u64> {
+  claim every at in 0..page.size { page[at] == settled(changes_to(writers, at), (old page)[at]) }
+  claim result.size == page.size / block_size
+  claim every at in 0..page.size {
+    is_marked(result, at) == would_alter(writers, at, (old page)[at])
   }
 
-  var found = List.filled(merged.size / block_size, u64(0)), scratch = copy merged
-  for done, writer in writers {
-    // The bytes found so far are those that an earlier writer's diff would alter.
-    invariant every at in 0..merged.size {
-      is_marked(found, at) == would_alter(writers[..done], at, merged[at])
+  merged = copy page
+  var found = List.filled(page.size / block_size, u64(0))
+  for from, writer in reverse writers {
+    invariant every at in 0..page.size {
+      page[at] == settled(changes_to(writers[from..], at), merged[at])
     }
 
-    // What earlier writers left in `scratch` only differs at bytes that have been found already.
-    invariant every at in 0..merged.size { scratch[at] == merged[at] or is_marked(found, at) }
+    // The bytes found so far are those that a later writer's diff would alter.
+    invariant every at in 0..page.size {
+      is_marked(found, at) == would_alter(writers[from..], at, merged[at])
+    }
 
-    writer.diff.apply(edit scratch)
+    // What later writers left in the page only differs at bytes that have been found already.
+    invariant every at in 0..page.size { page[at] == merged[at] or is_marked(found, at) }
+
+    writer.diff.apply(edit page)
+    prove every at in 0..page.size {
+      page[at] == settled(changes_to(writers[from..], at), merged[at])
+    } by {
+      first_writer_settles(writers[from..], at, merged[at])
+      prove writers[from..][1..] == writers[from + 1..]
+    }
+
     spec before = found
     for blocks_done, block in writer.diff.blocks {
-      invariant every at in 0..merged.size {
+      invariant every at in 0..page.size {
         is_marked(found, at)
           == (is_marked(before, at)
-            or (scratch[at] != merged[at]
+            or (page[at] != merged[at]
               and any seen in writer.diff.blocks[..blocks_done] { seen.index == at / block_size }))
       }
 
-      altered = diff.differences(merged, scratch, block.index)
+      altered = diff.differences(merged, page, block.index)
       found[block.index] |= altered
     }
   }
@@ -168,129 +163,74 @@ simd fn disputed(merged: [u8], writers: [Writer]) -> List<u64> {
   found
 }
 
-fn conflicts_in(disputed_bytes: [u64], start: Int, writers: [Writer]) -> List<Conflict> {
-  claim if are_in_order(writers) { are_by_address(result) }
-  claim if are_in_order(writers) {
-    every conflict in result {
-      is_marked(disputed_bytes, conflict.address - start)
-        and conflict.changes == changes_to(writers, conflict.address - start)
-    }
-  }
+// Returns a clash for each block that has a disputed byte.
+fn clashes_in(disputed: [u64], start: Int, writers: [Writer]) -> List<Clash> {
+  claim are_marked_conflicts(unpacked(result), disputed, start, writers, disputed.size * block_size)
 
-  claim if are_in_order(writers) {
-    every at in 0..disputed_bytes.size * block_size {
-      if is_marked(disputed_bytes, at) and not changes_to(writers, at).is_empty() {
-        any conflict in result { conflict.address == start + at }
-      }
-    }
-  }
+  if disputed.all(mask => mask == 0) { return [] }
 
-  var changes = List<(Int, Change)>()
+  var blocks = List.filled_by(disputed.size, index => BlockChanges.new(start + index * block_size))
   for done, writer in writers {
-    invariant if are_in_order(writers) {
-      runs.are_ranked(changes, pair => pair.1.node, pair => pair.0)
-    }
+    invariant have_marked_changes(blocks, disputed, start, writers[..done])
 
-    invariant lists_marked(changes, disputed_bytes, start, writers[..done])
-
-    changes.append(marked_changes(writer, disputed_bytes, start))
+    add_changes(edit blocks, writer, disputed)
   }
 
-  changes.sort_by_int(((address, _)) => address)  // It's stable, so the nodes stay in order.
-  same_bytes = changes.chunks_by(((address, _)) => address)
-  proof if are_in_order(writers) {
-    prove runs.are_ranked(changes, pair => pair.0, pair => pair.1.node)
-    prove lists_marked(changes, disputed_bytes, start, writers)
-    runs.one_run_for_each_key(changes, pair => pair.0, pair => pair.1.node)
-    prove every pair in changes {
-      any same_byte in same_bytes { same_byte[0].0 == pair.0 and same_byte.has(pair) }
-    }
+  spec all = blocks
+  var clashes = List<Clash>()
+  for index, block in take blocks {
+    invariant are_marked_conflicts(unpacked(clashes), disputed, start, writers, index * block_size)
 
-    prove every same_byte in same_bytes {
-      every pair in changes { pair.0 != same_byte[0].0 or same_byte.has(pair) }
-    }
-
-    prove every same_byte in same_bytes {
-      same_byte.map(pair => pair.1) == changes_to(writers, same_byte[0].0 - start)
-    } by {
-      run_lists_changes(same_byte, changes, disputed_bytes, start, writers)
-    }
-
-    prove every at in 0..disputed_bytes.size * block_size {
-      if is_marked(disputed_bytes, at) and not changes_to(writers, at).is_empty() {
-        any same_byte in same_bytes { same_byte[0].0 == start + at }
-      }
-    } by {
-      changes_are_listed(writers, at)
-      prove changes_to(writers, at).is_empty() or was_made(changes_to(writers, at)[0], writers, at)
-    }
+    proof next_block_is_marked(unpacked(clashes), all, index, disputed, start, writers)
+    if disputed[index] == 0 { continue }
+    clashes.push(Clash { block, mask: disputed[index] })
   }
 
-  same_bytes.map(same_byte => Conflict {
-    address: same_byte[0].0,
-    changes: same_byte.map(((_, change)) => change),
-  })
+  clashes
 }
 
-// Returns a writer's changes to the bytes that are in `wanted`, which has a mask for each block,
-// with their addresses.
-fn marked_changes(writer: Writer, wanted: [u64], start: Int) -> List<(Int, Change)> {
-  claim are_marked_changes(result, writer, wanted, start, wanted.size * block_size)
+// Adds a writer's changes to the bytes that are in `wanted`, which has a mask for each block.
+simd fn add_changes(edit blocks: [BlockChanges], writer: Writer, wanted: [u64]) {
+  require wanted.size == blocks.size
 
-  var changes = List<(Int, Change)>()
+  claim every index, block in blocks { block.start == (old blocks)[index].start }
+  claim every at in 0..blocks.size * block_size {
+    if is_marked(wanted, at) {
+      changes_at(blocks, at) == with_change(changes_at(old blocks, at), writer, at)
+    }
+  }
+
+  var bytes = [u8(0); block_size]
   spec var done = 0
   proof diff.changes_are_in_blocks(writer.diff)
   writer.diff.each_block((block, values) => {
-    invariant are_marked_changes(
-      changes,
-      writer,
-      wanted,
-      start,
-      if writer.diff.blocks.get(done) is some(next) {
-        next.index * block_size
-      } else {
-        wanted.size * block_size
-      },
-    )
+    invariant every index, each in blocks { each.start == (old blocks)[index].start }
+    invariant every at in 0..blocks.size * block_size {
+      if is_marked(wanted, at) {
+        was = changes_at(old blocks, at)
+        changes_at(blocks, at)
+          == if writer.diff.is_before(at, done) { with_change(was, writer, at) } else { was }
+      }
+    }
 
     prove block == writer.diff.blocks[done]
     proof diff.changes_in_block(writer.diff, done)
-    spec var from = 0
-    var left = block.mask & wanted[block.index]
+    spec before = blocks
+    mask = block.mask & wanted[block.index]
     proof bits_of_both(block.mask, wanted[block.index])
-    while left != 0 {
-      invariant 0 <= from <= 64
-      invariant every k in 0..64 {
-        has_bit(left, k)
-          == (k >= from and has_bit(block.mask, k) and has_bit(wanted[block.index], k))
-      }
-
-      invariant are_marked_changes(changes, writer, wanted, start, block.index * block_size + from)
-
-      bit = masks.first_set_bit(left)
-      earlier = block.mask & ((u64(1) << bit) - 1)
-      at = Int(block.index) * block_size + bit
-      prove earlier.count_ones() == diff.bits_below(block.mask, bit) by {
-        unfold diff.bits_below(block.mask, bit) 1
-      }
-
-      prove writer.diff.change_at(at) == values[earlier.count_ones()]
-      prove is_marked(wanted, at)
-      prove are_marked_changes(changes, writer, wanted, start, at)
-      changes.push((start + at, Change { node: writer.node, value: values[earlier.count_ones()] }))
-      left = masks.clear_first_set_bit(left)
-      spec from = bit + 1
+    if mask != 0 {
+      diff.unpack(values, block.mask, edit bytes)
+      blocks[block.index].add(writer.node, mask, bytes)
     }
 
-    prove are_marked_changes(changes, writer, wanted, start, block.index * block_size + 64)
-    prove every at in block.index * block_size + 64..wanted.size * block_size {
-      if writer.diff.is_before(at, done + 1) { writer.diff.change_at(at) is none }
+    prove every at in block.index * block_size..(block.index + 1) * block_size {
+      if is_marked(wanted, at) {
+        changes_at(blocks, at) == with_change(changes_at(before, at), writer, at)
+      }
     }
 
     spec done += 1
   })
-
-  changes
 }
 
 // The value that a byte has after these changes to it, if it had `was` before.

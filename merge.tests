@@ -1,4 +1,5 @@
 import random
+import ./conflicts { Conflicts }
 
 const page_size = 2 * block_size
 const start = 1024
@@ -15,8 +16,8 @@ fn merged(home: Int, writes: [List<(Int, u8)>]) -> (List<u8>, List<Conflict>) {
   writers =
     List.filled_by(pages.size, node => Writer { node, diff: Diff.between(twin, pages[node]) })
   var page = copy pages[home]
-  conflicts = merge(edit page, start, home, writers)
-  (page, conflicts)
+  conflicts = Conflicts.of(merge(edit page, start, home, writers))
+  (page, conflicts.iter().list())
 }
 
 test "neighboring bytes from different nodes all arrive" {

@@ -2,8 +2,9 @@
 
 part numbers, proofs/node
 
-import ./clash { Conflict }
+import ./clash { involving }
 import ./conflict_index { ConflictIndex }
+import ./conflicts { Conflicts }
 import ./homes { Homes }
 import ./layout { OutOfRange, page_is_a_run }
 import ./page_table { PageTable }
@@ -58,11 +59,8 @@ pub fn run<T, E>(
 }
 
 // Returns the conflicts at the last barrier that this node had a part in, in address order.
-pub fn Node.conflicts(self) -> List<Conflict> {
-  claim every conflict in result { @last_conflicts.all.has(conflict) }
-  claim every conflict in @last_conflicts.all {
-    result.has(conflict) == any change in conflict.changes { change.node == @id }
-  }
+pub fn Node.conflicts(self) -> Conflicts {
+  claim result.listed() == involving(@id, @last_conflicts.all.listed())
 
   @last_conflicts.of_node(@id)
 }

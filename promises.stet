@@ -16,13 +16,13 @@ pub spec fn Cluster.has_arrived(self, id: Int, report: Report?, before: Cluster)
 pub spec fn Cluster.has_ended_round(self, report: Report, before: Cluster) -> Bool {
   @memories.size == before.memories.size
     and @homes.layout == before.homes.layout
-    and @reported() == report.conflicts
+    and @reported() == report.conflicts.listed()
     and @has_released_everyone()
     and if before.is_coherent() {
       @is_coherent()
         and exchange.is_the_barrier(report, @homes, before.memories, before.homes)
         and @has_lost_no_write(before)
-        and before.clashes_are(report.conflicts)
+        and before.clashes_are(report.conflicts.listed())
         and @has_moved_homes_fairly(before)
     }
 }
@@ -127,7 +127,7 @@ pub spec fn Cluster.sees(self, id: Int, address: Int) -> u8 {
 pub spec fn Cluster.published(self, address: Int) -> u8 { @homes.byte(address) }
 
 // The conflicts in the last barrier's report.
-pub spec fn Cluster.reported(self) -> List<Conflict> { @last_conflicts.all }
+pub spec fn Cluster.reported(self) -> List<Conflict> { @last_conflicts.all.listed() }
 
 pub spec fn Cluster.is_waiting(self, id: Int) -> Bool { @gate.is_waiting.get(id) == true }
 

@@ -188,7 +188,12 @@ pub fn conflicts_on(edit cluster: Cluster, id: Int) -> List<Conflict> {
       }
   }
 
-  cluster.run_on(id, (edit node) => node.conflicts())
+  // It gets each once, in the report's order.
+  claim if succeeds {
+    result == (old cluster).reported().filter(conflict => conflict.involves(id))
+  }
+
+  cluster.run_on(id, (edit node) => node.conflicts().iter().list())
 }
 
 // All of the nodes make their writes at once, in a round of their own.
@@ -212,7 +217,7 @@ pub fn write_in_a_round(edit cluster: Cluster, writes: [List<Write>]) -> Report 
   claim if succeeds {
     every at: Int {
       was = (old cluster).published(at)
-      (any conflict in result.conflicts { conflict.address == at }) == any a in writes {
+      (any conflict in result.conflicts.listed() { conflict.address == at }) == any a in writes {
         any b in writes {
           left_by(a, at, was) != was
             and left_by(b, at, was) != was

@@ -13,7 +13,7 @@ fn main() {
   Console.print("step  homes moved  pages fetched  diff bytes")
   for step in 1..=step_count {
     report = grid.step(edit cluster, step - 1)
-    for conflict in report.conflicts { Log.line("{conflict}") }
+    for conflict in report.conflicts.iter() { Log.line("{conflict}") }
     if step <= 2 or step % 10 == 0 {
       cells = [
         cell(step, 4),
@@ -40,7 +40,7 @@ fn main() {
     if node.id is 1 | 2 { node.write_bytes(0, [u8(10 * node.id)]) }
   })
 
-  for conflict in report.conflicts { Console.print("{conflict}") }
+  for conflict in report.conflicts.iter() { Console.print("{conflict}") }
 }
 
 fn cell(number: Int, width: Int) -> Text { "{number}".pad_start(width) }

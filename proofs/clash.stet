@@ -49,12 +49,48 @@ pub proof fn conflicts_are_listed(block: BlockChanges, mask: u64) {
   }
 }
 
-pub proof fn unpacked_size(clashes: [Clash]) {
-  decreases clashes.size
-  claim unpacked(clashes).size == clashes.sum(clash => clash.mask.count_ones())
+// A byte's changes are by the parties whose masks have it.
+proof fn changes_are_by_parties(parties: [Party], values: [u8], k: Int, node: Int) {
+  require values.size == value_count(parties)
+  decreases parties.size
 
-  if clashes.last() is some(last) {
-    unpacked_size(clashes[..clashes.size - 1])
-    conflicts_are_listed(last.block.value, last.mask)
+  claim (any change in changes_in(parties, values, k) { change.node == node })
+    == any party in parties { party.node == node and has_bit(party.mask, k) }
+
+  if parties.last() is some(last) {
+    changes_are_by_parties(
+      parties[..parties.size - 1],
+      values[..values.size - last.mask.count_ones()],
+      k,
+      node,
+    )
+  }
+}
+
+// If `own` has the bytes that a node changed, it picks out the node's conflicts.
+pub proof fn conflicts_involving(block: BlockChanges, mask: u64, node: Int, own: u64) {
+  require every k in 0..block_size {
+    has_bit(own, k) == any party in block.parties { party.node == node and has_bit(party.mask, k) }
+  }
+
+  decreases mask
+
+  claim block.conflicts_in(mask & own) == involving(node, block.conflicts_in(mask))
+
+  if mask != 0 {
+    first = masks.first_set_bit(mask)
+    rest = masks.clear_first_set_bit(mask)
+    changes_are_by_parties(block.parties, block.values, first, node)
+    conflicts_involving(block, rest, node, own)
+    prove block.conflict_at(first).involves(node) == has_bit(own, first)
+    prove block.conflicts_in(mask) == [block.conflict_at(first)] + block.conflicts_in(rest)
+    if has_bit(own, first) {
+      prove (mask & own) != 0 and masks.first_set_bit(mask & own) == first
+      prove masks.clear_first_set_bit(mask & own) == (rest & own)
+      prove block.conflicts_in(mask & own)
+        == [block.conflict_at(first)] + block.conflicts_in(rest & own)
+    } else {
+      prove (mask & own) == (rest & own)
+    }
   }
 }

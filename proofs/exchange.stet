@@ -95,7 +95,7 @@ spec fn Outcome.bytes(self, memories: [Memory]) -> List<u8> {
 
 spec fn is_right(outcome: Outcome, memories: [Memory], homes: Homes) -> Bool {
   has_every_write(outcome.bytes(memories), outcome.page, memories, homes)
-    and has_every_conflict(outcome.conflicts, outcome.page, memories, homes)
+    and has_every_conflict(unpacked(outcome.clashes), outcome.page, memories, homes)
     and (homes.home_of(outcome.page) is none
       or is_next_home(outcome.home, outcome.page, memories, homes))
 }
@@ -148,7 +148,7 @@ spec fn are_published(
 ) -> Bool {
   have_their_pages(outcomes, now, memories, was)
     and have_their_moves(outcomes, report.moves, was)
-    and report.conflicts == outcomes.flat_map(outcome => outcome.conflicts)
+    and report.conflicts.listed() == outcomes.flat_map(outcome => unpacked(outcome.clashes))
 }
 
 // Joining the nodes' notices leaves each page's in the order of the nodes.
@@ -304,21 +304,21 @@ proof fn writers_have_the_changes(writers: [Writer], page: Int, memories: [Memor
 
 // Joining the pages' conflicts leaves them in order.
 proof fn joined_conflicts(outcomes: [Outcome], memories: [Memory], homes: Homes) {
-  spec conflicts = outcomes.flat_map(outcome => outcome.conflicts)
+  spec conflicts = outcomes.flat_map(outcome => unpacked(outcome.clashes))
 
   require are_by_page(outcomes)
   require every outcome in outcomes {
-    has_every_conflict(outcome.conflicts, outcome.page, memories, homes)
+    has_every_conflict(unpacked(outcome.clashes), outcome.page, memories, homes)
   }
 
   decreases outcomes.size
 
   claim every conflict in conflicts {
-    any outcome in outcomes { outcome.conflicts.has(conflict) }
+    any outcome in outcomes { unpacked(outcome.clashes).has(conflict) }
   }
 
   claim every outcome in outcomes {
-    every conflict in outcome.conflicts { conflicts.has(conflict) }
+    every conflict in unpacked(outcome.clashes) { conflicts.has(conflict) }
   }
 
   claim are_by_address(conflicts)
@@ -327,7 +327,8 @@ proof fn joined_conflicts(outcomes: [Outcome], memories: [Memory], homes: Homes)
     earlier = outcomes[..outcomes.size - 1]
     last = outcomes[outcomes.size - 1]
     joined_conflicts(earlier, memories, homes)
-    prove conflicts == earlier.flat_map(outcome => outcome.conflicts) + last.conflicts
+    prove conflicts
+      == earlier.flat_map(outcome => unpacked(outcome.clashes)) + unpacked(last.clashes)
     prove every outcome in earlier {
       homes.layout.start_of(outcome.page) + homes.layout.page_size()
         <= homes.layout.start_of(last.page)
@@ -367,7 +368,7 @@ proof fn outcomes_make_the_barrier(
   joined_conflicts(outcomes, memories, was)
   prove every at: Int {
     if disagree(changes_to(memories, was, at)) {
-      any conflict in report.conflicts { conflict.address == at }
+      any conflict in report.conflicts.listed() { conflict.address == at }
     }
   }
 

@@ -38,47 +38,96 @@ pub spec fn are_by_node(changes: [Change]) -> Bool {
   }
 }
 
-// Whether these are one writer's changes to the marked bytes below `end`, in order.
-spec fn are_marked_changes(
-  changes: [(Int, Change)],
-  writer: Writer,
-  marks: [u64],
-  start: Int,
-  end: Int,
-) -> Bool {
-  (every j, pair in changes {
-    pair.0 < start + end
-      and is_marked(marks, pair.0 - start)
-      and pair.1.node == writer.node
-      and writer.diff.change_at(pair.0 - start) == pair.1.value
-      and every i in 0..j { changes[i].0 < pair.0 }
-  })
-    and every at in 0..end {
-      if is_marked(marks, at) and writer.diff.change_at(at) is not none {
-        any pair in changes { pair.0 == start + at }
-      }
-    }
+spec fn changes_at(blocks: [BlockChanges], at: Int) -> List<Change> {
+  block = blocks.get(at / block_size) else return []
+  block.changes_to(at % block_size)
 }
 
-// Whether these are all of the writers' changes to the marked bytes, in any order.
-spec fn lists_marked(
-  changes: [(Int, Change)],
+// These changes, followed by any that the writer made to the byte at `at`.
+spec fn with_change(changes: [Change], writer: Writer, at: Int) -> List<Change> {
+  value = writer.diff.change_at(at) else return changes
+  changes + [Change { node: writer.node, value }]
+}
+
+// Whether these are a page's blocks, with all of the writers' changes to the marked bytes.
+spec fn have_marked_changes(
+  blocks: [BlockChanges],
   marks: [u64],
   start: Int,
   writers: [Writer],
 ) -> Bool {
-  (every pair in changes {
-    is_marked(marks, pair.0 - start) and was_made(pair.1, writers, pair.0 - start)
-  })
-    and every writer in writers {
-      every at in 0..marks.size * block_size {
-        if is_marked(marks, at) and writer.diff.change_at(at) is some(value) {
-          any pair in changes {
-            pair.0 == start + at and pair.1.node == writer.node and pair.1.value == value
-          }
-        }
+  blocks.size == marks.size
+    and (every index, block in blocks { block.start == start + index * block_size })
+    and every at in 0..marks.size * block_size {
+      if is_marked(marks, at) { changes_at(blocks, at) == changes_to(writers, at) }
+    }
+}
+
+// Whether these are the conflicts at the marked bytes below `end`, in order.
+spec fn are_marked_conflicts(
+  conflicts: [Conflict],
+  marks: [u64],
+  start: Int,
+  writers: [Writer],
+  end: Int,
+) -> Bool {
+  are_by_address(conflicts)
+    and (every conflict in conflicts {
+      conflict.address < start + end
+        and is_marked(marks, conflict.address - start)
+        and conflict.changes == changes_to(writers, conflict.address - start)
+    })
+    and every at in 0..end {
+      if is_marked(marks, at) {
+        any conflict in conflicts { conflict.address == start + at }
       }
     }
+}
+
+// Adding a block's conflicts to those of the blocks before it covers one more block.
+proof fn next_block_is_marked(
+  earlier: [Conflict],
+  blocks: [BlockChanges],
+  index: Int,
+  marks: [u64],
+  start: Int,
+  writers: [Writer],
+) {
+  spec added = blocks[index].conflicts_in(marks[index])
+
+  require have_marked_changes(blocks, marks, start, writers), 0 <= index < blocks.size
+  require are_marked_conflicts(earlier, marks, start, writers, index * block_size)
+
+  claim are_marked_conflicts(earlier + added, marks, start, writers, (index + 1) * block_size)
+
+  clash.conflicts_are_listed(blocks[index], marks[index])
+  prove every conflict in added {
+    at = conflict.address - start
+    index * block_size <= at < (index + 1) * block_size
+      and is_marked(marks, at)
+      and conflict.changes == changes_at(blocks, at)
+  }
+
+  prove every at in index * block_size..(index + 1) * block_size {
+    if is_marked(marks, at) {
+      any conflict in added { conflict.address == start + at }
+    }
+  }
+}
+
+// The first writer's value stands, whatever the others wrote.
+proof fn first_writer_settles(writers: [Writer], at: Int, was: u8) {
+  require writers.size > 0
+  decreases writers.size
+
+  claim changes_to(writers, at) == with_change([], writers[0], at) + changes_to(writers[1..], at)
+  claim settled(changes_to(writers, at), was)
+    == (writers[0].diff.change_at(at) else settled(changes_to(writers[1..], at), was))
+
+  if writers.size > 1 {
+    first_writer_settles(writers[..writers.size - 1], at, was)
+    prove writers[1..][..writers.size - 2] == writers[..writers.size - 1][1..]
+  }
 }
 
 proof fn bits_of_both(a: u64, b: u64) {
@@ -119,27 +168,4 @@ pub proof fn only_list_of_changes(changes: [Change], writers: [Writer], at: Int)
 
   changes_are_listed(writers, at)
   same_members_sorted(changes, changes_to(writers, at), (a, b) => a.node < b.node)
-}
-
-// The part of a list of changes that has one address is that byte's `changes_to`.
-proof fn run_lists_changes(
-  run: [(Int, Change)],
-  changes: [(Int, Change)],
-  marks: [u64],
-  start: Int,
-  writers: [Writer],
-) {
-  spec listed = run.map(pair => pair.1)
-
-  require run.size > 0, are_in_order(writers), lists_marked(changes, marks, start, writers)
-  require every j, pair in run {
-    pair.0 == run[0].0 and changes.has(pair) and every i in 0..j { run[i].1.node < pair.1.node }
-  }
-
-  require every pair in changes { pair.0 != run[0].0 or run.has(pair) }
-
-  claim listed == changes_to(writers, run[0].0 - start)
-
-  at = run[0].0 - start
-  only_list_of_changes(listed, writers, at)
 }

@@ -6,7 +6,7 @@ proof fn barrier_keeps_promises(after: Cluster, report: Report, before: Cluster)
   require before.is_coherent(), after.memories.size == before.memories.size
   require exchange.is_the_barrier(report, after.homes, before.memories, before.homes)
   claim after.has_lost_no_write(before)
-  claim before.clashes_are(report.conflicts)
+  claim before.clashes_are(report.conflicts.listed())
   claim after.has_moved_homes_fairly(before)
 
   prove every at: Int {

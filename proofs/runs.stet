@@ -1,5 +1,5 @@
-// A lemma about sorting a list by a key and cutting it into runs, as a barrier does with both its
-// notices and its conflicts.
+// A lemma about sorting a list by a key and cutting it into runs, as a barrier does with its
+// notices.
 
 // Whether the items are in the order of their keys, and those with the same key in that of `rank`.
 pub spec fn are_ranked<T: Exact>(items: [T], key: fn(T) -> Int, rank: fn(T) -> Int) -> Bool {

@@ -16,9 +16,9 @@ fn run(node_count: Int, page_size: Int, gap: Int, filler: u8, is_clash: Bool) {
   })
 
   var seen = 0
-  for _ in report.conflicts { seen += 1 }
+  for _ in report.conflicts.iter() { seen += 1 }
   for id in 0..2 {
-    cluster.run_on(id, (edit node) => { for _ in node.conflicts() { seen += 1 } })
+    cluster.run_on(id, (edit node) => { for _ in node.conflicts().iter() { seen += 1 } })
   }
 
   if is_clash and seen != 3 * size / gap { panic("a conflict is missing") }

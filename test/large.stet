@@ -32,7 +32,7 @@ fn check_conflicts(size: Int) {
   var cluster = Cluster.new(4, size)
   report = cluster.run_round((edit node) => node.write_bytes(0, List.filled(size, u8(node.id + 1))))
   if report.conflicts.size != size { panic("a conflict is missing") }
-  for address, conflict in report.conflicts {
+  for address, conflict in report.conflicts.iter() {
     if conflict.address != address or conflict.changes.map(change => change.value) != [1, 2, 3, 4] {
       panic("a conflict is wrong")
     }

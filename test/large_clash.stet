@@ -1,6 +1,6 @@
 // Four nodes all write a whole 128 MiB grid. The report has to be complete, and fit in 4 GiB.
 
-import dsm { Change, Cluster, Conflict }
+import dsm { Change, Cluster, Conflict, Conflicts }
 import unix
 
 const side = 4096
@@ -15,7 +15,7 @@ fn main() {
   })
 
   check_peak()
-  if "{report.conflicts[0]}"
+  if "{report.conflicts.first_items(1)[0]}"
       != "conflict at address 0: node 1 wrote 146, node 2 wrote 146, node 3 wrote 219" {
     panic("the first conflict is wrong")
   }
@@ -35,9 +35,9 @@ fn main() {
 fn cell(x: Int, y: Int, node: Int) -> F64 { F64((x * x + 7 * y) % 1013 + node) / 7.0 }
 
 // Checks each of the conflicts, which are one node's if there's an `owner`, and returns the last.
-fn go_through(conflicts: [Conflict], count: Int, owner: Int?) -> Conflict {
+fn go_through(conflicts: Conflicts, count: Int, owner: Int?) -> Conflict {
   var seen = 0, last = Conflict { address: -1, changes: [] }
-  for conflict in conflicts {
+  for conflict in conflicts.iter() {
     if conflict.address <= last.address { panic("{conflict} is out of order") }
     if not is_right(conflict) { panic("{conflict} is wrong") }
     if owner is some(id) and not conflict.changes.any(change => change.node == id) {

@@ -1,6 +1,6 @@
 import dsm { Cluster }
 import random
-import ./plain { Plain }
+import ./plain { Plain, Report }
 
 // Returns an address and a size, which is usually short but may span several pages.
 fn any_range(memory_size: Int, edit rng: random.Rng) -> (Int, Int) {
@@ -28,7 +28,7 @@ test "nodes that run and arrive in any order agree with the plain version" (seed
     } else if rng.chance(0.3) {
       is_waiting[id] = true
       expected = if is_waiting.has(false) { none } else { some(plain.barrier()) }
-      expect cluster.arrive(id) == expected
+      expect cluster.arrive(id).map(Report.of) == expected
       if expected is not none { is_waiting.fill(false) }
     } else if rng.chance(0.5) {
       bytes = any_bytes(count, edit rng)

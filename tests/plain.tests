@@ -1,7 +1,26 @@
 // A plain version of the cluster, written from SPEC.md and NOTES.md. It has no twins or diffs:
 // every node has the whole memory, and a barrier looks at each byte in turn.
 
-import dsm { Change, Conflict, Move, Report, Traffic }
+import dsm { Change, Conflict, Move, Traffic }
+
+// A report whose conflicts are a plain list.
+pub data Report {
+  conflicts: List<Conflict> = [],
+  moves: List<Move> = [],
+  traffic: Traffic = Traffic {},
+}
+
+pub fn Report.of(report: dsm.Report) -> Report {
+  Report { conflicts: list_of(report.conflicts), moves: report.moves, traffic: report.traffic }
+}
+
+// Goes through the conflicts, and checks that the other ways to look at them agree.
+pub fn list_of(conflicts: dsm.Conflicts) -> List<Conflict> {
+  all = conflicts.iter().list()
+  expect conflicts.size == all.size and conflicts.is_empty() == all.is_empty()
+  expect conflicts.first_items(3) == all.first_items(3)
+  all
+}
 
 pub data Plain {
   page_size: Int,

@@ -3,7 +3,7 @@
 
 import dsm { Cluster, Node, NodeError, OutOfRange }
 import random { Rng }
-import ./plain { Plain, as_floats }
+import ./plain { Plain, Report, as_floats, list_of }
 
 // Which of a node's reads and writes moves the bytes.
 type Call = bytes | into | int32 | int64 | float32 | float64 | row
@@ -119,7 +119,7 @@ fn any_work(edit plain: Plain, id: Int, edit rng: Rng) -> Work {
 }
 
 // The two versions, and what the test knows of the barrier.
-type Pair { cluster: Cluster, plain: Plain, is_waiting: List<Bool>, last_report: dsm.Report }
+type Pair { cluster: Cluster, plain: Plain, is_waiting: List<Bool>, last_report: Report }
 
 fn Pair.run_on(edit self, id: Int, edit rng: Rng) {
   if @is_waiting[id] {
@@ -127,7 +127,7 @@ fn Pair.run_on(edit self, id: Int, edit rng: Rng) {
     return
   }
 
-  expect @cluster.run_on(id, (edit node) => node.conflicts())
+  expect @cluster.run_on(id, (edit node) => list_of(node.conflicts()))
     == @last_report.conflicts.filter(conflict => conflict.changes.map(by => by.node).has(id))
 
   work = any_work(edit @plain, id, edit rng)
@@ -146,7 +146,7 @@ fn Pair.arrive(edit self, id: Int) {
   }
 
   @is_waiting[id] = true
-  expect @cluster.arrive(id) == @end_round()
+  expect @cluster.arrive(id).map(Report.of) == @end_round()
 }
 
 fn Pair.run_round(edit self, edit rng: Rng) {
@@ -166,11 +166,11 @@ fn Pair.run_round(edit self, edit rng: Rng) {
   }
 
   expect failure == works.filter_map(work => work.failure).first()
-  expect report == @end_round()
+  expect report.map(Report.of) == @end_round()
 }
 
 // Ends the plain version's round if every node has arrived.
-fn Pair.end_round(edit self) -> dsm.Report? {
+fn Pair.end_round(edit self) -> Report? {
   if @is_waiting.has(false) { return none }
   @is_waiting.fill(false)
   @last_report = @plain.barrier()
@@ -183,7 +183,7 @@ fn compare(node_count: Int, page_size: Int, most_pages: Int, edit rng: Rng) {
     cluster: Cluster.new(node_count, size, page_size),
     plain: Plain.new(node_count, size, page_size),
     is_waiting: List.filled(node_count, false),
-    last_report: dsm.Report {},
+    last_report: Report {},
   }
 
   for _ in 0..20 {
