@@ -88,8 +88,38 @@ pub simd fn BlockChanges.unpack(self, k: masks.Lane64) -> Conflict {
   Conflict { address: @start + k, changes }
 }
 
-// The conflicts at the bytes of a block that are in `mask`.
-pub data Clash { block: BlockChanges, mask: u64 }
+// The conflicts at the bytes of a block that are in `mask`. `ready` has any that were unpacked
+// ahead.
+pub type Clash { pub readonly block: BlockChanges, pub readonly mask: u64, ready: List<Conflict> }
+  claim every conflict in @ready {
+    conflict.changes == @block.changes_to(conflict.address - @block.start)
+  }
+
+pub fn Clash.new(take block: BlockChanges, mask: u64) -> Clash {
+  claim identical(result.block, block) and result.mask == mask
+
+  var ready = List<Conflict>()
+  if block.is_crowded() {
+    for k in 0..block_size {
+      if ((mask >> k) & 1) == 1 { ready.push(block.unpack(k)) }
+    }
+  }
+
+  Clash { block, mask, ready }
+}
+
+// Returns the conflict at byte `k` of the block.
+pub fn Clash.conflict(self, k: masks.Lane64) -> Conflict {
+  claim result == @block.conflict_at(k)
+
+  @ready.first_where(conflict => conflict.address == @block.start + k) else @block.unpack(k)
+}
+
+// Whether many nodes changed about one number each. Unpacking a conflict looks at every party, and
+// every party may ask, so it's worth doing just once for a block that has so few changes.
+fn BlockChanges.is_crowded(self) -> Bool {
+  @parties.size > block_size and @values.size <= 8 * @parties.size
+}
 
 // The conflicts that some clashes stand for.
 pub spec fn unpacked(clashes: [Clash]) -> List<Conflict> {

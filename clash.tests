@@ -20,3 +20,19 @@ test "a block gives back each change that was added to it" (seed: u32) {
     expect block.unpack(k) == Conflict { address: 640 + k, changes }
   }
 }
+
+test "a crowded block's conflicts are unpacked ahead, and are the same either way" {
+  (node_count, mask, ready_count) =
+    each((65, u64(0xff00), 8), (64, u64(0xff00), 0), (65, u64(0xff80), 0))
+  var block = BlockChanges.new(640)
+  for node in 0..node_count {
+    block.add(node, mask, List.filled_by(block_size, k => u8(node + k)))
+  }
+
+  clash = Clash.new(block, mask)
+  expect clash.ready.size == ready_count
+  for k in 8..16 {
+    changes = List.filled_by(node_count, node => Change { node, value: u8(node + k) })
+    expect clash.conflict(k) == Conflict { address: 640 + k, changes }
+  }
+}

@@ -155,7 +155,7 @@ pub ConflictIter is Iterator {
 
     k = masks.first_set_bit(@left.mask)
     @left.mask = masks.clear_first_set_bit(@left.mask)
-    @clashes[@left.at].block.unpack(k)
+    @clashes[@left.at].conflict(k)
   }
 }
 

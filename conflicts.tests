@@ -5,7 +5,7 @@ fn clash_at(start: Size, mask: u64, value: u8 = 2) -> Clash {
   var block = BlockChanges.new(start)
   block.add(0, u64.max_value(), [1; 64])
   block.add(1, u64.max_value(), [value; 64])
-  Clash { block, mask }
+  Clash.new(block, mask)
 }
 
 test "conflicts can be counted, gone through again and again, or taken from the front" {

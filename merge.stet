@@ -183,7 +183,7 @@ fn clashes_in(disputed: [u64], start: Int, writers: [Writer]) -> List<Clash> {
 
     proof next_block_is_marked(unpacked(clashes), all, index, disputed, start, writers)
     if disputed[index] == 0 { continue }
-    clashes.push(Clash { block, mask: disputed[index] })
+    clashes.push(Clash.new(block, disputed[index]))
   }
 
   clashes

@@ -29,9 +29,9 @@ END
 }
 
 status=0
-for node_count in 2 32; do
+for node_count in 2 32 128; do
   for page_size in 64 4096 32768; do
-    for gap_and_filler in "1, 0" "4, 0" "64, 0" "1024, 255"; do
+    for gap_and_filler in "1, 0" "4, 0" "8, 0" "64, 0" "1024, 255"; do
       shape="$node_count, $page_size, $gap_and_filler"
       agreeing=$(peak_of "$shape, false")
       clashing=$(peak_of "$shape, true")
