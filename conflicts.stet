@@ -56,6 +56,7 @@ pub fn Conflicts.first_items(self, count: Size) -> List<Conflict> {
   var first = List<Conflict>(), rest = @iter()
   while first.size < count and rest.next() is some(conflict) {
     invariant first + rest.remaining() == @listed() and first.size <= count
+    decreases count - first.size
 
     first.push(conflict)
   }
@@ -148,6 +149,7 @@ pub ConflictIter is Iterator {
 
     while @left.mask == 0 {
       invariant @remaining() == (old self).remaining()
+      decreases @later.size
 
       @left = try @later.first()
       @later = @later[1..]
