@@ -93,13 +93,21 @@ bench/ times a round on 256 MiB, with four nodes on four cores:
 
 | Round | Time | Traffic |
 |-|-:|-:|
-| A step of a 4096 by 4096 grid, which takes 30 ms in ordinary memory on one core | 27 ms | 96 KiB |
-| Every float updated singly, in a band for each node | 80 ms | 0 |
-| The same, with every node writing every page | 360 ms | 1.1 GiB |
-| A million conflicting bytes | 90 ms | 6.3 MiB |
+| A step of a 4096 by 4096 grid, which takes 8 ms in ordinary memory on one core | 18 ms | 96 KiB |
+| Every float updated singly, in a band for each node | 45 ms | 0 |
+| The same, with every node writing every page | 220 ms | 1.1 GiB |
+| A million conflicting bytes, side by side | 3 ms | 6.3 MiB |
+| Half a million, one in every 64 bytes | 65 ms | 115 MiB |
 
 A node holds the pages whose home it is, a second copy of each page that it's writing, and each page that it has fetched, until that page changes. Nothing is evicted, so a node that reads the whole memory holds all of it. A page that nobody touches takes only its entries in the tables, which are 32 bytes, and 8 more for each node. `Cluster.new` makes those tables at once, so an allowed shape whose tables don't fit stops the program for lack of memory.
 
 At a barrier, every node looks up every changed page. When each node changes a page of its own, a round takes under 1 ms on 1,024 nodes, and 50 ms on 16,384.
 
-When four nodes clash over a whole 128 MiB grid, its 105 million conflicts are kept packed, and the program peaks under 2 GiB.
+Conflicts are kept packed, by blocks of 64 bytes, and each is unpacked as you reach it. A block that has any takes about 100 bytes, 32 more for each node with a part in them, and one for each value. When four nodes all write a whole grid of floats:
+
+| Grid | Peak if they agree | Peak if they clash | Conflicts | The round | Going through them |
+|-|-:|-:|-:|-:|-:|
+| 32 MiB | 280 MiB | 525 MiB | 26 million | 0.2 s | 0.35 s |
+| 128 MiB | 1.1 GiB | 2.0 GiB | 105 million | 0.9 s | 1.4 s |
+
+Going through them, from the report or on each node, adds nothing to the peak. But `iter().list()` unpacks them all at once, at about 100 bytes each, and so does printing a whole Conflicts.

@@ -41,6 +41,14 @@ fn main() {
     node.write_bytes(0, List.filled(1_000_000, u8(round * node_count + node.id + 1)))
   }))
 
+  time(
+    "a conflict in every 64 bytes of 32 MiB",
+    (edit cluster, round) => cluster.run_round((edit node) => {
+      value = u8(round * node_count + node.id + 1)
+      for address in 0..32 << 20 by 64 { node.write_bytes(address, [value]) }
+    }),
+  )
+
   time("one byte from each node", (edit cluster, round) => cluster.run_round((edit node) => {
     node.write_bytes(node.id, [u8(round + 1)])
   }))
