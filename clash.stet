@@ -74,10 +74,7 @@ pub simd fn BlockChanges.unpack(self, k: masks.Lane64) -> Conflict {
 
     if ((party.mask >> k) & 1) == 1 {
       earlier = party.mask & ((u64(1) << k) - 1)
-      prove earlier.count_ones() == bits_below(party.mask, k) by {
-        unfold bits_below(party.mask, k) 1
-      }
-
+      prove earlier.count_ones() == bits_below(party.mask, k)
       proof diff.values_have_room(party.mask)
       changes.push(Change { node: party.node, value: @values[first + earlier.count_ones()] })
     }

@@ -35,6 +35,7 @@ pub fn merge(edit page: [u8], start: Int, home: Int, writers: [Writer]) -> List<
   }
 
   for done, writer in writers {
+    // Each byte has some writer's value, unless none that has been applied so far changed it.
     invariant if is_given {
       every at in 0..page.size {
         (any by in writers { by.diff.change_at(at) == page[at] })
@@ -126,6 +127,7 @@ simd fn settle_disputes(edit page: [u8], writers: [Writer]) -> List<u64> {
   merged = copy page
   var found = List.filled(page.size / block_size, u64(0))
   for from, writer in reverse writers {
+    // The diffs go from last to first, so a byte has the earliest value among those applied.
     invariant every at in 0..page.size {
       page[at] == settled(changes_to(writers[from..], at), merged[at])
     }
@@ -143,7 +145,6 @@ simd fn settle_disputes(edit page: [u8], writers: [Writer]) -> List<u64> {
       page[at] == settled(changes_to(writers[from..], at), merged[at])
     } by {
       first_writer_settles(writers[from..], at, merged[at])
-      prove writers[from..][1..] == writers[from + 1..]
     }
 
     spec before = found

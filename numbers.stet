@@ -174,12 +174,6 @@ pub simd fn Node.write_f64s(edit self, address: Int, values: [F64]) fails OutOfR
 
     spec before = self
     proof words_in_rest_of_page(before, address + 8 * done)
-    prove if (old self).is_coherent() {
-      every i in done..values.size {
-        @sees_u64(address + 8 * i) == (old self).sees_u64(address + 8 * i)
-      }
-    }
-
     count = store_f64s(values[done..], edit @to_write(address + 8 * done))
     proof if before.is_coherent() { wrote_in_page(before, self, address + 8 * done, 8 * count) }
     proof words_in_rest_of_page(self, address + 8 * done)

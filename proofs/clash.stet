@@ -83,12 +83,9 @@ pub proof fn conflicts_involving(block: BlockChanges, mask: u64, node: Int, own:
     changes_are_by_parties(block.parties, block.values, first, node)
     conflicts_involving(block, rest, node, own)
     prove block.conflict_at(first).involves(node) == has_bit(own, first)
-    prove block.conflicts_in(mask) == [block.conflict_at(first)] + block.conflicts_in(rest)
     if has_bit(own, first) {
       prove (mask & own) != 0 and masks.first_set_bit(mask & own) == first
       prove masks.clear_first_set_bit(mask & own) == (rest & own)
-      prove block.conflicts_in(mask & own)
-        == [block.conflict_at(first)] + block.conflicts_in(rest & own)
     } else {
       prove (mask & own) == (rest & own)
     }

@@ -327,8 +327,6 @@ proof fn joined_conflicts(outcomes: [Outcome], memories: [Memory], homes: Homes)
     earlier = outcomes[..outcomes.size - 1]
     last = outcomes[outcomes.size - 1]
     joined_conflicts(earlier, memories, homes)
-    prove conflicts
-      == earlier.flat_map(outcome => unpacked(outcome.clashes)) + unpacked(last.clashes)
     prove every outcome in earlier {
       homes.layout.start_of(outcome.page) + homes.layout.page_size()
         <= homes.layout.start_of(last.page)

@@ -124,10 +124,7 @@ proof fn first_writer_settles(writers: [Writer], at: Int, was: u8) {
   claim settled(changes_to(writers, at), was)
     == (writers[0].diff.change_at(at) else settled(changes_to(writers[1..], at), was))
 
-  if writers.size > 1 {
-    first_writer_settles(writers[..writers.size - 1], at, was)
-    prove writers[1..][..writers.size - 2] == writers[..writers.size - 1][1..]
-  }
+  if writers.size > 1 { first_writer_settles(writers[..writers.size - 1], at, was) }
 }
 
 proof fn bits_of_both(a: u64, b: u64) {

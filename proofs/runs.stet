@@ -38,10 +38,6 @@ pub proof fn one_run_for_each_key<T: Exact>(items: [T], key: fn(T) -> Int, rank:
 
   if items.size > 0 {
     end = runs[0].size
-    prove identical(runs, [items[..end]] + items[end..].chunks_by(key))
-
-    prove every i in 0..end { key(items[i]) == key(items[0]) }
-
     one_run_for_each_key(items[end..], key, rank)
   }
 }
