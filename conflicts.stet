@@ -147,6 +147,11 @@ pub ConflictIter is Iterator {
       (old self).remaining().is_empty() and @remaining().is_empty()
     }
 
+    // This shows that a caller's loop ends.
+    claim result is none
+      or @later.size < (old @later).size
+      or (@later.size == (old @later).size and @left.mask < old @left.mask)
+
     while @left.mask == 0 {
       invariant @remaining() == (old self).remaining()
       decreases @later.size
