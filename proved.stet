@@ -193,7 +193,11 @@ pub fn conflicts_on(edit cluster: Cluster, id: Int) -> List<Conflict> {
     result == (old cluster).reported().filter(conflict => conflict.involves(id))
   }
 
-  cluster.run_on(id, (edit node) => node.conflicts().iter().list())
+  own = cluster.run_on(id, (edit node) => node.conflicts()).iter().list()
+
+  // Both claims follow from this, and the first is slow to prove without it.
+  prove own == (old cluster).reported().filter(conflict => conflict.involves(id))
+  own
 }
 
 // All of the nodes make their writes at once, in a round of their own.
