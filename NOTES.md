@@ -4,19 +4,21 @@
 None.
 
 ## Rules that must always hold
-1. **No write is lost.** After a barrier, every node sees all earlier writes to distinct bytes, even where several nodes wrote the same page.
-2. **No clash is hidden, and none is made up.** A byte is reported, by its address, exactly when nodes changed it to different values in the same round.
+1. **No write is lost.** After a barrier, every node sees all earlier writes to distinct undeclared bytes, even where several nodes wrote the same page.
+2. **No clash is hidden, and none is made up.** An undeclared byte is reported, by its address, exactly when nodes changed it to different values in the same round. A declared number is reported, at its first byte, exactly when its changers left different bits and weren't combined.
 3. **A page's home moves only to the node that changed it most in that round.**
 4. **Only changed bytes are sent at a barrier,** with the masks that say where they go.
 5. **Everyone waits.** No node gets past a barrier until all have reached it.
 6. **The answer doesn't depend on timing.** Between barriers a node sees the memory as it was at the last barrier, plus its own writes, in whatever order the nodes run.
-7. **A refused read or write changes nothing.**
+7. **A refused read, write or declaration changes nothing.**
 8. **Reading floats and writing them back to the same place changes no byte,** whatever the memory held.
-9. **A report has no cap.** However large a clash is, every conflicting byte is reported, once and in order, with what each node wrote, and no other byte is.
+9. **A report has no cap.** However large a clash is, every conflicting byte or number is reported, once and in order, with what each node wrote, and nothing else is.
+10. **A declared number is settled whole, by its rule,** whatever the homes, the page size or the order of arrival. No changer's part is left out unless a conflict is reported.
+11. **Declaring changes nothing outside its range.** Nor does it change a round's homes, fetches or traffic, even where a sum cancels out.
 
 ## Other rules
 - A conflicting byte takes the value of the lowest-numbered node that changed it, whichever node is the home or arrived first. The rest of the round takes effect as usual.
-- Conflicts go by byte, and not by number. Nodes that change different bytes of one number don't conflict.
+- In undeclared memory, conflicts go by byte. Nodes that change different bytes of one undeclared number don't conflict.
 - A home moves whenever another node changed the page more, counted in bytes that differ from the twin. A home that ties for the most keeps the page. Otherwise it goes to the lowest-numbered of the nodes that tie.
 - The home moves first, and the changes go to the new one, so neither the page nor its main writer's changes are sent.
 - Work that fails keeps its writes.
@@ -25,4 +27,8 @@ None.
 - The pages' first homes divide the address space into equal runs, in the order of the nodes.
 - A barrier's report goes to the caller that ended the round. Each node in a conflict can also ask for its own, until the next barrier.
 - A report that's kept stays the same after later rounds. Its count and its first few conflicts can be had without paying for the rest, and so can a node's.
-- Four nodes that clash over a whole 128 MiB grid peak under 4 GiB, also while the caller and each node go through their conflicts.
+- Four nodes that clash over a whole 128 MiB grid peak under 4 GiB, whether or not it's declared, and also while the caller and each node go through their conflicts.
+- A declaration is checked for its count, its alignment, its range and an overlap, in that order.
+- A float sum goes in node order, and rounds to its own width after each subtraction and addition. A NaN that results is the standard one, and is no conflict.
+- A tie for a min or a max, as between 0.0 and -0.0, goes to the lowest-numbered changer.
+- A declaration takes no memory for each of its numbers, and those that a round doesn't touch don't slow it.
