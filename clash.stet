@@ -4,29 +4,43 @@
 part proofs/clash
 
 import masks
-import ./diff { bits_below, block_size }
+import ./block_kinds { BlockKinds }
+import ./diff { bits_below, block_size, whole_block }
+import ./kind { Kind }
+import ./rule { NumberChange }
 
 // A value that a node gave to a byte.
 pub data Change { node: Int, value: u8 }
 
-// A byte that nodes changed to different values in one round. `changes` has every node that changed
-// it, in the order of their numbers, and the byte now has the first one's value.
-pub data Conflict { address: Int, changes: List<Change> }
+// A byte or a declared number that nodes changed to different values in one round. For a byte,
+// `changes` has every node that changed it, in the order of their numbers, and the byte now has the
+// first one's value. For a number, `changes` is empty, and `number` has the whole values.
+pub data Conflict { address: Int, changes: List<Change> = [], number: NumberConflict? = none }
+
+// `changes` has each of a number's changers, in order, and the number now has the first one's bits.
+pub data NumberConflict { kind: Kind, changes: List<NumberChange> }
 
 Conflict is Shown {
   fn text(self) -> Text {
-    wrote = @changes.map(change => "node {change.node} wrote {change.value}")
+    wrote = if @number is some(number) {
+      number.changes.map(change => "node {change.node} wrote {number.kind.show(change.bits)}")
+    } else {
+      @changes.map(change => "node {change.node} wrote {change.value}")
+    }
+
     "conflict at address {@address}: {wrote.join(", ")}"
   }
 }
 
-// A node, and a mask of the bytes that it changed.
+// A node, and a mask of the bytes that it changed. A number's first byte stands for all of it.
 pub data Party { node: Int, mask: u64 }
 
 // Some nodes' changes to the block at address `start`. Each party's values follow those of the one
-// before it, with no gaps.
+// before it, with no gaps. Where there are numbers, whose unchanged bytes matter too, a party's
+// values are its whole copy of the block.
 pub type BlockChanges {
   pub readonly start: Size,
+  pub readonly kinds: BlockKinds,
   pub readonly parties: List<Party> = [],
   values: List<u8> = [],
 }
@@ -35,10 +49,10 @@ pub type BlockChanges {
   }
   claim @values.size == value_count(@parties)
 
-pub fn BlockChanges.new(start: Size) -> BlockChanges {
+pub fn BlockChanges.new(start: Size, kinds: BlockKinds = BlockKinds.empty()) -> BlockChanges {
   claim result.start == start and every k in 0..block_size { result.changes_to(k).is_empty() }
 
-  BlockChanges { start }
+  BlockChanges { start, kinds }
 }
 
 // Adds the bytes that are in `mask`, from a node's copy of the block. Nodes are added in order.
@@ -57,8 +71,9 @@ pub inline fn BlockChanges.add(edit self, node: Int, mask: u64, bytes: [u8]) {
   }
 
   first = @values.size
-  @values.grow_by(mask.count_ones(), 0)
-  diff.pack(bytes, mask, edit @values[first..])
+  kept = kept_bytes(mask, @kinds)
+  @values.grow_by(kept.count_ones(), 0)
+  diff.pack(bytes, kept, edit @values[first..])
   @parties.push(Party { node, mask })
   prove @values[..first] == old @values and @parties[..@parties.size - 1] == old @parties
 }
@@ -67,22 +82,47 @@ pub inline fn BlockChanges.add(edit self, node: Int, mask: u64, bytes: [u8]) {
 pub simd fn BlockChanges.unpack(self, k: masks.Lane64) -> Conflict {
   claim result == @conflict_at(k)
 
+  if @kinds.get(k) is some(kind) {
+    changes = @unpack_number(k, kind)
+    return Conflict { address: @start + k, number: NumberConflict { kind, changes } }
+  }
+
   var changes = List<Change>(), first = 0
+  changes.reserve_exact(4)  // This is faster than letting the first push make room.
   for done, party in @parties {
     invariant first == value_count(@parties[..done]) and 0 <= first <= @values.size
     invariant changes == changes_in(@parties[..done], @values[..first], k)
 
+    kept = kept_bytes(party.mask, @kinds)
     if ((party.mask >> k) & 1) == 1 {
-      earlier = party.mask & ((u64(1) << k) - 1)
-      prove earlier.count_ones() == bits_below(party.mask, k)
-      proof diff.values_have_room(party.mask)
+      earlier = kept & ((u64(1) << k) - 1)
+      prove earlier.count_ones() == bits_below(kept, k)
+      proof diff.values_have_room(kept)
       changes.push(Change { node: party.node, value: @values[first + earlier.count_ones()] })
     }
 
-    first += party.mask.count_ones()
+    first += kept.count_ones()
   }
 
   Conflict { address: @start + k, changes }
+}
+
+// Returns the changes to the number that starts at byte `k` of the block.
+pub fn BlockChanges.unpack_number(self, k: masks.Lane64, kind: Kind) -> List<NumberChange> {
+  var changes = List<NumberChange>()
+  for done, party in @parties {
+    if ((party.mask >> k) & 1) == 1 {
+      bits = kind.load(@values, done * block_size + k)
+      changes.push(NumberChange { node: party.node, bits })
+    }
+  }
+
+  changes
+}
+
+// Returns a mask of the bytes whose values are kept, for a party that has this mask.
+inline fn kept_bytes(mask: u64, kinds: BlockKinds) -> u64 {
+  if kinds.is_empty() { mask } else { whole_block }
 }
 
 // The conflicts at the bytes of a block that are in `mask`. `ready` has any that were unpacked

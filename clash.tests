@@ -36,3 +36,23 @@ test "a crowded block's conflicts are unpacked ahead, and are the same either wa
     expect clash.conflict(k) == Conflict { address: 640 + k, changes }
   }
 }
+
+test "a block with a number gives each changer's whole value, and the bytes beside it" {
+  var kinds = BlockKinds.empty()
+  kinds.set(4, :f32)
+  var block = BlockChanges.new(640, kinds)
+  for (node, mask, value) in [(1, u64(0x110), 1.5), (2, u64(0x108), 9.0), (5, u64(0x018), -0.0)] {
+    var bytes = [u8(node); block_size]
+    bytes.store_le32(4, F32(value).bits())
+    block.add(node, mask, bytes)
+  }
+
+  expect "{block.unpack(3)}" == "conflict at address 643: node 2 wrote 2, node 5 wrote 5"
+  expect "{block.unpack(4)}" == "conflict at address 644: node 1 wrote 1.5, node 5 wrote -0"
+  expect "{block.unpack(8)}" == "conflict at address 648: node 1 wrote 1, node 2 wrote 2"
+  expect block.unpack(3).number is none and block.unpack(4).changes.is_empty()
+  expect block.unpack(4).number == NumberConflict {
+    kind: :f32,
+    changes: [NumberChange { node: 1, bits: 0x3fc0_0000 }, NumberChange { node: 5, bits: 1 << 31 }],
+  }
+}

@@ -13,7 +13,7 @@ pub const block_size = 64
 // What a Block takes up in a message.
 const block_header_size = 12
 
-const whole_block: u64 = 0xffff_ffff_ffff_ffff
+pub const whole_block: u64 = 0xffff_ffff_ffff_ffff
 
 // Bit k of the mask is set if byte k of the block changed.
 pub data Block { index: u32, mask: u64 }

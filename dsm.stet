@@ -18,6 +18,14 @@ import ./homes { Homes }
 import ./layout { Layout, page_is_a_run }
 import ./merge
 import ./node { Memory, byte_in }
+import ./kind
+import ./rule
+
+pub type NumberChange = rule.NumberChange
+
+pub type Kind = kind.Kind
+
+pub type NumberConflict = clash.NumberConflict
 
 pub type Node = node.Node
 pub type Report = exchange.Report

@@ -1,0 +1,51 @@
+// Where the declared numbers are in a block of 64 bytes, and of what kinds.
+
+import masks { Lane64 }
+import ./kind { Kind }
+
+// Bit 0 of every four.
+const every_fourth: u64 = 0x1111_1111_1111_1111
+
+// A number starts at a multiple of 4, so the one at byte k has bits k to k + 3 to itself. Bit k
+// says that it's there, the next that it has 8 bytes, and the next that it's a float. Every clash
+// has one of these, and packing it keeps the cost down for a program that declares nothing.
+pub type BlockKinds { bits: u64 = 0 }
+
+pub fn BlockKinds.empty() -> BlockKinds { BlockKinds {} }
+
+pub inline fn BlockKinds.is_empty(self) -> Bool { @starts() == 0 }
+
+// Returns the kind of the number that starts at byte `k`.
+pub inline fn BlockKinds.get(self, k: Lane64) -> Kind? {
+  if ((@starts() >> k) & 1) == 0 { return none }
+  match (@bits >> k) & 0b110 {
+    0b000 => :u32
+    0b010 => :u64
+    0b100 => :f32
+    else => :f64
+  }
+}
+
+pub inline fn BlockKinds.set(edit self, k: Lane64, kind: Kind) {
+  require k % kind.width == 0
+
+  code: u64 = match kind {
+    :u32 => 0b001
+    :u64 => 0b011
+    :f32 => 0b101
+    :f64 => 0b111
+  }
+
+  @bits = (@bits & ~(u64(0b1111) << k)) | (code << k)
+}
+
+// Returns a mask of the first byte of each number.
+pub inline fn BlockKinds.starts(self) -> u64 { @bits & every_fourth }
+
+// Returns a mask of the first byte of each number that has any byte in `mask`.
+pub inline fn BlockKinds.touched_by(self, mask: u64) -> u64 {
+  in_two = mask | (mask >> 1)
+  in_four = in_two | (in_two >> 2)
+  is_wide = @bits >> 1
+  @starts() & (in_four | (is_wide & (in_four >> 4)))
+}
