@@ -112,7 +112,9 @@ fn share_out(pick: Pick, clashes: [Clash], edit by_node: [List<Pick>]) {
     }
 
     proof clash.conflicts_involving(block, pick.mask, party.node, party.mask)
-    by_node[party.node].push(Pick { ..pick, mask: pick.mask & party.mask })
+    mask = pick.mask & party.mask
+    if mask == 0 { continue }  // It only changed numbers that were settled without a conflict.
+    by_node[party.node].push(Pick { ..pick, mask })
   }
 
   prove every node in 0..by_node.size {

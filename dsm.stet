@@ -12,20 +12,15 @@ import parallel
 import ./clash
 import ./conflict_index { ConflictIndex }
 import ./conflicts
+import ./declarations { Declarations }
 import ./exchange { are_coherent }
 import ./gate { Gate }
 import ./homes { Homes }
+import ./kind
 import ./layout { Layout, page_is_a_run }
 import ./merge
 import ./node { Memory, byte_in }
-import ./kind
 import ./rule
-
-pub type NumberChange = rule.NumberChange
-
-pub type Kind = kind.Kind
-
-pub type NumberConflict = clash.NumberConflict
 
 pub type Node = node.Node
 pub type Report = exchange.Report
@@ -35,6 +30,11 @@ pub type Conflicts = conflicts.Conflicts
 pub type ConflictIter = conflicts.ConflictIter
 pub type Conflict = clash.Conflict
 pub type Change = clash.Change
+pub type NumberConflict = clash.NumberConflict
+pub type NumberChange = rule.NumberChange
+pub type Kind = kind.Kind
+pub type Rule = rule.Rule
+pub type DeclareError = declarations.DeclareError
 pub type OutOfRange = layout.OutOfRange
 pub type SetupError = layout.SetupError
 
@@ -50,7 +50,13 @@ NodeError is Shown {
   }
 }
 
-pub type Cluster { homes: Homes, memories: List<Memory>, gate: Gate, last_conflicts: ConflictIndex }
+pub type Cluster {
+  homes: Homes,
+  memories: List<Memory>,
+  declared: Declarations,
+  gate: Gate,
+  last_conflicts: ConflictIndex,
+}
   claim @gate.is_waiting.size == @memories.size
 
 // Returns a cluster whose nodes, numbered from 0, share `size` bytes that are all zero.
@@ -72,6 +78,7 @@ pub fn Cluster.new(node_count: Int, size: Int, page_size: Int = 4096) -> Cluster
   Cluster {
     homes: Homes.new(pages, node_count),
     memories: List.filled_by(node_count, _ => Memory.new(pages.page_count())),
+    declared: Declarations.empty(),
     gate: Gate.new(node_count),
     last_conflicts: ConflictIndex.new(Conflicts.empty(), node_count),
   }
@@ -90,6 +97,13 @@ pub fn Cluster.home_of(self, address: Int) -> Int fails OutOfRange {
 
   @homes.layout.check_range(address, 1)
   @homes.home(@homes.layout.locate(address).0)
+}
+
+// Declares that there are `count` numbers from `address` on. From the next barrier on, each is
+// settled whole, by `rule`, and that covers writes that have already been made in this round.
+pub fn Cluster.declare(edit self, address: Int, count: Int, kind: Kind, rule: Rule)
+    fails DeclareError {
+  @declared.add(address, count, kind, rule, @homes.layout.size)
 }
 
 // Runs `work` on every node that isn't already waiting, on as many cores as there are, and brings
@@ -229,7 +243,7 @@ fn Cluster.bring_to_barrier(edit self, id: Int) -> Report? {
 
   // Conflicts can take as much room as the pages do, so the old ones go before the new are made.
   @last_conflicts = ConflictIndex.new(Conflicts.empty(), @memories.size)
-  report = exchange.exchange(edit @homes, edit @memories)
+  report = exchange.exchange(edit @homes, edit @memories, @declared)
   @last_conflicts = ConflictIndex.new(report.conflicts, @memories.size)
   proof if (old self).is_coherent() { barrier_keeps_promises(self, report, old self) }
   report

@@ -2,7 +2,8 @@
 //
 // 1. Each node sends a notice for each page that it changed.
 // 2. Each of those pages gets its next home, and the other writers send their diffs there. The move
-//    comes first, so that the largest diff is the one that isn't sent, and no page has to be.
+//    comes first, so that the largest diff is the one that isn't sent, and no page has to be. The
+//    home merges the diffs, and settles each declared number by its rule.
 // 3. Each node drops its copies of the changed pages, and will fetch them again if it needs them.
 
 part proofs/exchange
@@ -10,10 +11,11 @@ part proofs/exchange
 import parallel
 import ./clash { Change, Clash, Conflict, are_by_address, unpacked }
 import ./conflicts { Conflicts }
+import ./declarations { Declarations }
 import ./diff { Diff }
 import ./homes { Homes, Tally, is_most, next_home }
 import ./layout { page_is_a_run }
-import ./merge { Writer, disagree, settled }
+import ./merge { Base, Writer, disagree, settled }
 import ./node { Memory, byte_in, page_in }
 import ./proofs/runs
 
@@ -50,7 +52,7 @@ data Outcome {
 }
 
 // Publishes every node's changes, and leaves the nodes ready for the next round.
-pub fn exchange(edit homes: Homes, edit memories: [Memory]) -> Report {
+pub fn exchange(edit homes: Homes, edit memories: [Memory], declared: Declarations) -> Report {
   claim homes.layout == old homes.layout
   claim every memory in memories {
     every page: Int { memory.drafts.get(page) is none }
@@ -60,7 +62,7 @@ pub fn exchange(edit homes: Homes, edit memories: [Memory]) -> Report {
     are_coherent(memories, homes) and is_the_barrier(result, homes, old memories, old homes)
   }
 
-  outcomes = settle_pages(memories, homes)
+  outcomes = settle_pages(memories, homes, declared)
   spec settled_pages = outcomes
   changed = outcomes.map(outcome => outcome.page)
   report = publish(outcomes, edit homes, edit memories)
@@ -134,7 +136,7 @@ fn publish(take outcomes: List<Outcome>, edit homes: Homes, edit memories: [Memo
 }
 
 // Returns an outcome for each page that changed, in order.
-fn settle_pages(memories: [Memory], homes: Homes) -> List<Outcome> {
+fn settle_pages(memories: [Memory], homes: Homes, declared: Declarations) -> List<Outcome> {
   claim are_by_page(result)
   claim if are_coherent(memories, homes) { settle_every_page(result, memories, homes) }
 
@@ -156,7 +158,7 @@ fn settle_pages(memories: [Memory], homes: Homes) -> List<Outcome> {
     every same_page in pages { name_the_writers(same_page, memories, homes) }
   }
 
-  outcomes = parallel.map(pages, same_page => settle(same_page, memories, homes))
+  outcomes = parallel.map(pages, same_page => settle(same_page, memories, homes, declared))
 
   // Each notice's page has an outcome, and so each changed page does.
   prove every notice in notices {
@@ -200,7 +202,7 @@ fn notices_from(id: Int, memory: Memory, homes: Homes) -> List<Notice> {
 }
 
 // The notices are all of those for one page.
-fn settle(notices: [Notice], memories: [Memory], homes: Homes) -> Outcome {
+fn settle(notices: [Notice], memories: [Memory], homes: Homes, declared: Declarations) -> Outcome {
   claim result.page == notices[0].page
   claim if are_coherent(memories, homes) and name_the_writers(notices, memories, homes) {
     is_right(result, memories, homes)
@@ -225,7 +227,8 @@ fn settle(notices: [Notice], memories: [Memory], homes: Homes) -> Outcome {
 
   var merged = copy memories[home].drafts.bytes(page)
   prove memories[home].drafts.get(page) == some(merged)
-  clashes = merge.merge(edit merged, page * homes.layout.page_size(), home, writers)
+  base = base_of(page, homes, declared)
+  clashes = merge.merge(edit merged, base, home, writers)
   proof if is_given { writers_have_the_changes(writers, page, memories, homes) }
   prove homes.layout.start_of(page) == page * homes.layout.page_size()
   prove if is_given { has_every_write(merged, page, memories, homes) }
@@ -233,6 +236,12 @@ fn settle(notices: [Notice], memories: [Memory], homes: Homes) -> Outcome {
   diff_bytes =
     writers.sum(writer => if writer.node == home { 0 } else { writer.diff.message_size() })
   Outcome { page, home, merged, clashes, diffs: writers.size - 1, diff_bytes }
+}
+
+fn base_of(page: Int, homes: Homes, declared: Declarations) -> Base {
+  start = page * homes.layout.page_size()
+  end = start + homes.layout.page_size()
+  Base { start, twin: homes.contents(page), declared: declared.between(start, end) }
 }
 
 fn writer_of(node: Int, page: Int, memories: [Memory], homes: Homes) -> Writer {

@@ -1,37 +1,47 @@
 // What a home does with the diffs that several nodes made to one page in the same round.
 
-part proofs/merge
+part merge_numbers, proofs/merge
 
+import ./block_kinds { BlockKinds }
 import ./clash { BlockChanges, Change, Clash, Conflict, are_by_address, unpacked }
+import ./declarations { Declarations }
 import ./diff { Diff, block_size }
 
 pub data Writer { node: Int, diff: Diff }
 
+// The page that the diffs were made to: its address, its bytes at the last barrier, and the numbers
+// that are declared in it.
+pub data Base { start: Int, twin: [u8], declared: Declarations }
+
 // Adds the other writers' changes to `page`, which is the home's copy and already has the home's.
-// The writers are in the order of their numbers, and `start` is the page's address. Returns the
-// conflicts in the order of their addresses.
-pub fn merge(edit page: [u8], start: Int, home: Int, writers: [Writer]) -> List<Clash> {
+// The writers are in the order of their numbers. Returns the conflicts in the order of their
+// addresses.
+pub fn merge(edit page: [u8], base: Base, home: Int, writers: [Writer]) -> List<Clash> {
+  // This is right for a declared number too, unless it has several changers.
+  var disputed = merge_bytes(edit page, home, writers)
+  kinds = kinds_to_settle(base, writers)
+  if disputed.all(mask => mask == 0) and kinds.all(each => each.is_empty()) { return [] }
+
+  blocks = gather(disputed, kinds, base, writers)
+  for index, block in blocks {
+    if not block.kinds.is_empty() { settle_numbers(edit page, edit disputed[index], block, base) }
+  }
+
+  clashes_in(blocks, disputed)
+}
+
+// Merges each byte by itself, and returns a mask for each block, of the bytes on which the writers
+// disagree.
+fn merge_bytes(edit page: [u8], home: Int, writers: [Writer]) -> List<u64> {
   spec is_given = are_in_order(writers) and has_own_changes(old page, home, writers)
 
   claim if is_given {
     every at in 0..page.size { page[at] == settled(changes_to(writers, at), (old page)[at]) }
   }
 
-  claim if is_given { are_by_address(unpacked(result)) }
+  claim result.size == page.size / block_size
   claim if is_given {
-    every conflict in unpacked(result) {
-      start <= conflict.address < start + page.size
-        and conflict.changes == changes_to(writers, conflict.address - start)
-        and disagree(conflict.changes)
-    }
-  }
-
-  claim if is_given {
-    every at in 0..page.size {
-      if disagree(changes_to(writers, at)) {
-        any conflict in unpacked(result) { conflict.address == start + at }
-      }
-    }
+    every at in 0..page.size { is_marked(result, at) == disagree(changes_to(writers, at)) }
   }
 
   for done, writer in writers {
@@ -66,7 +76,7 @@ pub fn merge(edit page: [u8], start: Int, home: Int, writers: [Writer]) -> List<
       }
     }
 
-    return []
+    return List.filled(page.size / block_size, u64(0))
   }
 
   disputed = settle_disputes(edit page, writers)
@@ -78,7 +88,7 @@ pub fn merge(edit page: [u8], start: Int, home: Int, writers: [Writer]) -> List<
     }
   }
 
-  clashes_in(disputed, start, writers)
+  disputed
 }
 
 // Whether more than one writer changed any byte.
@@ -164,25 +174,30 @@ simd fn settle_disputes(edit page: [u8], writers: [Writer]) -> List<u64> {
   found
 }
 
-// Returns a clash for each block that has a disputed byte.
-fn clashes_in(disputed: [u64], start: Int, writers: [Writer]) -> List<Clash> {
-  claim are_marked_conflicts(unpacked(result), disputed, start, writers, disputed.size * block_size)
+// Returns each block's changes to its disputed bytes, and to any numbers that `kinds` gives it.
+fn gather(
+  disputed: [u64],
+  kinds: [BlockKinds],
+  base: Base,
+  writers: [Writer],
+) -> List<BlockChanges> {
+  var blocks = List.filled_by(disputed.size, index => {
+    BlockChanges.new(base.start + index * block_size, kinds.get(index) else BlockKinds.empty())
+  })
 
-  if disputed.all(mask => mask == 0) { return [] }
-
-  var blocks = List.filled_by(disputed.size, index => BlockChanges.new(start + index * block_size))
   for done, writer in writers {
-    invariant have_marked_changes(blocks, disputed, start, writers[..done])
+    invariant have_marked_changes(blocks, disputed, base.start, writers[..done])
 
-    add_changes(edit blocks, writer, disputed)
+    add_changes(edit blocks, writer, disputed, base.twin)
   }
 
-  spec all = blocks
+  blocks
+}
+
+// Returns a clash for each block that has a disputed byte.
+fn clashes_in(take blocks: List<BlockChanges>, disputed: [u64]) -> List<Clash> {
   var clashes = List<Clash>()
   for index, block in take blocks {
-    invariant are_marked_conflicts(unpacked(clashes), disputed, start, writers, index * block_size)
-
-    proof next_block_is_marked(unpacked(clashes), all, index, disputed, start, writers)
     if disputed[index] == 0 { continue }
     clashes.push(Clash.new(block, disputed[index]))
   }
@@ -190,8 +205,9 @@ fn clashes_in(disputed: [u64], start: Int, writers: [Writer]) -> List<Clash> {
   clashes
 }
 
-// Adds a writer's changes to the bytes that are in `wanted`, which has a mask for each block.
-simd fn add_changes(edit blocks: [BlockChanges], writer: Writer, wanted: [u64]) {
+// Adds a writer's changes to the bytes that are in `wanted`, which has a mask for each block, and
+// to the blocks' numbers.
+simd fn add_changes(edit blocks: [BlockChanges], writer: Writer, wanted: [u64], twin: [u8]) {
   require wanted.size == blocks.size
 
   claim every index, block in blocks { block.start == (old blocks)[index].start }
@@ -217,9 +233,12 @@ simd fn add_changes(edit blocks: [BlockChanges], writer: Writer, wanted: [u64]) 
     prove block == writer.diff.blocks[done]
     proof diff.changes_in_block(writer.diff, done)
     spec before = blocks
-    mask = block.mask & wanted[block.index]
+    kinds = blocks[block.index].kinds
+    mask = (block.mask & wanted[block.index]) | kinds.touched_by(block.mask)
     proof bits_of_both(block.mask, wanted[block.index])
     if mask != 0 {
+      // A diff has only a number's changed bytes, and the rest are the twin's.
+      if not kinds.is_empty() { bytes.copy_from(twin.chunk(block.index, block_size)) }
       diff.unpack(values, block.mask, edit bytes)
       blocks[block.index].add(writer.node, mask, bytes)
     }

@@ -16,7 +16,8 @@ fn merged(home: Int, writes: [List<(Int, u8)>]) -> (List<u8>, List<Conflict>) {
   writers =
     List.filled_by(pages.size, node => Writer { node, diff: Diff.between(twin, pages[node]) })
   var page = copy pages[home]
-  conflicts = Conflicts.of(merge(edit page, start, home, writers))
+  base = Base { start, twin, declared: Declarations.empty() }
+  conflicts = Conflicts.of(merge(edit page, base, home, writers))
   (page, conflicts.iter().list())
 }
 
