@@ -1,4 +1,6 @@
-import dsm { Cluster, Conflicts, Kind, Move, Report, Rule, Traffic }
+import dsm { Cluster, Conflicts, Kind, Move, NumberChange, NumberConflict, Report, Rule, Traffic }
+
+const marker: u64 = 0x7ff0_0000_0000_07a2
 
 fn new_cluster() -> Cluster { Cluster.new(4, 256, page_size: 64) }
 
@@ -86,4 +88,99 @@ test "a sum that cancels out still moves its page and sends its diff" {
   }
 
   expect_everywhere(edit cluster, 10)
+}
+
+test "a sum of integers carries between its bytes, and wraps" {
+  expect_settled(:u32, :sum, 0, [(0, 200), (1, 200)], 400)
+  expect_settled(:u32, :sum, 4_294_967_290, List.filled_by(4, id => (id, u64(4_294_967_293))), 6)
+}
+
+test "a sum of floats goes in node order, whatever the order of arrival" {
+  var cluster = holding(:f64, :sum, 0), late: List<Int> = [0, 1, 2, 3]
+  for position in [each(0..4), each(0..3), each(0..2), 0] {
+    id = late.remove(position)
+    if id < 3 {
+      cluster.run_on(id, (edit node) => node.write_f64(0, [1e16, 1.0, -1e16][id]))
+    }
+
+    if cluster.arrive(id) is some(report) { expect report.conflicts.is_empty() }
+  }
+
+  expect_everywhere(edit cluster, 0)
+}
+
+fn f32_bits(value: F32) -> u64 { value.bits() }
+
+test "a sum rounds to its own width, and takes a lone changer's value exactly" {
+  (large, one) = (f32_bits(16_777_216.0), f32_bits(1.0))
+  expect_settled(:f32, :sum, 0, [(0, large), (1, one), (2, one)], large)
+  expect_settled(:f64, :sum, (1e16).bits(), floats([(3, 0.1)]), (0.1).bits())
+}
+
+test "a min or a max is of the changers' values alone" {
+  writes = floats([(0, 12.0), (1, 25.5), (3, -40.0)])
+  expect_settled(:f64, :max, (30.0).bits(), writes, (25.5).bits())
+  expect_settled(:f64, :min, (30.0).bits(), writes, (-40.0).bits())
+  expect_settled(:u64, :max, 0, [(0, 1), (1, 1 << 63)], 1 << 63)
+  expect_settled(:f32, :min, f32_bits(1.0), [(1, f32_bits(0.0)), (2, f32_bits(-0.0))], 0)
+}
+
+test "missing data is settled and reported as a single number is" {
+  (rule, was, first) = each((Rule.sum, marker, (2.0).bits()), (Rule.max, (1.0).bits(), marker))
+  var cluster = holding(:f64, rule, was)
+  conflicts = write(edit cluster, :f64, [(1, first), (2, (3.0).bits())]).conflicts
+  expect_everywhere(edit cluster, first)
+  expect conflicts.size == 1
+  expect conflicts.first_items(1)[0].number == NumberConflict {
+    kind: :f64,
+    changes: [NumberChange { node: 1, bits: first }, NumberChange { node: 2, bits: (3.0).bits() }],
+  }
+}
+
+test "infinities that cancel give the standard NaN" {
+  writes = floats([(0, F64.infinity()), (1, -F64.infinity())])
+  expect_settled(:f64, :sum, 0, writes, 0x7ff8_0000_0000_0000)
+}
+
+test "a declaration covers the round's earlier writes, and leaves the bytes beside it alone" {
+  var cluster = new_cluster()
+  cluster.run_on(1, (edit node) => node.write_bytes(63, [7, 1]))
+  cluster.run_on(2, (edit node) => node.write_bytes(63, [9]))
+  cluster.run_on(2, (edit node) => node.write_bytes(68, [5]))
+  cluster.run_on(3, (edit node) => node.write_bytes(65, [2, 0, 0, 4]))
+  expect cluster.arrive(3) is none
+  cluster.declare(64, 1, :u32, :single)
+  report = cluster.run_round((edit _node) => {})
+
+  expect cluster.run_on(each(0..4), (edit node) => node.read_bytes(63, 6)) == [7, 1, 0, 0, 0, 5]
+  all: List<Text> = [
+    "conflict at address 63: node 1 wrote 7, node 2 wrote 9",
+    "conflict at address 64: node 1 wrote 1, node 3 wrote 512",
+    "conflict at address 68: node 2 wrote 5, node 3 wrote 4",
+  ]
+
+  expect report.conflicts.size == 3 and messages(report.conflicts) == all
+  expect own_messages(edit cluster, 3) == all[1..]
+  expect report.moves == [Move { page: 0, from: 0, to: 1 }, Move { page: 1, from: 1, to: 3 }]
+  expect report.traffic
+    == Traffic { fetched_pages: 4, fetched_bytes: 256, diffs: 3, diff_bytes: 39 }
+}
+
+test "a refused declaration says why, and changes nothing" {
+  var cluster = new_cluster()
+  cluster.declare(56, 10, :f64, :single)
+  before = copy cluster
+  expect cluster.declare(3, 0, :f64, :single) fails :no_numbers
+  expect cluster.declare(252, 1, :u64, :single) fails :misaligned(8)
+  expect cluster.declare(248, 2, :u64, :single) fails :out_of_range
+  expect cluster.declare(-8, 1, :u64, :single) fails :out_of_range
+  expect cluster.declare(0, 1 << 61, :u64, :single) fails :out_of_range
+  expect cluster.declare(132, 1, :u32, :single) fails :overlaps(56)
+  expect cluster.declare(56, 10, :f64, :single) fails :overlaps(56)
+  expect cluster == before
+
+  cluster.declare(52, 1, :u32, :sum)
+  cluster.declare(136, 1, :f32, :min)
+  cluster.declare(248, 1, :u64, :max)
+  expect cluster.run_round((edit _node) => {}) == Report {}
 }
