@@ -1,4 +1,5 @@
 import dsm { Cluster, Conflicts, Kind, Move, NumberChange, NumberConflict, Report, Rule, Traffic }
+import random
 
 const marker: u64 = 0x7ff0_0000_0000_07a2
 
@@ -183,4 +184,24 @@ test "a refused declaration says why, and changes nothing" {
   cluster.declare(136, 1, :f32, :min)
   cluster.declare(248, 1, :u64, :max)
   expect cluster.run_round((edit _node) => {}) == Report {}
+}
+
+// This doesn't use the plain version, so it can't share a mistake about the rules.
+test "declaring changes nothing outside its range, nor the homes or the traffic" (seed: u32) {
+  var rng = random.new(seed)
+  (kind, count) = (Kind.all[rng.below(4)], rng.between(1, 12))
+  start = kind.width * rng.below(256 / kind.width - count)
+  end = start + count * kind.width
+  var clusters = [new_cluster(), new_cluster()]
+  clusters[0].declare(start, count, kind, Rule.all[rng.below(4)])
+
+  writes = List.filled_by(4, _ => List.filled_by(256, _ => u8(rng.below(2) * rng.below(3))))
+  outside = List.filled_by(2, i => {
+    report = clusters[i].run_round((edit node) => node.write_bytes(0, writes[node.id]))
+    bytes = clusters[i].run_on(0, (edit node) => node.read_bytes(0, 256))
+    conflicts = report.conflicts.iter().filter(conflict => not start <= conflict.address < end)
+    (concat([bytes[..start], bytes[end..]]), conflicts, report.moves, report.traffic)
+  })
+
+  expect outside[0] == outside[1]
 }

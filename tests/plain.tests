@@ -1,7 +1,8 @@
 // A plain version of the cluster, written from SPEC.md and NOTES.md. It has no twins or diffs:
-// every node has the whole memory, and a barrier looks at each byte in turn.
+// every node has the whole memory, and a barrier looks at each byte or number in turn.
 
-import dsm { Change, Conflict, Move, Traffic }
+import dsm { Change, Conflict, DeclareError, Move, NumberChange, NumberConflict, Traffic }
+import ./plain_numbers { Declared, bits_of }
 
 // A report whose conflicts are a plain list.
 pub data Report {
@@ -31,6 +32,9 @@ pub data Plain {
   // The (node, page) pairs for which a node has an up-to-date copy of another home's page.
   fetched: Set<(Int, Int)> = Set(),
   fetch_count: Int = 0,
+  // Each number by its address, and for each declared byte, the address of its declaration.
+  numbers: Map<Int, Declared> = Map(),
+  declared_at: Map<Int, Int> = Map(),
 }
 
 pub fn Plain.new(node_count: Int, size: Int, page_size: Int) -> Plain {
@@ -42,6 +46,21 @@ pub fn Plain.new(node_count: Int, size: Int, page_size: Int) -> Plain {
     views: List.filled(node_count, zeros),
     homes: List.filled_by(page_count, page => page * node_count / page_count),
   }
+}
+
+// Returns why it's refused, if it is.
+pub fn Plain.declare(edit self, address: Int, count: Int, number: Declared) -> DeclareError? {
+  (width, end) = (number.width(), address + count * number.width())
+  if count < 1 { return :no_numbers }
+  if address.floor_mod(width) != 0 { return :misaligned(width) }
+  if address < 0 or end > @agreed.size { return :out_of_range }
+  for at in address..end {
+    if @declared_at.get(at) is some(earlier) { return :overlaps(earlier) }
+  }
+
+  for at in address..end { @declared_at[at] = address }
+  for at in address..end by width { @numbers[at] = number }
+  none
 }
 
 pub fn Plain.read_bytes(edit self, node: Int, address: Int, size: Int) -> List<u8> {
@@ -97,7 +116,11 @@ pub fn Plain.barrier(edit self) -> Report {
   }
 
   for page in 0..@homes.size { @settle_home(page, edit report) }
-  for address in 0..@agreed.size { @settle_byte(address, edit report) }
+  for address in 0..@agreed.size {
+    if not @declared_at.has(address) { @settle_byte(address, edit report) }
+    if @numbers.get(address) is some(number) { @settle_number(address, number, edit report) }
+  }
+
   @views = List.filled(@views.size, @agreed)
   @fetch_count = 0
   report
@@ -143,5 +166,28 @@ fn Plain.settle_byte(edit self, address: Int, edit report: Report) {
   @agreed[address] = first.value
   if changes.any(change => change.value != first.value) {
     report.conflicts.push(Conflict { address, changes })
+  }
+}
+
+fn Plain.settle_number(edit self, address: Int, declared: Declared, edit report: Report) {
+  end = address + declared.width()
+  was = copy @agreed[address..end]
+  var values = List<List<u8>>(), changes = List<NumberChange>()
+  for node, view in @views {
+    if view[address..end] == was { continue }
+    values.push(view[address..end])
+    changes.push(NumberChange { node, bits: bits_of(view[address..end]) })
+  }
+
+  first = values.first() else return
+  if values.size > 1 and declared.combined(values, was) is some(value) {
+    @agreed[address..end].copy_from(value)
+    return
+  }
+
+  @agreed[address..end].copy_from(first)
+  if values.any(value => value != first) {
+    number = NumberConflict { kind: declared.kind, changes }
+    report.conflicts.push(Conflict { address, number })
   }
 }

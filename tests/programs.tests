@@ -1,9 +1,10 @@
 // Draws programs that use every call, on clusters of many shapes, and runs them on both the cluster
 // and the plain version.
 
-import dsm { Cluster, Node, NodeError, OutOfRange }
+import dsm { Cluster, Conflict, DeclareError, Kind, Node, NodeError, OutOfRange, Rule }
 import random { Rng }
 import ./plain { Plain, Report, as_floats, list_of }
+import ./plain_numbers { Declared }
 
 // Which of a node's reads and writes moves the bytes.
 type Call = bytes | into | int32 | int64 | float32 | float64 | row
@@ -128,7 +129,7 @@ fn Pair.run_on(edit self, id: Int, edit rng: Rng) {
   }
 
   expect @cluster.run_on(id, (edit node) => list_of(node.conflicts()))
-    == @last_report.conflicts.filter(conflict => conflict.changes.map(by => by.node).has(id))
+    == @last_report.conflicts.filter(conflict => nodes_in(conflict).has(id))
 
   work = any_work(edit @plain, id, edit rng)
   var failure: OutOfRange? = none
@@ -137,6 +138,24 @@ fn Pair.run_on(edit self, id: Int, edit rng: Rng) {
   }
 
   expect failure == work.failure
+}
+
+fn nodes_in(conflict: Conflict) -> List<Int> {
+  number = conflict.number else return conflict.changes.map(by => by.node)
+  number.changes.map(by => by.node)
+}
+
+// Like the accesses, most declarations are near an edge. Many are refused.
+fn Pair.declare(edit self, edit rng: Rng) {
+  number = Declared { kind: Kind.all[rng.below(4)], rule: Rule.all[rng.below(4)] }
+  step = [64, @plain.page_size][rng.below(2)]
+  edge = rng.between(0, @plain.agreed.size / step) * step
+  address = edge + rng.between(-3, 2) * if rng.chance(0.9) { number.width() } else { 2 }
+  count = rng.between(0, [1, 2, 3, 20, @plain.page_size / 3][rng.below(5)])
+
+  var refusal: DeclareError? = none
+  @cluster.declare(address, count, number.kind, number.rule) catch why { refusal = why }
+  expect refusal == @plain.declare(address, count, number)
 }
 
 fn Pair.arrive(edit self, id: Int) {
@@ -177,7 +196,13 @@ fn Pair.end_round(edit self) -> Report? {
   @last_report
 }
 
-fn compare(node_count: Int, page_size: Int, most_pages: Int, edit rng: Rng) {
+fn compare(
+  node_count: Int,
+  page_size: Int,
+  most_pages: Int,
+  edit rng: Rng,
+  declares: Bool = false,
+) {
   size = rng.between(1, most_pages) * page_size - [0, rng.below(page_size)][rng.below(2)]
   var pair = Pair {
     cluster: Cluster.new(node_count, size, page_size),
@@ -187,6 +212,7 @@ fn compare(node_count: Int, page_size: Int, most_pages: Int, edit rng: Rng) {
   }
 
   for _ in 0..20 {
+    while declares and rng.chance(0.6) { pair.declare(edit rng) }
     match rng.below(5) {
       0 | 1 => pair.run_on(rng.below(node_count), edit rng)
       2 => pair.arrive(rng.below(node_count))
@@ -220,4 +246,17 @@ test "programs on many nodes agree with the plain version" (seed: u32) {
   set_time_limit(120s)
   var rng = random.new(seed)
   compare([rng.between(9, 40), 65, 300][rng.below(3)], 64 << rng.below(2), most_pages: 5, edit rng)
+}
+
+test "programs that declare numbers agree with the plain version" (seed: u32) {
+  set_time_limit(120s)
+  var rng = random.new(seed)
+  compare(rng.between(1, 8), 64 << rng.below(3), most_pages: 4, edit rng, declares: true)
+}
+
+test "so do those that declare them on large pages, or on many nodes" (seed: u32) {
+  set_time_limit(120s)
+  var rng = random.new(seed)
+  (node_count, page_size) = [(4, 4096), (3, 8192), (30, 128), (100, 64)][rng.below(4)]
+  compare(node_count, page_size, most_pages: 3, edit rng, declares: true)
 }
