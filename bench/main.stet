@@ -15,6 +15,22 @@ fn main() {
     grid.step(edit cluster, round)
   })
 
+  time("grid model, declared", (edit cluster, round) => {
+    if round == 0 {
+      cluster.declare(0, size / 8, :f64, :single)
+      fill(edit cluster)
+    }
+
+    grid.step(edit cluster, round)
+  })
+
+  time("every node adds to a million sums", (edit cluster, round) => {
+    if round == 0 { cluster.declare(0, 1_000_000, :f64, :sum) }
+    cluster.run_round((edit node) => {
+      for address in 0..8_000_000 by 8 { node.write_f64(address, node.read_f64(address) + 1.1) }
+    })
+  })
+
   time("one float at a time, in bands", (edit cluster, _) => cluster.run_round((edit node) => {
     band = size / node_count
     for address in node.id * band..(node.id + 1) * band by 8 {

@@ -7,9 +7,10 @@
 peak_of() {
   stet eval dsm.stet --cost <<END | sed -n '/=> ok$/,$ s/.* \([0-9]*\) bytes of heap.*/\1/p'
 // Every node writes the whole memory. They may differ at every gap'th byte, and the rest is filler.
-fn run(node_count: Int, page_size: Int, gap: Int, filler: u8, is_clash: Bool) {
+fn run(node_count: Int, page_size: Int, gap: Int, filler: u8, is_declared: Bool, is_clash: Bool) {
   size = 32_768
   var cluster = Cluster.new(node_count, size, page_size)
+  if is_declared { cluster.declare(0, size / 4, :u32, :single) }
   report = cluster.run_round((edit node) => {
     value = u8(if is_clash { 1 + node.id } else { 1 })
     node.write_bytes(0, List.filled_by(size, at => if at % gap == 0 { value } else { filler }))
@@ -31,8 +32,9 @@ END
 status=0
 for node_count in 2 32 128; do
   for page_size in 64 4096 32768; do
-    for gap_and_filler in "1, 0" "4, 0" "8, 0" "64, 0" "1024, 255"; do
-      shape="$node_count, $page_size, $gap_and_filler"
+    for pattern in "1, 0, false" "4, 0, false" "8, 0, false" "64, 0, false" "1024, 255, false" \
+      "4, 0, true" "64, 0, true" "1024, 255, true"; do
+      shape="$node_count, $page_size, $pattern"
       agreeing=$(peak_of "$shape, false")
       clashing=$(peak_of "$shape, true")
       if [ -z "$agreeing" ] || [ -z "$clashing" ]; then
