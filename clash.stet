@@ -47,10 +47,13 @@ pub type BlockChanges {
   claim every j, party in @parties {
     every i in 0..j { @parties[i].node < party.node }
   }
-  claim @values.size == value_count(@parties)
+  claim @values.size == value_count(@parties, @kinds)
 
 pub fn BlockChanges.new(start: Size, kinds: BlockKinds = BlockKinds.empty()) -> BlockChanges {
-  claim result.start == start and every k in 0..block_size { result.changes_to(k).is_empty() }
+  claim result.start == start and result.kinds == kinds
+  claim every k in 0..block_size {
+    result.changes_to(k).is_empty() and result.changes_to_number(k).is_empty()
+  }
 
   BlockChanges { start, kinds }
 }
@@ -60,15 +63,7 @@ pub inline fn BlockChanges.add(edit self, node: Int, mask: u64, bytes: [u8]) {
   require bytes.size == block_size
   require @parties.is_empty() or @parties[@parties.size - 1].node < node
 
-  claim @start == old @start
-  claim every k in 0..block_size {
-    @changes_to(k)
-      == if has_bit(mask, k) {
-        (old self).changes_to(k) + [Change { node, value: bytes[k] }]
-      } else {
-        (old self).changes_to(k)
-      }
-  }
+  claim @has_added(node, mask, bytes, old self)
 
   first = @values.size
   kept = kept_bytes(mask, @kinds)
@@ -76,6 +71,7 @@ pub inline fn BlockChanges.add(edit self, node: Int, mask: u64, bytes: [u8]) {
   diff.pack(bytes, kept, edit @values[first..])
   @parties.push(Party { node, mask })
   prove @values[..first] == old @values and @parties[..@parties.size - 1] == old @parties
+  prove if not @kinds.is_empty() { @values[first..] == bytes } by { diff.whole_block_is_in_place() }
 }
 
 // Returns the conflict at byte `k` of the block.
@@ -90,8 +86,8 @@ pub simd fn BlockChanges.unpack(self, k: masks.Lane64) -> Conflict {
   var changes = List<Change>(), first = 0
   changes.reserve_exact(4)  // This is faster than letting the first push make room.
   for done, party in @parties {
-    invariant first == value_count(@parties[..done]) and 0 <= first <= @values.size
-    invariant changes == changes_in(@parties[..done], @values[..first], k)
+    invariant first == value_count(@parties[..done], @kinds) and 0 <= first <= @values.size
+    invariant changes == changes_in(@parties[..done], @values[..first], @kinds, k)
 
     kept = kept_bytes(party.mask, @kinds)
     if ((party.mask >> k) & 1) == 1 {
@@ -109,10 +105,17 @@ pub simd fn BlockChanges.unpack(self, k: masks.Lane64) -> Conflict {
 
 // Returns the changes to the number that starts at byte `k` of the block.
 pub fn BlockChanges.unpack_number(self, k: masks.Lane64, kind: Kind) -> List<NumberChange> {
+  claim if @kinds.kind_at(k) == kind { result == @changes_to_number(k) }
+
+  proof if not @kinds.is_empty() { blocks_are_whole(@parties, @kinds) }
   var changes = List<NumberChange>()
   for done, party in @parties {
+    invariant if @kinds.kind_at(k) == kind {
+      changes == number_changes_in(@parties[..done], @values[..done * block_size], kind, k)
+    }
+
     if ((party.mask >> k) & 1) == 1 {
-      bits = kind.load(@values, done * block_size + k)
+      bits = kind.load(@values.chunk(done, block_size), k)
       changes.push(NumberChange { node: party.node, bits })
     }
   }
@@ -128,9 +131,7 @@ inline fn kept_bytes(mask: u64, kinds: BlockKinds) -> u64 {
 // The conflicts at the bytes of a block that are in `mask`. `ready` has any that were unpacked
 // ahead.
 pub type Clash { pub readonly block: BlockChanges, pub readonly mask: u64, ready: List<Conflict> }
-  claim every conflict in @ready {
-    conflict.changes == @block.changes_to(conflict.address - @block.start)
-  }
+  claim every conflict in @ready { @block.has_conflict(conflict) }
 
 pub fn Clash.new(take block: BlockChanges, mask: u64) -> Clash {
   claim identical(result.block, block) and result.mask == mask
@@ -173,16 +174,68 @@ pub spec fn BlockChanges.conflicts_in(self, mask: u64) -> List<Conflict> {
 }
 
 pub spec fn BlockChanges.conflict_at(self, k: masks.Lane64) -> Conflict {
-  Conflict { address: @start + k, changes: @changes_to(k) }
+  address = @start + k
+  kind = @kinds.kind_at(k) else return Conflict { address, changes: @changes_to(k) }
+  Conflict { address, number: NumberConflict { kind, changes: @changes_to_number(k) } }
+}
+
+// Whether it's `before`, with a node's change to each byte and number that's in `mask`.
+pub spec fn BlockChanges.has_added(
+  self,
+  node: Int,
+  mask: u64,
+  bytes: [u8],
+  before: BlockChanges,
+) -> Bool {
+  @start == before.start
+    and @kinds == before.kinds
+    and bytes.size == block_size
+    and (every k in 0..block_size {
+      was = before.changes_to(k)
+      @changes_to(k)
+        == if has_bit(mask, k) { was + [Change { node, value: bytes[k] }] } else { was }
+    })
+    and every k in 0..block_size {
+      was = before.changes_to_number(k)
+      @changes_to_number(k)
+        == if has_bit(mask, k) and @kinds.kind_at(k) is some(kind) {
+          was + [NumberChange { node, bits: kind.bits_at(bytes, k) }]
+        } else {
+          was
+        }
+    }
+}
+
+pub spec fn BlockChanges.has_conflict(self, conflict: Conflict) -> Bool {
+  k = conflict.address - @start
+  0 <= k < block_size and conflict == @conflict_at(k)
 }
 
 // The changes to byte `k` of the block, in the order of the nodes.
 pub spec fn BlockChanges.changes_to(self, k: Int) -> List<Change> {
-  changes_in(@parties, @values, k)
+  changes_in(@parties, @values, @kinds, k)
 }
 
-// Whether the node is one of those that changed the byte.
+// The same, for the number that starts there.
+pub spec fn BlockChanges.changes_to_number(self, k: Int) -> List<NumberChange> {
+  kind = @kinds.kind_at(k) else return []
+  number_changes_in(@parties, @values, kind, k)
+}
+
+pub spec fn Conflict.is_of_byte(self, changes: [Change]) -> Bool {
+  @changes == changes and @number is none
+}
+
+pub spec fn Conflict.is_of_number(self, kind: Kind, changes: [NumberChange]) -> Bool {
+  @changes.is_empty() and @number is some(own) and own.kind == kind and own.changes == changes
+}
+
+// Whether the node is one of those that changed the byte or the number.
 pub spec fn Conflict.involves(self, node: Int) -> Bool {
+  if @number is some(number) {
+    return any change in number.changes { change.node == node }
+  }
+
   any change in @changes { change.node == node }
 }
 

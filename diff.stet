@@ -217,6 +217,16 @@ pub spec fn Diff.change_at(self, at: Int) -> u8? {
   @values.get(value_count(@blocks[..position]) + bits_below(mask, at % block_size))
 }
 
+// Whether it changes any of the `size` bytes at offset `start`.
+pub spec fn Diff.touches(self, start: Int, size: Int) -> Bool {
+  any at in start..start + size { @change_at(at) is not none }
+}
+
+// Those bytes, as its writer left them.
+pub spec fn Diff.view(self, twin: [u8], start: Int, size: Int) -> List<u8> {
+  range_list(start, start + size).map(at => @change_at(at) else twin.get(at) else 0)
+}
+
 // Whether all of its blocks are inside a page of this size.
 pub spec fn Diff.fits(self, page_size: Int) -> Bool {
   every block in @blocks { block.index < page_size / block_size }
@@ -243,4 +253,9 @@ pub spec fn bits_below(mask: u64, k: Int) -> Int {
   claim if k >= 64 { result == mask.count_ones() }
 
   if k >= 64 { mask.count_ones() } else { (mask & ((u64(1) << max(k, 0)) - 1)).count_ones() }
+}
+
+// Whether any of the `width` bits from bit `k` on is set, for a width of up to 8.
+pub spec fn has_any_bit(mask: u64, k: Int, width: Int) -> Bool {
+  any i in 0..8 { i < width and has_bit(mask, k + i) }
 }

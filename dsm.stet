@@ -20,7 +20,7 @@ import ./kind
 import ./layout { Layout, page_is_a_run }
 import ./merge
 import ./node { Memory, byte_in }
-import ./rule
+import ./rule { Number }
 
 pub type Node = node.Node
 pub type Report = exchange.Report
@@ -68,6 +68,7 @@ pub fn Cluster.new(node_count: Int, size: Int, page_size: Int = 4096) -> Cluster
       and result.page_size() == page_size
       and result.is_coherent()
       and result.reported().is_empty()
+      and (every at: Int { not result.is_declared(at) })
       and every id in 0..node_count {
         not result.is_waiting(id) and every at: Int { result.sees(id, at) == 0 }
       }
@@ -103,6 +104,16 @@ pub fn Cluster.home_of(self, address: Int) -> Int fails OutOfRange {
 // settled whole, by `rule`, and that covers writes that have already been made in this round.
 pub fn Cluster.declare(edit self, address: Int, count: Int, kind: Kind, rule: Rule)
     fails DeclareError {
+  claim succeeds == (old @declared).allows(address, count, kind, (old self).size())
+  claim if succeeds {
+    @declared.has_added(address, count, kind, rule, old @declared)
+  }
+
+  claim if fails { identical(self, old self) }
+
+  // No byte changes, nothing is fetched, and the nodes that were waiting still are.
+  claim identical(self, Cluster { ..old self, declared: @declared })
+
   @declared.add(address, count, kind, rule, @homes.layout.size)
 }
 

@@ -6,18 +6,20 @@
 //    home merges the diffs, and settles each declared number by its rule.
 // 3. Each node drops its copies of the changed pages, and will fetch them again if it needs them.
 
-part proofs/exchange
+part proofs/exchange, proofs/exchange_numbers
 
 import parallel
 import ./clash { Change, Clash, Conflict, are_by_address, unpacked }
 import ./conflicts { Conflicts }
-import ./declarations { Declarations }
+import ./declarations { Declarations, number_is_whole }
 import ./diff { Diff }
 import ./homes { Homes, Tally, is_most, next_home }
-import ./layout { page_is_a_run }
+import ./kind { bits_have_the_bytes, byte_of, same_bytes_same_bits }
+import ./layout { page_is_a_run, page_is_whole_blocks }
 import ./merge { Base, Writer, disagree, settled }
 import ./node { Memory, byte_in, page_in }
 import ./proofs/runs
+import ./rule { Number, NumberChange }
 
 // A page that has a new home. The page starts at address `page * page_size`.
 pub data Move { page: Int, from: Int, to: Int }
@@ -59,7 +61,8 @@ pub fn exchange(edit homes: Homes, edit memories: [Memory], declared: Declaratio
   }
 
   claim if are_coherent(old memories, old homes) {
-    are_coherent(memories, homes) and is_the_barrier(result, homes, old memories, old homes)
+    are_coherent(memories, homes)
+      and is_the_barrier(result, homes, old memories, old homes, declared)
   }
 
   outcomes = settle_pages(memories, homes, declared)
@@ -76,7 +79,7 @@ pub fn exchange(edit homes: Homes, edit memories: [Memory], declared: Declaratio
   })
 
   proof if are_coherent(old memories, old homes) {
-    outcomes_make_the_barrier(settled_pages, report, homes, old memories, old homes)
+    outcomes_make_the_barrier(settled_pages, report, homes, old memories, old homes, declared)
   }
 
   prove if are_coherent(old memories, old homes) {
@@ -138,7 +141,7 @@ fn publish(take outcomes: List<Outcome>, edit homes: Homes, edit memories: [Memo
 // Returns an outcome for each page that changed, in order.
 fn settle_pages(memories: [Memory], homes: Homes, declared: Declarations) -> List<Outcome> {
   claim are_by_page(result)
-  claim if are_coherent(memories, homes) { settle_every_page(result, memories, homes) }
+  claim if are_coherent(memories, homes) { settle_every_page(result, memories, homes, declared) }
 
   by_node = parallel.filled_by(memories.size, id => notices_from(id, memories[id], homes))
   var notices = by_node.flatten()
@@ -205,7 +208,7 @@ fn notices_from(id: Int, memory: Memory, homes: Homes) -> List<Notice> {
 fn settle(notices: [Notice], memories: [Memory], homes: Homes, declared: Declarations) -> Outcome {
   claim result.page == notices[0].page
   claim if are_coherent(memories, homes) and name_the_writers(notices, memories, homes) {
-    is_right(result, memories, homes)
+    is_right(result, memories, homes, declared)
   }
 
   spec is_given = are_coherent(memories, homes) and name_the_writers(notices, memories, homes)
@@ -213,7 +216,7 @@ fn settle(notices: [Notice], memories: [Memory], homes: Homes, declared: Declara
 
   // Most pages have one writer, which changed the page most without any need to count.
   if notices is [only] {
-    proof if is_given { one_writer_settles(only, memories, homes) }
+    proof if is_given { one_writer_settles(only, memories, homes, declared) }
     return Outcome { page, home: only.node }
   }
 
@@ -227,18 +230,29 @@ fn settle(notices: [Notice], memories: [Memory], homes: Homes, declared: Declara
 
   var merged = copy memories[home].drafts.bytes(page)
   prove memories[home].drafts.get(page) == some(merged)
+  spec draft = merged
   base = base_of(page, homes, declared)
   clashes = merge.merge(edit merged, base, home, writers)
   proof if is_given { writers_have_the_changes(writers, page, memories, homes) }
-  prove homes.layout.start_of(page) == page * homes.layout.page_size()
-  prove if is_given { has_every_write(merged, page, memories, homes) }
-  prove if is_given { has_every_conflict(unpacked(clashes), page, memories, homes) }
+  prove if is_given { merge.is_home_copy(draft, base.twin, home, writers) }
+  proof if is_given {
+    merge_is_the_round(base, writers, page, memories, homes, declared)
+  }
+
+  prove if is_given { has_every_write(merged, page, memories, homes, declared) }
+  prove if is_given {
+    has_every_conflict(unpacked(clashes), page, memories, homes, declared)
+  }
+
   diff_bytes =
     writers.sum(writer => if writer.node == home { 0 } else { writer.diff.message_size() })
   Outcome { page, home, merged, clashes, diffs: writers.size - 1, diff_bytes }
 }
 
 fn base_of(page: Int, homes: Homes, declared: Declarations) -> Base {
+  claim is_base_of(result, page, homes, declared)
+
+  proof page_is_whole_blocks(homes.layout, page)
   start = page * homes.layout.page_size()
   end = start + homes.layout.page_size()
   Base { start, twin: homes.contents(page), declared: declared.between(start, end) }
@@ -255,32 +269,80 @@ fn writer_of(node: Int, page: Int, memories: [Memory], homes: Homes) -> Writer {
 }
 
 // What a barrier does. `now` is the homes after it, and `memories` and `was` are from before it.
-pub spec fn is_the_barrier(report: Report, now: Homes, memories: [Memory], was: Homes) -> Bool {
-  keeps_writes(now, memories, was)
-    and reports_conflicts(report.conflicts.listed(), memories, was)
+pub spec fn is_the_barrier(
+  report: Report,
+  now: Homes,
+  memories: [Memory],
+  was: Homes,
+  declared: Declarations,
+) -> Bool {
+  keeps_writes(now, memories, was, declared)
+    and reports_conflicts(report.conflicts.listed(), memories, was, declared)
     and moves_homes(now, memories, was)
     and reports_moves(report.moves, now, was)
 }
 
-// Each byte has the value of the lowest-numbered node that changed it, if any did.
-pub spec fn keeps_writes(now: Homes, memories: [Memory], was: Homes) -> Bool {
-  every at: Int {
-    now.byte(at) == settled(changes_to(memories, was, at), was.byte(at))
-  }
+pub spec fn keeps_writes(
+  now: Homes,
+  memories: [Memory],
+  was: Homes,
+  declared: Declarations,
+) -> Bool {
+  every at: Int { now.byte(at) == next_byte(at, memories, was, declared) }
 }
 
-// Each byte on which nodes disagree is listed once, in order, with every change that was made to
-// it.
-pub spec fn reports_conflicts(conflicts: [Conflict], memories: [Memory], was: Homes) -> Bool {
+// Each disputed byte or number is listed once, in order, with every change that was made to it.
+pub spec fn reports_conflicts(
+  conflicts: [Conflict],
+  memories: [Memory],
+  was: Homes,
+  declared: Declarations,
+) -> Bool {
   are_by_address(conflicts)
     and (every conflict in conflicts {
-      conflict.changes == changes_to(memories, was, conflict.address) and disagree(conflict.changes)
+      lists_changes(conflict, memories, was, declared)
+        and is_disputed(conflict.address, memories, was, declared)
     })
     and every at: Int {
-      if disagree(changes_to(memories, was, at)) {
+      if is_disputed(at, memories, was, declared) {
         any conflict in conflicts { conflict.address == at }
       }
     }
+}
+
+// An undeclared byte gets the value of the lowest-numbered node that changed it, if any did. A
+// declared one gets its part of what its number is settled as.
+pub spec fn next_byte(at: Int, memories: [Memory], homes: Homes, declared: Declarations) -> u8 {
+  opaque
+
+  number =
+    declared.number_at(at) else return settled(changes_to(memories, homes, at), homes.byte(at))
+  bits = number.settled(changes_to_number(memories, homes, number), old_bits(homes, number))
+  byte_of(bits, at - number.address)
+}
+
+// An undeclared byte is disputed if nodes disagree on it. A number can only be at its first byte.
+pub spec fn is_disputed(at: Int, memories: [Memory], homes: Homes, declared: Declarations) -> Bool {
+  opaque
+
+  number = declared.number_at(at) else return disagree(changes_to(memories, homes, at))
+  at == number.address
+    and number.is_conflict(changes_to_number(memories, homes, number), old_bits(homes, number))
+}
+
+pub spec fn lists_changes(
+  conflict: Conflict,
+  memories: [Memory],
+  homes: Homes,
+  declared: Declarations,
+) -> Bool {
+  opaque
+
+  if declared.number_at(conflict.address) is some(number) {
+    conflict.is_of_number(number.kind, changes_to_number(memories, homes, number))
+  } else {
+    conflict.is_of_byte(changes_to(memories, homes, conflict.address))
+  }
 }
 
 pub spec fn moves_homes(now: Homes, memories: [Memory], was: Homes) -> Bool {
@@ -317,6 +379,49 @@ pub spec fn changes_to(memories: [Memory], homes: Homes, address: Int) -> List<C
   node = Size.of(memories.size - 1) else return []
   value = byte_in(last.drafts, homes, address)
   if value == homes.byte(address) { earlier } else { earlier + [Change { node, value }] }
+}
+
+// The nodes that have changed any byte of a number and their whole values, in the same order.
+pub spec fn changes_to_number(
+  memories: [Memory],
+  homes: Homes,
+  number: Number,
+) -> List<NumberChange> {
+  opaque
+
+  last = memories.last() else return []
+  earlier = changes_to_number(memories[..memories.size - 1], homes, number)
+  node = Size.of(memories.size - 1) else return []
+  if not is_changer(last, homes, number) { return earlier }
+  earlier + [NumberChange { node, bits: bits_in(last, homes, number) }]
+}
+
+pub spec fn is_changer(memory: Memory, homes: Homes, number: Number) -> Bool {
+  opaque
+
+  any at in number.address..number.end() { byte_in(memory.drafts, homes, at) != homes.byte(at) }
+}
+
+// A number's bits, as a node sees them.
+pub spec fn bits_in(memory: Memory, homes: Homes, number: Number) -> u64 {
+  opaque
+
+  number.kind.bits_at(bytes_in(memory, homes, number), 0)
+}
+
+pub spec fn bytes_in(memory: Memory, homes: Homes, number: Number) -> List<u8> {
+  range_list(number.address, number.end()).map(at => byte_in(memory.drafts, homes, at))
+}
+
+// A number's bits, as they were at the last barrier.
+pub spec fn old_bits(homes: Homes, number: Number) -> u64 {
+  opaque
+
+  number.kind.bits_at(old_bytes(homes, number), 0)
+}
+
+pub spec fn old_bytes(homes: Homes, number: Number) -> List<u8> {
+  range_list(number.address, number.end()).map(at => homes.byte(at))
 }
 
 // How many bytes of a page a node has changed in this round.

@@ -10,10 +10,16 @@ pub table Kind | width: Int {
 
 // Returns the bits of the number at offset `at`.
 internal inline fn Kind.load(self, bytes: [u8], at: Int) -> u64 {
+  claim result == @bits_at(bytes, at)
+
   if @width == 4 { u64(bytes.load_le32(at)) } else { bytes.load_le64(at) }
 }
 
 internal inline fn Kind.store(self, edit bytes: [u8], at: Int, bits: u64) {
+  claim every i, byte in bytes {
+    byte == if at <= i < at + @width { byte_of(bits, i - at) } else { (old bytes)[i] }
+  }
+
   if @width == 4 { bytes.store_le32(at, u32(bits)) } else { bytes.store_le64(at, bits) }
 }
 
@@ -63,3 +69,32 @@ internal fn Kind.show(self, bits: u64) -> Text {
 
 // A 32-bit number is in the low half of its u64.
 fn f32_of(bits: u64) -> F32 { F32.from_bits(u32.wrap(bits)) }
+
+// The bits of the little-endian number at offset `at`.
+pub spec fn Kind.bits_at(self, bytes: [u8], at: Int) -> u64 {
+  opaque
+
+  claim @width == 8 or result < 1 << 32
+
+  if not 0 <= at <= bytes.size - @width { return 0 }
+  own = bytes[at..at + @width]
+  if @width == 4 { u64(own.load_le32(0)) } else { own.load_le64(0) }
+}
+
+// Byte `i` of a number that has these bits.
+pub spec fn byte_of(bits: u64, i: Int) -> u8 {
+  opaque
+
+  bits.le_bytes().get(i) else 0
+}
+
+pub proof fn bits_have_the_bytes(kind: Kind, bytes: [u8], at: Int) {
+  require 0 <= at <= bytes.size - kind.width
+  claim every i in at..at + kind.width { bytes[i] == byte_of(kind.bits_at(bytes, at), i - at) }
+}
+
+pub proof fn same_bytes_same_bits(kind: Kind, a: [u8], a_at: Int, b: [u8], b_at: Int) {
+  require 0 <= a_at <= a.size - kind.width, 0 <= b_at <= b.size - kind.width
+  require every i in a_at..a_at + kind.width { a[i] == b[b_at + i - a_at] }
+  claim kind.bits_at(a, a_at) == kind.bits_at(b, b_at)
+}

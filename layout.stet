@@ -123,3 +123,9 @@ pub proof fn page_is_a_run(layout: Layout, page: Int) {
     layout.page_of(at) == page and layout.offset_of(at) == at - start
   }
 }
+
+pub proof fn page_is_whole_blocks(layout: Layout, page: Int) {
+  claim layout.page_size() % block_size == 0 and layout.start_of(page) % block_size == 0 by {
+    cases layout.page_bits
+  }
+}

@@ -1,30 +1,79 @@
 // What a home does with the diffs that several nodes made to one page in the same round.
 
-part merge_numbers, proofs/merge
+part merge_numbers, proofs/merge, proofs/merge_numbers
 
+import masks { Lane64 }
 import ./block_kinds { BlockKinds }
 import ./clash { BlockChanges, Change, Clash, Conflict, are_by_address, unpacked }
-import ./declarations { Declarations }
-import ./diff { Diff, block_size }
+import ./declarations { Declarations, number_is_whole }
+import ./diff { Diff, block_size, has_any_bit }
+import ./kind { Kind, bits_have_the_bytes, byte_of, same_bytes_same_bits }
+import ./rule { Number, NumberChange }
 
 pub data Writer { node: Int, diff: Diff }
 
 // The page that the diffs were made to: its address, its bytes at the last barrier, and the numbers
 // that are declared in it.
-pub data Base { start: Int, twin: [u8], declared: Declarations }
+pub data Base { start: Size, twin: [u8], declared: Declarations }
 
 // Adds the other writers' changes to `page`, which is the home's copy and already has the home's.
 // The writers are in the order of their numbers. Returns the conflicts in the order of their
 // addresses.
 pub fn merge(edit page: [u8], base: Base, home: Int, writers: [Writer]) -> List<Clash> {
+  spec is_given =
+    are_in_order(writers) and base.is_aligned() and is_home_copy(old page, base.twin, home, writers)
+
+  claim if is_given {
+    every at in 0..page.size { page[at] == base.merged_byte(writers, at) }
+  }
+
+  claim if is_given { are_by_address(unpacked(result)) }
+  claim if is_given {
+    every conflict in unpacked(result) {
+      at = conflict.address - base.start
+      0 <= at < page.size
+        and base.is_disputed(writers, at)
+        and base.lists_changes(conflict, writers)
+    }
+  }
+
+  claim if is_given {
+    every at in 0..page.size {
+      if base.is_disputed(writers, at) {
+        any conflict in unpacked(result) { conflict.address == base.start + at }
+      }
+    }
+  }
+
   // This is right for a declared number too, unless it has several changers.
   var disputed = merge_bytes(edit page, home, writers)
   kinds = kinds_to_settle(base, writers)
+  proof if is_given {
+    bytes_leave_only_numbers(page, disputed, kinds, base, writers)
+  }
+
   if disputed.all(mask => mask == 0) and kinds.all(each => each.is_empty()) { return [] }
 
   blocks = gather(disputed, kinds, base, writers)
+  spec gathered = disputed
   for index, block in blocks {
+    invariant disputed.size == blocks.size
+    invariant if is_given {
+      is_merged_below(index * block_size, page, disputed, kinds, base, writers)
+    }
+
+    spec page_before = page
+    spec disputed_before = disputed
     if not block.kinds.is_empty() { settle_numbers(edit page, edit disputed[index], block, base) }
+    proof if is_given {
+      next_block_is_merged(
+        index, page_before, disputed_before, page, disputed, blocks, gathered, kinds, base, writers,
+      )
+    }
+  }
+
+  proof if is_given {
+    conflicts_list_changes(blocks, gathered, kinds, base, writers)
   }
 
   clashes_in(blocks, disputed)
@@ -181,12 +230,14 @@ fn gather(
   base: Base,
   writers: [Writer],
 ) -> List<BlockChanges> {
+  claim have_marked_changes(result, disputed, kinds, base, writers)
+
   var blocks = List.filled_by(disputed.size, index => {
     BlockChanges.new(base.start + index * block_size, kinds.get(index) else BlockKinds.empty())
   })
 
   for done, writer in writers {
-    invariant have_marked_changes(blocks, disputed, base.start, writers[..done])
+    invariant have_marked_changes(blocks, disputed, kinds, base, writers[..done])
 
     add_changes(edit blocks, writer, disputed, base.twin)
   }
@@ -196,8 +247,24 @@ fn gather(
 
 // Returns a clash for each block that has a disputed byte.
 fn clashes_in(take blocks: List<BlockChanges>, disputed: [u64]) -> List<Clash> {
+  spec all = old blocks
+  spec start = all.first()?.start else 0
+  spec is_given = are_a_page(all, start) and all.size == disputed.size
+
+  claim if is_given {
+    are_marked_conflicts(unpacked(result), disputed, start, all, disputed.size * block_size)
+  }
+
   var clashes = List<Clash>()
   for index, block in take blocks {
+    invariant if is_given {
+      are_marked_conflicts(unpacked(clashes), disputed, start, all, index * block_size)
+    }
+
+    proof if is_given {
+      next_block_is_marked(unpacked(clashes), all, index, disputed, start)
+    }
+
     if disputed[index] == 0 { continue }
     clashes.push(Clash.new(block, disputed[index]))
   }
@@ -205,52 +272,93 @@ fn clashes_in(take blocks: List<BlockChanges>, disputed: [u64]) -> List<Clash> {
   clashes
 }
 
-// Adds a writer's changes to the bytes that are in `wanted`, which has a mask for each block, and
-// to the blocks' numbers.
+// Adds a writer's changes to the blocks' numbers, and to the bytes that are in `wanted`, which has
+// a mask for each block.
 simd fn add_changes(edit blocks: [BlockChanges], writer: Writer, wanted: [u64], twin: [u8]) {
   require wanted.size == blocks.size
 
-  claim every index, block in blocks { block.start == (old blocks)[index].start }
-  claim every at in 0..blocks.size * block_size {
-    if is_marked(wanted, at) {
-      changes_at(blocks, at) == with_change(changes_at(old blocks, at), writer, at)
-    }
+  claim every index, block in blocks {
+    has_added(block, (old blocks)[index], index, writer, wanted[index], twin)
   }
 
   var bytes = [u8(0); block_size]
   spec var done = 0
-  proof diff.changes_are_in_blocks(writer.diff)
   writer.diff.each_block((block, values) => {
-    invariant every index, each in blocks { each.start == (old blocks)[index].start }
-    invariant every at in 0..blocks.size * block_size {
-      if is_marked(wanted, at) {
-        was = changes_at(old blocks, at)
-        changes_at(blocks, at)
-          == if writer.diff.is_before(at, done) { with_change(was, writer, at) } else { was }
+    invariant 0 <= done <= writer.diff.blocks.size
+    invariant every index, each in blocks {
+      if any earlier in writer.diff.blocks[..done] { earlier.index == index } {
+        has_added(each, (old blocks)[index], index, writer, wanted[index], twin)
+      } else {
+        identical(each, (old blocks)[index])
       }
     }
 
     prove block == writer.diff.blocks[done]
-    proof diff.changes_in_block(writer.diff, done)
-    spec before = blocks
     kinds = blocks[block.index].kinds
+    spec before = blocks[block.index]
+    prove identical(before, (old blocks)[block.index])
     mask = (block.mask & wanted[block.index]) | kinds.touched_by(block.mask)
-    proof bits_of_both(block.mask, wanted[block.index])
     if mask != 0 {
       // A diff has only a number's changed bytes, and the rest are the twin's.
       if not kinds.is_empty() { bytes.copy_from(twin.chunk(block.index, block_size)) }
       diff.unpack(values, block.mask, edit bytes)
+      proof diff.changes_in_block(writer.diff, done)
+      prove is_writers_block(bytes, block.index, writer, kinds, twin)
       blocks[block.index].add(writer.node, mask, bytes)
     }
 
-    prove every at in block.index * block_size..(block.index + 1) * block_size {
-      if is_marked(wanted, at) {
-        changes_at(blocks, at) == with_change(changes_at(before, at), writer, at)
-      }
-    }
-
+    proof block_is_added(
+      blocks[block.index],
+      before,
+      mask,
+      bytes,
+      done,
+      writer,
+      wanted[block.index],
+      twin,
+    )
     spec done += 1
   })
+
+  prove every index, block in blocks {
+    has_added(block, (old blocks)[index], index, writer, wanted[index], twin)
+  } by {
+    if every own in writer.diff.blocks { own.index != index } {
+      nothing_to_add(block, index, writer, wanted[index], twin)
+    }
+  }
+}
+
+// The value that the byte at offset `at` has after a merge.
+pub spec fn Base.merged_byte(self, writers: [Writer], at: Int) -> u8 {
+  number = @number_at(at) else return settled(changes_to(writers, at), @twin.get(at) else 0)
+  bits = number.settled(@changes_to(number, writers), @old_bits(number))
+  byte_of(bits, @start + at - number.address)
+}
+
+// Whether a conflict is reported at offset `at`.
+pub spec fn Base.is_disputed(self, writers: [Writer], at: Int) -> Bool {
+  number = @number_at(at) else return disagree(changes_to(writers, at))
+  number.address == @start + at
+    and number.is_conflict(@changes_to(number, writers), @old_bits(number))
+}
+
+// Whether a conflict has the writers' changes to its byte or its number.
+pub spec fn Base.lists_changes(self, conflict: Conflict, writers: [Writer]) -> Bool {
+  at = conflict.address - @start
+  number = @number_at(at) else return conflict.is_of_byte(changes_to(writers, at))
+  conflict.is_of_number(number.kind, @changes_to(number, writers))
+}
+
+pub spec fn Base.is_aligned(self) -> Bool {
+  @start % block_size == 0 and @twin.size % block_size == 0
+}
+
+// Whether the page has its home's changes, and is like the twin where no writer changed it.
+pub spec fn is_home_copy(page: [u8], twin: [u8], home: Int, writers: [Writer]) -> Bool {
+  has_own_changes(page, home, writers) and page.size == twin.size and every at in 0..page.size {
+    if changes_to(writers, at).is_empty() { page[at] == twin[at] }
+  }
 }
 
 // The value that a byte has after these changes to it, if it had `was` before.

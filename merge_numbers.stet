@@ -8,24 +8,59 @@ const word_starts: u64 = 0x0101_0101_0101_0101
 // Returns each block's numbers, or none for a block in which no number can have several changers.
 // The list is empty if nothing is declared.
 fn kinds_to_settle(base: Base, writers: [Writer]) -> List<BlockKinds> {
+  claim if base.is_aligned() { are_kinds_to_settle(result, base, writers) }
+
   if base.declared.is_empty() { return [] }
 
   is_shared = shared_blocks(base.twin.size / block_size, writers)
-  List.filled_by(is_shared.size, index => {
+  kinds = List.filled_by(is_shared.size, index => {
     if not is_shared[index] { return BlockKinds.empty() }
     kinds_in(base.declared, base.start + index * block_size)
   })
+
+  proof if base.is_aligned() { shared_blocks_will_do(kinds, is_shared, base, writers) }
+  kinds
 }
 
 // Says for each block whether it has a word that more than one writer changed.
 fn shared_blocks(block_count: Size, writers: [Writer]) -> List<Bool> {
+  claim result.size == block_count and mark_shared_words(result, writers)
+
   var changed = List.filled(block_count, u64(0)), is_shared = List.filled(block_count, false)
-  for writer in writers {
-    for block in writer.diff.blocks {
+  for done, writer in writers {
+    invariant mark_shared_words(is_shared, writers[..done])
+    invariant every word in 0..8 * block_count {
+      has_word(changed, word) or every earlier in writers[..done] { not earlier.changes_word(word) }
+    }
+
+    spec before = changed
+    spec shared_before = is_shared
+    for blocks_done, block in writer.diff.blocks {
+      invariant every index, was in shared_before { is_shared[index] or not was }
+      invariant every word in 0..8 * block_count {
+        if has_word(before, word) { has_word(changed, word) }
+      }
+
+      invariant every word in 0..8 * block_count {
+        if writer.changes_word(word)
+            and any seen in writer.diff.blocks[..blocks_done] { seen.index == word / 8 } {
+          has_word(changed, word) and (is_shared[word / 8] or not has_word(before, word))
+        }
+      }
+
       words = words_touched_by(block.mask)
+      prove every word in 8 * block.index..8 * block.index + 8 {
+        writer.changes_word(word) == has_bit(words, word % 8 * 8)
+      } by {
+        diff.mask_shows_touches(writer.diff, blocks_done, word % 8 * 8, 8)
+      }
+
+      proof bits_of_both(changed.get(block.index) else 0, words)
       if (changed[block.index] & words) != 0 { is_shared[block.index] = true }
       changed[block.index] |= words
     }
+
+    proof words_are_in_blocks(writer)
   }
 
   is_shared
@@ -33,15 +68,27 @@ fn shared_blocks(block_count: Size, writers: [Writer]) -> List<Bool> {
 
 // Returns a mask of the first byte of each word that has any byte in `mask`.
 inline fn words_touched_by(mask: u64) -> u64 {
+  claim every k in 0..block_size {
+    has_bit(result, k) == (k % 8 == 0 and has_any_bit(mask, k, 8))
+  }
+
   in_two = mask | (mask >> 1)
   in_four = in_two | (in_two >> 2)
   (in_four | (in_four >> 4)) & word_starts
 }
 
 // Returns the numbers in the block at address `start`.
-fn kinds_in(declared: Declarations, start: Int) -> BlockKinds {
+fn kinds_in(declared: Declarations, start: Size) -> BlockKinds {
+  require start % block_size == 0
+
+  claim every k in 0..block_size { result.kind_at(k) == kind_starting_at(declared, start + k) }
+
   var kinds = BlockKinds.empty()
   for slot in 0..block_size / 4 {
+    invariant every k in 0..block_size {
+      kinds.kind_at(k) == if k < 4 * slot { kind_starting_at(declared, start + k) } else { none }
+    }
+
     k = 4 * slot
     if declared.find(start + k) is some(number) and number.address == start + k {
       kinds.set(k, number.kind)
@@ -54,14 +101,62 @@ fn kinds_in(declared: Declarations, start: Int) -> BlockKinds {
 // Gives each of a block's numbers its value. `disputed` is the block's mask, in which a number is
 // left with just its first byte if it's a conflict, and otherwise with none.
 fn settle_numbers(edit page: [u8], edit disputed: u64, block: BlockChanges, base: Base) {
+  spec is_given = has_declared_kinds(block, base)
+
+  claim if is_given { has_settled(page, old page, block, base, block_size) }
+  claim if is_given { has_marked(disputed, old disputed, block, base, block_size) }
+
   for slot in 0..block_size / 4 {
+    invariant if is_given { has_settled(page, old page, block, base, 4 * slot) }
+    invariant if is_given { has_marked(disputed, old disputed, block, base, 4 * slot) }
+
     k = 4 * slot
     if block.kinds.get(k) is none { continue }
     number = base.declared.find(block.start + k) else panic("a block's numbers are declared ones")
     (kind, at) = (number.kind, number.address - base.start)
     settlement = number.settle(block.unpack_number(k, kind), kind.load(base.twin, at))
     kind.store(edit page, at, settlement.bits)
-    own_bytes = ((u64(1) << kind.width) - 1) << k
-    disputed = (disputed & ~own_bytes) | (u64(settlement.is_conflict) << k)
+    disputed = with_number_marked(disputed, k, kind, settlement.is_conflict)
+    proof number_is_whole(base.declared, block.start + k)
   }
+}
+
+inline fn with_number_marked(mask: u64, k: Lane64, kind: Kind, is_conflict: Bool) -> u64 {
+  claim every i in 0..block_size {
+    has_bit(result, i)
+      == if k <= i < k + kind.width { i == k and is_conflict } else { has_bit(mask, i) }
+  }
+
+  own_bytes = ((u64(1) << kind.width) - 1) << k
+  (mask & ~own_bytes) | (u64(is_conflict) << k)
+}
+
+pub spec fn Base.number_at(self, at: Int) -> Number? { @declared.number_at(@start + at) }
+
+pub spec fn Base.old_bits(self, number: Number) -> u64 {
+  number.kind.bits_at(@twin, number.address - @start)
+}
+
+pub spec fn Base.changes_to(self, number: Number, writers: [Writer]) -> List<NumberChange> {
+  changes_to_number(writers, @twin, number.kind, number.address - @start)
+}
+
+// The whole values of the writers that changed the number at offset `at`, in their order.
+pub spec fn changes_to_number(
+  writers: [Writer],
+  twin: [u8],
+  kind: Kind,
+  at: Int,
+) -> List<NumberChange> {
+  opaque
+
+  last = writers.last() else return []
+  earlier = changes_to_number(writers[..writers.size - 1], twin, kind, at)
+  with_number_change(earlier, last, twin, kind, at)
+}
+
+pub spec fn Writer.bits_at(self, twin: [u8], kind: Kind, at: Int) -> u64 {
+  opaque
+
+  kind.bits_at(@diff.view(twin, at, kind.width), 0)
 }

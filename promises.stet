@@ -16,39 +16,98 @@ pub spec fn Cluster.has_arrived(self, id: Int, report: Report?, before: Cluster)
 pub spec fn Cluster.has_ended_round(self, report: Report, before: Cluster) -> Bool {
   @memories.size == before.memories.size
     and @homes.layout == before.homes.layout
+    and @has_declarations_of(before)
     and @reported() == report.conflicts.listed()
     and @has_released_everyone()
     and if before.is_coherent() {
       @is_coherent()
-        and exchange.is_the_barrier(report, @homes, before.memories, before.homes)
+        and exchange.is_the_barrier(report, @homes, before.memories, before.homes, before.declared)
         and @has_lost_no_write(before)
         and before.clashes_are(report.conflicts.listed())
+        and @has_kept_numbers_whole(report.conflicts.listed(), before)
         and @has_moved_homes_fairly(before)
     }
 }
 
-// The next three are the spec's promises, worded only by what the nodes see. `is_the_barrier` is
+// The next four are the spec's promises, worded only by what the nodes see. `is_the_barrier` is
 // the exact rule, so they'd catch a mistake in that.
 
-// A byte keeps its value if nobody changed it, and otherwise has one that somebody gave it. So if
-// only one node changed it, or all who did agree, it has theirs.
+// An undeclared byte keeps its value if nobody changed it, and otherwise has one that somebody gave
+// it. So if only one node changed it, or all who did agree, it has theirs.
 pub spec fn Cluster.has_lost_no_write(self, before: Cluster) -> Bool {
   every at: Int {
-    if any id in 0..@node_count() { before.has_changed(id, at) } {
-      any id in 0..@node_count() {
-        before.has_changed(id, at) and before.sees(id, at) == @published(at)
+    before.is_declared(at)
+      or if any id in 0..@node_count() { before.has_changed(id, at) } {
+        any id in 0..@node_count() {
+          before.has_changed(id, at) and before.sees(id, at) == @published(at)
+        }
+      } else {
+        @published(at) == before.published(at)
       }
-    } else {
-      @published(at) == before.published(at)
+  }
+}
+
+// An undeclared byte is reported exactly if two nodes changed it to different values.
+pub spec fn Cluster.clashes_are(self, conflicts: [Conflict]) -> Bool {
+  (every conflict in conflicts { 0 <= conflict.address < @size() }) and every at: Int {
+    @is_declared(at) or @has_clash(at) == any conflict in conflicts { conflict.address == at }
+  }
+}
+
+pub spec fn Cluster.has_kept_numbers_whole(self, conflicts: [Conflict], before: Cluster) -> Bool {
+  opaque
+
+  every at: Int {
+    if before.declared.number_at(at) is some(number) {
+      is_reported = any conflict in conflicts { conflict.address == at }
+      if at == number.address {
+        @has_kept_whole(number, is_reported, before)
+      } else {
+        not is_reported
+      }
     }
   }
 }
 
-// A byte is reported exactly if two nodes changed it to different values.
-pub spec fn Cluster.clashes_are(self, conflicts: [Conflict]) -> Bool {
-  (every conflict in conflicts { 0 <= conflict.address < @size() }) and every at: Int {
-    @has_clash(at) == any conflict in conflicts { conflict.address == at }
+// A number stays if nobody changed it. Otherwise it's just what some changer left, unless it's a
+// sum of several. A single number is reported exactly if that loses another changer's value.
+internal spec fn Cluster.has_kept_whole(
+  self,
+  number: Number,
+  is_reported: Bool,
+  before: Cluster,
+) -> Bool {
+  opaque
+
+  nodes = @node_count()
+  if every id in 0..nodes { not before.is_changer(id, number) } {
+    return not is_reported
+      and every at in number.address..number.end() { @published(at) == before.published(at) }
   }
+
+  has_several = any a in 0..nodes {
+    any b in 0..a {
+      before.is_changer(a, number) and before.is_changer(b, number)
+    }
+  }
+
+  has_kept_one = any id in 0..nodes {
+    before.is_changer(id, number) and @has_value_of(id, number, before)
+  }
+
+  has_lost_one = any id in 0..nodes {
+    before.is_changer(id, number) and not @has_value_of(id, number, before)
+  }
+
+  (has_kept_one or (number.rule == :sum and has_several and not is_reported))
+    and if number.rule == :single { is_reported == has_lost_one }
+}
+
+// Whether a number now has all of the bytes that a node left in it.
+internal spec fn Cluster.has_value_of(self, id: Int, number: Number, before: Cluster) -> Bool {
+  opaque
+
+  every at in number.address..number.end() { @published(at) == before.sees(id, at) }
 }
 
 // A page only moves to a node that changed more of it than its home did, and no less than any
@@ -84,6 +143,16 @@ pub spec fn Cluster.has_changed(self, id: Int, address: Int) -> Bool {
   0 <= id < @node_count() and @sees(id, address) != @published(address)
 }
 
+internal spec fn Cluster.is_changer(self, id: Int, number: Number) -> Bool {
+  opaque
+
+  any at in number.address..number.end() { @has_changed(id, at) }
+}
+
+pub spec fn Cluster.is_declared(self, address: Int) -> Bool {
+  @declared.number_at(address) is not none
+}
+
 // Whether each node that wasn't waiting is as it would be if it had been the only one to run.
 pub spec fn Cluster.has_run_each_alone<E>(
   self,
@@ -104,6 +173,10 @@ internal fn Cluster.after_running<E>(self, id: Int, work: pure fn(edit Node) fai
   var alone = copy self
   alone.run_on(id, work) catch _ { return none }
   alone
+}
+
+pub spec fn Cluster.has_declarations_of(self, other: Cluster) -> Bool {
+  identical(@declared, other.declared)
 }
 
 pub spec fn Cluster.has_same_node(self, id: Int, other: Cluster) -> Bool {

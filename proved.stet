@@ -3,7 +3,7 @@
 // The barrier's claims are about a coherent cluster. These show that a new one stays so, and follow
 // a write from the call that makes it to the read that finds it.
 
-import ./dsm { Cluster, Conflict, Node, Report }
+import ./dsm { Cluster, Conflict, Kind, Node, Report, Rule }
 import ./layout
 
 // Each call that a node's work can make.
@@ -23,7 +23,11 @@ pub type Call =
   | write_f64s(Int, List<F64>)
 
 // A round has a list of calls for each node.
-pub type Step = run_on(Int, List<Call>) | arrive(Int) | run_round(List<List<Call>>)
+pub type Step =
+  | run_on(Int, List<Call>)
+  | arrive(Int)
+  | run_round(List<List<Call>>)
+  | declare(Int, Int, Kind, Rule)
 
 // No node ever holds a stale copy, whatever the steps are and whichever of them fail.
 pub fn after_any_steps(node_count: Int, size: Int, page_size: Int, steps: [Step]) -> Cluster {
@@ -45,6 +49,7 @@ fn take_step(edit cluster: Cluster, step: Step) {
     :run_on(id, calls) => cluster.run_on(id, (edit node) => make_calls(edit node, calls))
     :arrive(id) => _ = cluster.arrive(id)
     :run_round(calls) => _ = cluster.run_round((edit node) => make_calls(edit node, calls[node.id]))
+    :declare(address, count, kind, rule) => cluster.declare(address, count, kind, rule)
   }
 }
 
@@ -205,29 +210,33 @@ pub fn write_in_a_round(edit cluster: Cluster, writes: [List<Write>]) -> Report 
   proved require cluster.is_coherent() and cluster.has_released_everyone()
   proved require writes.size == cluster.node_count()
 
-  // If one node changes a byte and no other does, every node sees that afterward.
+  // If one node changes an undeclared byte and no other does, every node sees that afterward.
   claim if succeeds {
     every writer, own in writes {
       every at: Int {
         was = (old cluster).published(at)
-        if every other, theirs in writes { other == writer or left_by(theirs, at, was) == was } {
+        if not (old cluster).is_declared(at) and every other, theirs in writes {
+          other == writer or left_by(theirs, at, was) == was
+        } {
           every reader in 0..writes.size { cluster.sees(reader, at) == left_by(own, at, was) }
         }
       }
     }
   }
 
-  // A byte is reported exactly if two nodes changed it to different values.
+  // An undeclared byte is reported exactly if two nodes changed it to different values.
   claim if succeeds {
     every at: Int {
       was = (old cluster).published(at)
-      (any conflict in result.conflicts.listed() { conflict.address == at }) == any a in writes {
-        any b in writes {
-          left_by(a, at, was) != was
-            and left_by(b, at, was) != was
-            and left_by(a, at, was) != left_by(b, at, was)
-        }
-      }
+      (old cluster).is_declared(at)
+        or (any conflict in result.conflicts.listed() { conflict.address == at })
+          == any a in writes {
+            any b in writes {
+              left_by(a, at, was) != was
+                and left_by(b, at, was) != was
+                and left_by(a, at, was) != left_by(b, at, was)
+            }
+          }
     }
   }
 
@@ -235,6 +244,7 @@ pub fn write_in_a_round(edit cluster: Cluster, writes: [List<Write>]) -> Report 
   prove any met: Cluster {
     cluster.has_ended_round(report, met)
       and met.node_count() == writes.size
+      and met.has_declarations_of(old cluster)
       and every id in 0..writes.size {
         after_writing(old cluster, id, writes) is some(alone) and met.has_same_node(id, alone)
       }
@@ -243,6 +253,7 @@ pub fn write_in_a_round(edit cluster: Cluster, writes: [List<Write>]) -> Report 
   prove any met: Cluster {
     cluster.has_ended_round(report, met)
       and met.node_count() == writes.size
+      and met.has_declarations_of(old cluster)
       and met.is_coherent()
       and every id, own in writes {
         every at: Int {

@@ -2,19 +2,49 @@
 
 part of clash
 
-spec fn value_count(parties: [Party]) -> Int { parties.sum(party => party.mask.count_ones()) }
+spec fn value_count(parties: [Party], kinds: BlockKinds) -> Int {
+  parties.sum(party => kept_bytes(party.mask, kinds).count_ones())
+}
 
-spec fn changes_in(parties: [Party], values: [u8], k: Int) -> List<Change> {
+spec fn changes_in(parties: [Party], values: [u8], kinds: BlockKinds, k: Int) -> List<Change> {
   opaque
 
   claim result.size <= parties.size
 
   last = parties.last() else return []
-  first = values.size - last.mask.count_ones()
+  kept = kept_bytes(last.mask, kinds)
+  first = values.size - kept.count_ones()
   if first < 0 { return [] }
-  earlier = changes_in(parties[..parties.size - 1], values[..first], k)
+  earlier = changes_in(parties[..parties.size - 1], values[..first], kinds, k)
   if not has_bit(last.mask, k) { return earlier }
-  earlier + [Change { node: last.node, value: values.get(first + bits_below(last.mask, k)) else 0 }]
+  earlier + [Change { node: last.node, value: values.get(first + bits_below(kept, k)) else 0 }]
+}
+
+spec fn number_changes_in(
+  parties: [Party],
+  values: [u8],
+  kind: Kind,
+  k: Int,
+) -> List<NumberChange> {
+  opaque
+
+  claim result.size <= parties.size
+
+  last = parties.last() else return []
+  first = values.size - block_size
+  if first < 0 { return [] }
+  earlier = number_changes_in(parties[..parties.size - 1], values[..first], kind, k)
+  if not has_bit(last.mask, k) { return earlier }
+  earlier + [NumberChange { node: last.node, bits: kind.bits_at(values[first..], k) }]
+}
+
+proof fn blocks_are_whole(parties: [Party], kinds: BlockKinds) {
+  require not kinds.is_empty()
+  decreases parties.size
+
+  claim value_count(parties, kinds) == parties.size * block_size
+
+  if parties.size > 0 { blocks_are_whole(parties[..parties.size - 1], kinds) }
 }
 
 // `conflicts_in` has the conflict at each byte in the mask once, in order.
@@ -25,8 +55,7 @@ pub proof fn conflicts_are_listed(block: BlockChanges, mask: u64) {
 
   claim conflicts.size == mask.count_ones()
   claim every conflict in conflicts {
-    has_bit(mask, conflict.address - block.start)
-      and conflict.changes == block.changes_to(conflict.address - block.start)
+    has_bit(mask, conflict.address - block.start) and block.has_conflict(conflict)
   }
 
   claim are_by_address(conflicts)
@@ -50,20 +79,59 @@ pub proof fn conflicts_are_listed(block: BlockChanges, mask: u64) {
 }
 
 // A byte's changes are by the parties whose masks have it.
-proof fn changes_are_by_parties(parties: [Party], values: [u8], k: Int, node: Int) {
-  require values.size == value_count(parties)
+proof fn changes_are_by_parties(
+  parties: [Party],
+  values: [u8],
+  kinds: BlockKinds,
+  k: Int,
+  node: Int,
+) {
+  require values.size == value_count(parties, kinds)
   decreases parties.size
 
-  claim (any change in changes_in(parties, values, k) { change.node == node })
+  claim (any change in changes_in(parties, values, kinds, k) { change.node == node })
     == any party in parties { party.node == node and has_bit(party.mask, k) }
 
   if parties.last() is some(last) {
     changes_are_by_parties(
       parties[..parties.size - 1],
-      values[..values.size - last.mask.count_ones()],
+      values[..values.size - kept_bytes(last.mask, kinds).count_ones()],
+      kinds,
       k,
       node,
     )
+  }
+}
+
+// So are a number's.
+proof fn number_changes_are_by_parties(
+  parties: [Party],
+  values: [u8],
+  kind: Kind,
+  k: Int,
+  node: Int,
+) {
+  require values.size == parties.size * block_size
+  decreases parties.size
+
+  claim (any change in number_changes_in(parties, values, kind, k) { change.node == node })
+    == any party in parties { party.node == node and has_bit(party.mask, k) }
+
+  if parties.size > 0 {
+    earlier = parties[..parties.size - 1]
+    number_changes_are_by_parties(earlier, values[..values.size - block_size], kind, k, node)
+  }
+}
+
+proof fn conflict_is_by_parties(block: BlockChanges, k: masks.Lane64, node: Int) {
+  claim block.conflict_at(k).involves(node)
+    == any party in block.parties { party.node == node and has_bit(party.mask, k) }
+
+  if block.kinds.kind_at(k) is some(kind) {
+    blocks_are_whole(block.parties, block.kinds)
+    number_changes_are_by_parties(block.parties, block.values, kind, k, node)
+  } else {
+    changes_are_by_parties(block.parties, block.values, block.kinds, k, node)
   }
 }
 
@@ -80,7 +148,7 @@ pub proof fn conflicts_involving(block: BlockChanges, mask: u64, node: Int, own:
   if mask != 0 {
     first = masks.first_set_bit(mask)
     rest = masks.clear_first_set_bit(mask)
-    changes_are_by_parties(block.parties, block.values, first, node)
+    conflict_is_by_parties(block, first, node)
     conflicts_involving(block, rest, node, own)
     prove block.conflict_at(first).involves(node) == has_bit(own, first)
     if has_bit(own, first) {

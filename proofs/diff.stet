@@ -31,7 +31,7 @@ pub proof fn values_have_room(mask: u64) {
   }
 }
 
-proof fn whole_block_is_in_place() {
+pub proof fn whole_block_is_in_place() {
   claim every k in 0..64 { has_bit(whole_block, k) and bits_below(whole_block, k) == k }
 }
 
@@ -118,6 +118,20 @@ pub proof fn changes_in_block(diff: Diff, position: Int) {
   }
 
   values_have_room(block.mask)
+}
+
+pub proof fn mask_shows_touches(diff: Diff, position: Int, k: Int, width: Int) {
+  spec block = diff.blocks[position]
+  spec start = block.index * block_size
+
+  require 0 <= position < diff.blocks.size, 0 <= width <= 8, 0 <= k <= block_size - width
+
+  claim has_any_bit(block.mask, k, width) == diff.touches(start + k, width)
+
+  changes_in_block(diff, position)
+  prove every i in 0..width {
+    has_bit(block.mask, k + i) == (diff.change_at(start + k + i) is not none)
+  }
 }
 
 proof fn is_between(diff: Diff, twin: [u8], page: [u8]) {

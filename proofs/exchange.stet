@@ -58,10 +58,16 @@ spec fn are_the_writers(writers: [Writer], page: Int, memories: [Memory], homes:
     }
 }
 
-spec fn has_every_write(bytes: [u8], page: Int, memories: [Memory], homes: Homes) -> Bool {
+spec fn has_every_write(
+  bytes: [u8],
+  page: Int,
+  memories: [Memory],
+  homes: Homes,
+  declared: Declarations,
+) -> Bool {
   start = homes.layout.start_of(page)
   bytes.size == homes.layout.page_size() and every at in start..start + bytes.size {
-    bytes[at - start] == settled(changes_to(memories, homes, at), homes.byte(at))
+    bytes[at - start] == next_byte(at, memories, homes, declared)
   }
 }
 
@@ -70,17 +76,18 @@ spec fn has_every_conflict(
   page: Int,
   memories: [Memory],
   homes: Homes,
+  declared: Declarations,
 ) -> Bool {
   start = homes.layout.start_of(page)
   end = start + homes.layout.page_size()
   are_by_address(conflicts)
     and (every conflict in conflicts {
       start <= conflict.address < end
-        and conflict.changes == changes_to(memories, homes, conflict.address)
-        and disagree(conflict.changes)
+        and lists_changes(conflict, memories, homes, declared)
+        and is_disputed(conflict.address, memories, homes, declared)
     })
     and every at in start..end {
-      if disagree(changes_to(memories, homes, at)) {
+      if is_disputed(at, memories, homes, declared) {
         any conflict in conflicts { conflict.address == at }
       }
     }
@@ -93,9 +100,14 @@ spec fn Outcome.bytes(self, memories: [Memory]) -> List<u8> {
   memory.drafts.get(@page) else []
 }
 
-spec fn is_right(outcome: Outcome, memories: [Memory], homes: Homes) -> Bool {
-  has_every_write(outcome.bytes(memories), outcome.page, memories, homes)
-    and has_every_conflict(unpacked(outcome.clashes), outcome.page, memories, homes)
+spec fn is_right(
+  outcome: Outcome,
+  memories: [Memory],
+  homes: Homes,
+  declared: Declarations,
+) -> Bool {
+  has_every_write(outcome.bytes(memories), outcome.page, memories, homes, declared)
+    and has_every_conflict(unpacked(outcome.clashes), outcome.page, memories, homes, declared)
     and (homes.home_of(outcome.page) is none
       or is_next_home(outcome.home, outcome.page, memories, homes))
 }
@@ -106,14 +118,20 @@ spec fn are_by_page(outcomes: [Outcome]) -> Bool {
   }
 }
 
-spec fn settle_every_page(outcomes: [Outcome], memories: [Memory], homes: Homes) -> Bool {
-  (every outcome in outcomes { is_right(outcome, memories, homes) }) and every memory in memories {
-    every page: Int {
-      if has_changed(memory, homes, page) {
-        any outcome in outcomes { outcome.page == page }
+spec fn settle_every_page(
+  outcomes: [Outcome],
+  memories: [Memory],
+  homes: Homes,
+  declared: Declarations,
+) -> Bool {
+  (every outcome in outcomes { is_right(outcome, memories, homes, declared) })
+    and every memory in memories {
+      every page: Int {
+        if has_changed(memory, homes, page) {
+          any outcome in outcomes { outcome.page == page }
+        }
       }
     }
-  }
 }
 
 // Whether the outcomes' pages have their new bytes and homes, and the others are as they were.
@@ -219,22 +237,27 @@ proof fn changed_by_counts(page: Int, memories: [Memory], homes: Homes) {
   }
 }
 
-proof fn one_writer_settles(only: Notice, memories: [Memory], homes: Homes) {
+proof fn one_writer_settles(
+  only: Notice,
+  memories: [Memory],
+  homes: Homes,
+  declared: Declarations,
+) {
   require are_coherent(memories, homes), is_true(only, memories, homes)
   require every node, memory in memories {
     node == only.node or not has_changed(memory, homes, only.page)
   }
 
-  claim is_right(Outcome { page: only.page, home: only.node }, memories, homes)
+  claim is_right(Outcome { page: only.page, home: only.node }, memories, homes, declared)
 
   start = homes.layout.start_of(only.page)
   draft = page_in(memories[only.node].drafts, homes, only.page)
   page_is_a_run(homes.layout, only.page)
   prove every at in start..start + draft.size {
-    changes = changes_to(memories, homes, at)
-    draft[at - start] == settled(changes, homes.byte(at)) and not disagree(changes)
+    draft[at - start] == next_byte(at, memories, homes, declared)
+      and not is_disputed(at, memories, homes, declared)
   } by {
-    changes_are_listed(memories, homes, at)
+    one_node_settles(at, only.node, memories, homes, declared)
   }
 }
 
@@ -303,12 +326,17 @@ proof fn writers_have_the_changes(writers: [Writer], page: Int, memories: [Memor
 }
 
 // Joining the pages' conflicts leaves them in order.
-proof fn joined_conflicts(outcomes: [Outcome], memories: [Memory], homes: Homes) {
+proof fn joined_conflicts(
+  outcomes: [Outcome],
+  memories: [Memory],
+  homes: Homes,
+  declared: Declarations,
+) {
   spec conflicts = outcomes.flat_map(outcome => unpacked(outcome.clashes))
 
   require are_by_page(outcomes)
   require every outcome in outcomes {
-    has_every_conflict(unpacked(outcome.clashes), outcome.page, memories, homes)
+    has_every_conflict(unpacked(outcome.clashes), outcome.page, memories, homes, declared)
   }
 
   decreases outcomes.size
@@ -326,7 +354,7 @@ proof fn joined_conflicts(outcomes: [Outcome], memories: [Memory], homes: Homes)
   if outcomes.size > 0 {
     earlier = outcomes[..outcomes.size - 1]
     last = outcomes[outcomes.size - 1]
-    joined_conflicts(earlier, memories, homes)
+    joined_conflicts(earlier, memories, homes, declared)
     prove every outcome in earlier {
       homes.layout.start_of(outcome.page) + homes.layout.page_size()
         <= homes.layout.start_of(last.page)
@@ -341,31 +369,30 @@ proof fn outcomes_make_the_barrier(
   now: Homes,
   memories: [Memory],
   was: Homes,
+  declared: Declarations,
 ) {
   require are_coherent(memories, was), now.layout == was.layout
-  require are_by_page(outcomes), settle_every_page(outcomes, memories, was)
+  require are_by_page(outcomes), settle_every_page(outcomes, memories, was, declared)
   require are_published(outcomes, report, now, memories, was)
-  claim is_the_barrier(report, now, memories, was)
+  claim is_the_barrier(report, now, memories, was, declared)
 
   prove every at: Int {
-    changes_to(memories, was, at).is_empty()
+    (next_byte(at, memories, was, declared) == was.byte(at)
+        and not is_disputed(at, memories, was, declared))
       or any outcome in outcomes { outcome.page == was.layout.page_of(at) }
   } by {
-    changes_are_listed(memories, was, at)
-    if changes_to(memories, was, at).first() is some(change) {
-      prove has_changed(memories[change.node], was, was.layout.page_of(at))
+    if every memory in memories { not has_changed(memory, was, was.layout.page_of(at)) } {
+      one_node_settles(at, 0, memories, was, declared)
     }
   }
 
-  prove every at: Int {
-    now.byte(at) == settled(changes_to(memories, was, at), was.byte(at))
-  } by {
+  prove every at: Int { now.byte(at) == next_byte(at, memories, was, declared) } by {
     page_is_a_run(was.layout, was.layout.page_of(at))
   }
 
-  joined_conflicts(outcomes, memories, was)
+  joined_conflicts(outcomes, memories, was, declared)
   prove every at: Int {
-    if disagree(changes_to(memories, was, at)) {
+    if is_disputed(at, memories, was, declared) {
       any conflict in report.conflicts.listed() { conflict.address == at }
     }
   }

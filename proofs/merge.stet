@@ -38,50 +38,170 @@ pub spec fn are_by_node(changes: [Change]) -> Bool {
   }
 }
 
-spec fn changes_at(blocks: [BlockChanges], at: Int) -> List<Change> {
-  block = blocks.get(at / block_size) else return []
-  block.changes_to(at % block_size)
-}
-
 // These changes, followed by any that the writer made to the byte at `at`.
 spec fn with_change(changes: [Change], writer: Writer, at: Int) -> List<Change> {
   value = writer.diff.change_at(at) else return changes
   changes + [Change { node: writer.node, value }]
 }
 
-// Whether these are a page's blocks, with all of the writers' changes to the marked bytes.
+spec fn are_a_page(blocks: [BlockChanges], start: Int) -> Bool {
+  every index, block in blocks { block.start == start + index * block_size }
+}
+
+// Whether these are a page's blocks, with all of the writers' changes to their numbers and to the
+// marked bytes.
 spec fn have_marked_changes(
   blocks: [BlockChanges],
   marks: [u64],
-  start: Int,
+  kinds: [BlockKinds],
+  base: Base,
   writers: [Writer],
 ) -> Bool {
-  blocks.size == marks.size
-    and (every index, block in blocks { block.start == start + index * block_size })
-    and every at in 0..marks.size * block_size {
-      if is_marked(marks, at) { changes_at(blocks, at) == changes_to(writers, at) }
-    }
+  blocks.size == marks.size and are_a_page(blocks, base.start) and every index, block in blocks {
+    block.kinds == kinds_of(kinds, index)
+      and has_changes(block, index, marks[index], base.twin, writers)
+  }
 }
 
-// Whether these are the conflicts at the marked bytes below `end`, in order.
+spec fn has_changes(
+  block: BlockChanges,
+  index: Int,
+  wanted: u64,
+  twin: [u8],
+  writers: [Writer],
+) -> Bool {
+  every k in 0..block_size {
+    at = index * block_size + k
+    if block.kinds.kind_at(k) is some(kind) {
+      block.changes_to_number(k) == changes_to_number(writers, twin, kind, at)
+    } else {
+      not has_bit(wanted, k) or block.changes_to(k) == changes_to(writers, at)
+    }
+  }
+}
+
+// Whether a block is `before`, with one more writer's changes.
+spec fn has_added(
+  block: BlockChanges,
+  before: BlockChanges,
+  index: Int,
+  writer: Writer,
+  wanted: u64,
+  twin: [u8],
+) -> Bool {
+  opaque
+
+  block.start == before.start and block.kinds == before.kinds and every k in 0..block_size {
+    at = index * block_size + k
+    if block.kinds.kind_at(k) is some(kind) {
+      block.changes_to_number(k)
+        == with_number_change(before.changes_to_number(k), writer, twin, kind, at)
+    } else {
+      not has_bit(wanted, k) or block.changes_to(k) == with_change(before.changes_to(k), writer, at)
+    }
+  }
+}
+
+// Whether `bytes` has a writer's changes to a block, and the twin's other bytes if it has numbers.
+spec fn is_writers_block(
+  bytes: [u8],
+  index: Int,
+  writer: Writer,
+  kinds: BlockKinds,
+  twin: [u8],
+) -> Bool {
+  every k, byte in bytes {
+    at = index * block_size + k
+    if writer.diff.change_at(at) is some(value) {
+      byte == value
+    } else {
+      kinds.is_empty() or twin.get(at) == byte
+    }
+  }
+}
+
+// What `add_changes` does with the block at one position in a diff adds just the writer's changes.
+proof fn block_is_added(
+  after: BlockChanges,
+  before: BlockChanges,
+  mask: u64,
+  bytes: [u8],
+  position: Int,
+  writer: Writer,
+  wanted: u64,
+  twin: [u8],
+) {
+  spec block = writer.diff.blocks[position]
+
+  require 0 <= position < writer.diff.blocks.size
+  require mask == ((block.mask & wanted) | before.kinds.touched_by(block.mask))
+  require after.has_added(writer.node, mask, bytes, before)
+  require mask == 0 or is_writers_block(bytes, block.index, writer, before.kinds, twin)
+
+  claim has_added(after, before, block.index, writer, wanted, twin)
+
+  start = block.index * block_size
+  bits_of_both(block.mask, wanted)
+  bits_of_both(block.mask & wanted, before.kinds.touched_by(block.mask))
+  prove every k in 0..block_size {
+    if before.kinds.kind_at(k) is none and has_bit(wanted, k) {
+      after.changes_to(k) == with_change(before.changes_to(k), writer, start + k)
+    }
+  } by {
+    diff.changes_in_block(writer.diff, position)
+  }
+
+  prove every k in 0..block_size {
+    if before.kinds.kind_at(k) is some(kind) {
+      after.changes_to_number(k)
+        == with_number_change(before.changes_to_number(k), writer, twin, kind, start + k)
+    }
+  } by {
+    if before.kinds.kind_at(k) is some(kind) {
+      diff.mask_shows_touches(writer.diff, position, k, kind.width)
+      prove has_bit(mask, k) == writer.diff.touches(start + k, kind.width)
+      if has_bit(mask, k) {
+        same_bytes_same_bits(kind, bytes, k, writer.diff.view(twin, start + k, kind.width), 0)
+      }
+    }
+  }
+}
+
+proof fn nothing_to_add(block: BlockChanges, index: Int, writer: Writer, wanted: u64, twin: [u8]) {
+  require index >= 0, every own in writer.diff.blocks { own.index != index }
+  claim has_added(block, block, index, writer, wanted, twin)
+
+  diff.changes_are_in_blocks(writer.diff)
+  prove every at in index * block_size..(index + 1) * block_size {
+    writer.diff.change_at(at) is none
+  }
+}
+
+// Whether these are the blocks' conflicts at the marked bytes below `end`, in order.
 spec fn are_marked_conflicts(
   conflicts: [Conflict],
   marks: [u64],
   start: Int,
-  writers: [Writer],
+  blocks: [BlockChanges],
   end: Int,
 ) -> Bool {
   are_by_address(conflicts)
     and (every conflict in conflicts {
       conflict.address < start + end
         and is_marked(marks, conflict.address - start)
-        and conflict.changes == changes_to(writers, conflict.address - start)
+        and conflict_at(blocks, conflict.address - start) == conflict
     })
     and every at in 0..end {
       if is_marked(marks, at) {
         any conflict in conflicts { conflict.address == start + at }
       }
     }
+}
+
+spec fn conflict_at(blocks: [BlockChanges], at: Int) -> Conflict? {
+  if at < 0 { return none }
+  block = try blocks.get(at / block_size)
+  block.conflict_at(at % block_size)
 }
 
 // Adding a block's conflicts to those of the blocks before it covers one more block.
@@ -91,21 +211,20 @@ proof fn next_block_is_marked(
   index: Int,
   marks: [u64],
   start: Int,
-  writers: [Writer],
 ) {
   spec added = blocks[index].conflicts_in(marks[index])
 
-  require have_marked_changes(blocks, marks, start, writers), 0 <= index < blocks.size
-  require are_marked_conflicts(earlier, marks, start, writers, index * block_size)
+  require are_a_page(blocks, start), blocks.size == marks.size, 0 <= index < blocks.size
+  require are_marked_conflicts(earlier, marks, start, blocks, index * block_size)
 
-  claim are_marked_conflicts(earlier + added, marks, start, writers, (index + 1) * block_size)
+  claim are_marked_conflicts(earlier + added, marks, start, blocks, (index + 1) * block_size)
 
   clash.conflicts_are_listed(blocks[index], marks[index])
   prove every conflict in added {
     at = conflict.address - start
     index * block_size <= at < (index + 1) * block_size
       and is_marked(marks, at)
-      and conflict.changes == changes_at(blocks, at)
+      and conflict_at(blocks, at) == conflict
   }
 
   prove every at in index * block_size..(index + 1) * block_size {
