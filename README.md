@@ -23,11 +23,62 @@ fn main() {
 
 demo/ runs a small monsoon model on four nodes, and draws it: `stet build demo/main.stet -o tmp/demo && tmp/demo`.
 
+## Totals and extremes
+Declare the numbers that several nodes write, and say how their values combine.
+
+```stet
+import local/dsm { Cluster }
+
+const rain = 0
+const strongest_wind = 8
+
+fn main() {
+  var cluster = Cluster.new(node_count: 4, size: 1 << 20)
+  cluster.declare(rain, count: 1, kind: :f64, rule: :sum)
+  cluster.declare(strongest_wind, count: 1, kind: :f64, rule: :max)
+
+  for gusts in [[12.0, 25.5, 9.0, 18.0], [20.0, 7.5, 11.0, 16.0]] {
+    report = cluster.run_round((edit node) => {
+      node.write_f64(rain, node.read_f64(rain) + 5.0)
+      node.write_f64(strongest_wind, max(node.read_f64(strongest_wind), gusts[node.id]))
+    })
+
+    for conflict in report.conflicts.first_items(10) { Log.line("{conflict}") }
+  }
+
+  cluster.run_on(0, (edit node) => {
+    Console.print("{node.read_f64(rain)} {node.read_f64(strongest_wind)}")  // 40 25.5
+  })
+
+  // One node resets the total, in a round of its own.
+  _ = cluster.run_round((edit node) => {
+    if node.id == 0 { node.write_f64(rain, 0.0) }
+  })
+}
+```
+
+**Update a total or an extreme from the value that the node reads.** A node's part of a sum is what it left minus the old value. The old value takes no part in a min or a max, so a node that just writes its own gust can lower the record.
+
+**Reset a sum from just one node, in a round when no other changes it.** Two nodes that both write 0.0 over 40.0 each take 40.0 away, and leave -40.0.
+
+A number's kind is `:u32`, `:u64`, `:f32` or `:f64`. Its *changers* are the nodes that left any of its bytes different from the last barrier. With none it stays, and with one it takes exactly that node's bits. With several:
+
+| Rule | What the number becomes |
+|-|-|
+| `:single` | The lowest-numbered changer's whole value. It's a conflict unless all left the same bits. |
+| `:sum` | That changer's value, plus each other's value minus the old one, in node order. Equal values each count. Integers wrap, and floats round to their own width at each step. |
+| `:min`, `:max` | The least or greatest of the changers' values. |
+
+Combining is no conflict, but missing data can't be combined. If a changer left a NaN, or a sum's old value isn't finite, the number is settled and reported as under `:single`. So nodes that leave the same bits there count once, with no conflict.
+
+Reads and writes of every kind work on declared memory as on any other. Homes, fetches and traffic still go by the bytes that each node changed.
+
 ## Calls
 
 | On a Cluster | What it does |
 |-|-|
 | `Cluster.new(node_count, size, page_size = 4096)` | Makes `size` bytes of zeros. A page's size is a power of two from 64 bytes to 1 GiB. |
+| `declare(address, count, kind, rule)` | Declares a range of numbers, for good, even while nodes wait. It holds from the next barrier on, and covers the writes already made in that round. It fails with a `DeclareError` if the count is below 1, the address isn't a multiple of the number's width, the range isn't wholly in the memory, or it overlaps an earlier one. |
 | `run_round(work)` | Runs `work` on every node that isn't waiting, on real threads, and then the barrier. Returns a Report. `work` can't use ports. If it fails on a node, that node keeps its writes so far and doesn't arrive, and the others wait. |
 | `run_on(id, work)` | Runs `work` on one node and returns its result, with no barrier. It fails if the node is waiting. |
 | `arrive(id)` | Brings one node to the barrier, where it waits. The last arrival returns the Report. |
@@ -45,7 +96,9 @@ Between barriers, a node sees the memory as it was at the last one, plus its own
 
 A NaN that's written as a float, where the node already sees a NaN of that width, leaves those bytes as they are. So markers for missing data survive when a row is read and written back. Over anything else it's stored as the standard NaN, 0x7ff8000000000000 or 0x7fc00000. To store a particular marker, write it as an integer or as bytes, which are always stored exactly.
 
-A Report has the round's `conflicts`, the `moves` of homes, and its `traffic`. **Look at the conflicts,** since each is a lost write: it gives a byte's address and what each node wrote there, and the lowest-numbered node's value is kept.
+A Report has the round's `conflicts`, the `moves` of homes, and its `traffic`. **Look at the conflicts,** since each is a lost write: it gives an `address` and what each node wrote there, and the lowest-numbered node's value is kept.
+- For an undeclared byte, `changes` has each `node` and its `value`, and `number` is none.
+- A declared number has one conflict, at its first byte. Its `number` has the `kind`, and `number.changes` has each `node` and the exact `bits` of its whole value. The conflict's own `changes` is empty.
 
 | On Conflicts, from a report or a node | What it does |
 |-|-|
@@ -55,7 +108,7 @@ A Report has the round's `conflicts`, the `moves` of homes, and its `traffic`. *
 
 None is dropped, however many there are. Conflicts that you keep stay the same after later rounds, and copies share their memory.
 
-**Two writers of one number can blend it, with no report.** Conflicts go by byte, and the two may change different bytes: 1.5 and -1.0, written over 1.0, leave -1.5. So give each number one writer in a round.
+**Two writers of one undeclared number can blend it, with no report.** Conflicts there go by byte, and the two may change different bytes: 1.5 and -1.0, written over 1.0, leave -1.5. So declare it, or give it one writer in a round.
 
 **Running failed work again repeats its writes,** since those that it made before it failed are kept. If a node adds 1 to a number and then fails, running the round again adds 1 a second time.
 
@@ -63,8 +116,10 @@ NOTES.md has the finer rules.
 
 ## What's proved
 These hold for any number of nodes and any sizes. promises.stet has the barrier's promises, and proved.stet follows a write through the public calls.
-- **No write is lost.** After a barrier, every node sees the same memory. A byte that nobody changed is as it was, and any other has the value of the lowest-numbered node that changed it. No node is left with a stale copy.
-- **Conflicts are exact.** A byte is reported, once and in order, exactly when two nodes changed it to different values. Its report lists each node that changed it, and the value. `conflicts()` gives a node those in the last report that it had a part in, once and in order, and no others. For both, `size`, `is_empty`, `first_items` and `iter` give just those conflicts.
+- **No write is lost.** After a barrier, every node sees the same memory. An undeclared byte that nobody changed is as it was, and any other has the value of the lowest-numbered node that changed it. No node is left with a stale copy.
+- **Conflicts are exact.** An undeclared byte is reported, once and in order, exactly when two nodes changed it to different values. Its report lists each node that changed it, and the value. `conflicts()` gives a node those in the last report that it had a part in, once and in order, and no others. For both, `size`, `is_empty`, `first_items` and `iter` give just those conflicts.
+- **A declared number is settled whole, by its rule,** from just its old value and its changers' values. Only a sum of several can leave bits that no changer did. Where they're combined, a min or a max keeps the first value that no other beats, and a sum of integers has every changer's part. A number is reported, once and in order among the bytes, exactly when it's settled as under `:single` and its changers' bits differ. Its report has its kind and each changer's bits.
+- **`declare` is refused exactly for the four reasons above,** and then changes nothing. Otherwise it declares just that range, and changes no byte, copy or home.
 - **A home moves only to the node that changed the page most,** counted in changed bytes. It moves exactly when some node changed more than the home did, and a tie goes to the lowest-numbered. The report lists exactly those moves, and `home_of` gives the new home.
 - **A diff has the changed bytes and no others,** with no mask for an unchanged block.
 - **Everyone waits.** A waiting node can't run or arrive again, and the round ends exactly when the last node arrives. If `run_round` fails, there's no barrier, and just the nodes whose work succeeded have newly arrived, with their writes kept.
@@ -74,19 +129,20 @@ These hold for any number of nodes and any sizes. promises.stet has the barrier'
 - **`Cluster.new` accepts exactly these shapes:** at least one node, a page size as above, and from 0 to 2^56 bytes in fewer than 2^32 pages.
 
 Where the proofs stop:
-- What they say of the memory's contents, conflicts and homes is about a *coherent* cluster, in which no copy is stale and no draft is the wrong size or written past the memory's end. A new cluster is proved to be coherent, and to stay so through any sequence of `run_on`, `arrive` and `run_round` whose work is any list of reads and writes, refused or not.
+- What they say of the memory's contents, conflicts and homes is about a *coherent* cluster, in which no copy is stale and no draft is the wrong size or written past the memory's end. A new cluster is proved to be coherent, and to stay so through any sequence of `declare`, `run_on`, `arrive` and `run_round` whose work is any list of reads and writes, refused or not.
 - Your own `work` is covered in that each of a Node's methods is proved to keep it coherent. That work has no other way to change a Node rests on the compiler, and test/misuse.sh checks that it refuses some attempts. The claims on `run_on` and `run_round` are proved for the closures in this package, one of which makes any list of reads and writes.
 - They're about calls that return. Nothing proves that a call can't panic or run out of memory, and indexes and sums are checked at run time where they aren't proved.
 - They take it that a parallel loop gives a plain loop's result.
 
 ## What's only tested
-- The report's `traffic`, and so that a page is fetched only when it has to be, and that the new home's diff isn't sent.
+- The report's `traffic`, and so that a page is fetched only when it has to be, that the new home's diff isn't sent, and that declaring changes neither.
+- The steps that the rules are made of: how two values compare, which are NaNs or finite, and how one step of a float sum rounds. The claims share those with the code.
 - That the first homes are equal runs.
 - Which failure a failed `run_round` returns, and that the nodes whose work failed keep their writes.
-- The memory that a clash takes, that the first few conflicts are cheap, and `==` on Conflicts.
-- Which `SetupError` a refused shape gets, the messages of failures and conflicts, and the address and size in an `OutOfRange`.
+- The memory that a clash takes, that the first few conflicts are cheap, what declarations cost, and `==` on Conflicts.
+- Which `SetupError` or `DeclareError` a refusal gets, the messages of failures and conflicts, and the address and size in an `OutOfRange`.
 
-Drawn programs are compared with a plain version that has no twins or diffs (tests/). They use every read and write, all three ways to run, and work that fails, on up to 300 nodes and pages of up to 32 KiB. The demo's model is compared with the same one in ordinary memory, and test/large.stet runs 256 MiB, 2 MiB pages and 500 nodes on real threads. test/growth.sh checks that a round's work grows in step with the number of nodes, when they share a few pages. test/clash_size.sh checks the memory of clashes of many shapes, and test/large_clash.stet checks each conflict of one over 128 MiB.
+Drawn programs are compared with a plain version that has no twins or diffs (tests/). They use every read and write, all three ways to run, and work that fails, on up to 300 nodes and pages of up to 32 KiB. Some also declare numbers as they go, of every kind and rule. The demo's model is compared with the same one in ordinary memory, and test/large.stet runs 256 MiB, 2 MiB pages and 500 nodes on real threads. test/growth.sh checks that a round's work grows in step with the number of nodes, when they share a few pages. test/clash_size.sh checks the memory of clashes of many shapes, and test/large_clash.stet checks each conflict of one over 128 MiB. test/large_declared.stet does so for a declared grid, and test/declared_cost.sh checks the work and memory that declarations add.
 
 ## Speed and memory
 bench/ times a round on 256 MiB, with four nodes on four cores:
@@ -94,6 +150,8 @@ bench/ times a round on 256 MiB, with four nodes on four cores:
 | Round | Time | Traffic |
 |-|-:|-:|
 | A step of a 4096 by 4096 grid, which takes 8 ms in ordinary memory on one core | 18 ms | 96 KiB |
+| The same, with all of the memory declared `:single` | 18 ms | 96 KiB |
+| Every node adding to each of a million sums | 33 ms | 47 MiB |
 | Every float updated singly, in a band for each node | 45 ms | 0 |
 | The same, with every node writing every page | 220 ms | 1.1 GiB |
 | A million conflicting bytes, side by side | 3 ms | 6.3 MiB |
@@ -103,11 +161,14 @@ A node holds the pages whose home it is, a second copy of each page that it's wr
 
 At a barrier, every node looks up every changed page. When each node changes a page of its own, a round takes under 1 ms on 1,024 nodes, and 50 ms on 16,384.
 
-Conflicts are kept packed, by blocks of 64 bytes, and each is unpacked as you reach it. A block that has any takes about 100 bytes, 32 more for each node with a part in them, and one for each value. When four nodes all write a whole grid of floats:
+A declaration takes 24 bytes, whatever its count, and a barrier only looks up those on pages that several nodes changed. They're kept in a sorted list, so make very many of them in address order: 100,000 take 4 ms that way, and a second in the opposite order.
+
+Conflicts are kept packed, by blocks of 64 bytes, and each is unpacked as you reach it. A block that has any takes about 100 bytes, 32 more for each node with a part in them, and one for each value, or 64 for each node if the block has a declared number. When four nodes all write a whole grid of floats:
 
 | Grid | Peak if they agree | Peak if they clash | Conflicts | The round | Going through them |
 |-|-:|-:|-:|-:|-:|
 | 32 MiB | 280 MiB | 525 MiB | 26 million | 0.2 s | 0.35 s |
 | 128 MiB | 1.1 GiB | 2.0 GiB | 105 million | 0.9 s | 1.4 s |
+| 128 MiB, declared `:single` | 1.1 GiB | 2.1 GiB | 17 million | 0.8 s | 0.35 s |
 
-Going through them, from the report or on each node, adds nothing to the peak. But `iter().list()` unpacks them all at once, at about 100 bytes each, and so does printing a whole Conflicts.
+Going through them, from the report or on each node, adds nothing to the peak. But `iter().list()` unpacks them all at once, at about 130 bytes each, and so does printing a whole Conflicts.

@@ -1,6 +1,7 @@
 #!/bin/sh
-# Adds the package to a new program, which is the README's example. That has to prove and run, with
-# none of the package's own proofs left for it to do, as a `proved require` would leave them.
+# Adds the package to a new program, which is each of the README's examples in turn. That has to
+# prove and run, with none of the package's own proofs left for it to do, as a `proved require` would
+# leave them.
 set -e
 package=$PWD
 app=$(mktemp -d)
@@ -9,7 +10,15 @@ cd "$app"
 
 stet new . tool empty > /dev/null
 stet add "$package" local/dsm > /dev/null
-sed -n '/^```stet$/,/^```$/p' "$package/README.md" | grep -v '^```' > src/main.stet
-stet prove > proved.txt 2>&1 || { cat proved.txt; exit 1; }
-if grep claim proved.txt; then exit 1; fi
-test "$(stet run src/main.stet)" = "0.5 1.5 2.5 3.5"
+
+# Takes an example's number, and what it should print.
+check_example() {
+  awk -v wanted="$1" '/^```/ { inside = /stet/ && ++seen == wanted; next } inside' \
+    "$package/README.md" > src/main.stet
+  stet prove > proved.txt 2>&1 || { cat proved.txt; exit 1; }
+  if grep claim proved.txt; then exit 1; fi
+  test "$(stet run src/main.stet)" = "$2"
+}
+
+check_example 1 "0.5 1.5 2.5 3.5"
+check_example 2 "40 25.5"
