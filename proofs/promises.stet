@@ -46,7 +46,7 @@ proof fn barrier_keeps_promises(after: Cluster, report: Report, before: Cluster)
 }
 
 proof fn dispute_is_in_memory(cluster: Cluster, at: Int) {
-  require cluster.is_coherent()
+  require cluster.is_coherent(), Int.min_value() <= at <= Int.max_value()
   require exchange.is_disputed(at, cluster.memories, cluster.homes, cluster.declared)
   claim 0 <= at < cluster.size()
 
