@@ -1,7 +1,7 @@
 # Notes
 
 ## Open questions about the spec
-None.
+1. **Should a sum over missing data be reported even when its changers agree?** If a sum's old value is a marker and two nodes each write 2.0, the ticket settles it as under *single*: 2.0, and no conflict. The program does that. But elsewhere a sum's equal values each count, so rule 10 could be read as asking for a report.
 
 ## Rules that must always hold
 1. **No write is lost.** After a barrier, every node sees all earlier writes to distinct undeclared bytes, even where several nodes wrote the same page.
