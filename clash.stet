@@ -107,7 +107,6 @@ pub simd fn BlockChanges.unpack(self, k: masks.Lane64) -> Conflict {
 pub fn BlockChanges.unpack_number(self, k: masks.Lane64, kind: Kind) -> List<NumberChange> {
   claim if @kinds.kind_at(k) == kind { result == @changes_to_number(k) }
 
-  proof if not @kinds.is_empty() { blocks_are_whole(@parties, @kinds) }
   var changes = List<NumberChange>()
   for done, party in @parties {
     invariant if @kinds.kind_at(k) == kind {

@@ -69,14 +69,7 @@ pub fn exchange(edit homes: Homes, edit memories: [Memory], declared: Declaratio
   spec settled_pages = outcomes
   changed = outcomes.map(outcome => outcome.page)
   report = publish(outcomes, edit homes, edit memories)
-  spec published = memories
-  memories.parallel_each((_id, edit memory) => {
-    invariant every earlier in 0.._id {
-      memories[earlier].has_started_round(published[earlier], changed)
-    }
-
-    memory.start_round(changed)
-  })
+  memories.parallel_each((_id, edit memory) => memory.start_round(changed))
 
   proof if are_coherent(old memories, old homes) {
     outcomes_make_the_barrier(settled_pages, report, homes, old memories, old homes, declared)
@@ -252,7 +245,6 @@ fn settle(notices: [Notice], memories: [Memory], homes: Homes, declared: Declara
 fn base_of(page: Int, homes: Homes, declared: Declarations) -> Base {
   claim is_base_of(result, page, homes, declared)
 
-  proof page_is_whole_blocks(homes.layout, page)
   start = page * homes.layout.page_size()
   end = start + homes.layout.page_size()
   Base { start, twin: homes.contents(page), declared: declared.between(start, end) }

@@ -125,7 +125,5 @@ pub proof fn page_is_a_run(layout: Layout, page: Int) {
 }
 
 pub proof fn page_is_whole_blocks(layout: Layout, page: Int) {
-  claim layout.page_size() % block_size == 0 and layout.start_of(page) % block_size == 0 by {
-    cases layout.page_bits
-  }
+  claim layout.page_size() % block_size == 0 and layout.start_of(page) % block_size == 0
 }

@@ -284,7 +284,6 @@ simd fn add_changes(edit blocks: [BlockChanges], writer: Writer, wanted: [u64], 
   var bytes = [u8(0); block_size]
   spec var done = 0
   writer.diff.each_block((block, values) => {
-    invariant 0 <= done <= writer.diff.blocks.size
     invariant every index, each in blocks {
       if any earlier in writer.diff.blocks[..done] { earlier.index == index } {
         has_added(each, (old blocks)[index], index, writer, wanted[index], twin)
@@ -296,7 +295,6 @@ simd fn add_changes(edit blocks: [BlockChanges], writer: Writer, wanted: [u64], 
     prove block == writer.diff.blocks[done]
     kinds = blocks[block.index].kinds
     spec before = blocks[block.index]
-    prove identical(before, (old blocks)[block.index])
     mask = (block.mask & wanted[block.index]) | kinds.touched_by(block.mask)
     if mask != 0 {
       // A diff has only a number's changed bytes, and the rest are the twin's.

@@ -28,6 +28,7 @@ fn shared_blocks(block_count: Size, writers: [Writer]) -> List<Bool> {
 
   var changed = List.filled(block_count, u64(0)), is_shared = List.filled(block_count, false)
   for done, writer in writers {
+    // The words that earlier writers share are found, and `changed` has all that they changed.
     invariant mark_shared_words(is_shared, writers[..done])
     invariant every word in 0..8 * block_count {
       has_word(changed, word) or every earlier in writers[..done] { not earlier.changes_word(word) }
@@ -55,7 +56,6 @@ fn shared_blocks(block_count: Size, writers: [Writer]) -> List<Bool> {
         diff.mask_shows_touches(writer.diff, blocks_done, word % 8 * 8, 8)
       }
 
-      proof bits_of_both(changed.get(block.index) else 0, words)
       if (changed[block.index] & words) != 0 { is_shared[block.index] = true }
       changed[block.index] |= words
     }

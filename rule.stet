@@ -101,10 +101,6 @@ pub proof fn nothing_is_blended(number: Number, changes: [NumberChange], was: u6
   claim if changes.size <= 1 { not number.is_conflict(changes, was) }
   claim if changes.size == 1 or number.is_conflict(changes, was) { bits == changes[0].bits }
   claim changes.is_empty() or number.rule == :sum or any change in changes { change.bits == bits }
-
-  if number.rule != :sum and changes.size > 0 and not number.is_as_single(changes, was) {
-    first_extreme_is_kept(number, changes, was)
-  }
 }
 
 // A min or a max keeps a value that no other beats, and that beats every one before it.

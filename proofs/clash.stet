@@ -38,15 +38,6 @@ spec fn number_changes_in(
   earlier + [NumberChange { node: last.node, bits: kind.bits_at(values[first..], k) }]
 }
 
-proof fn blocks_are_whole(parties: [Party], kinds: BlockKinds) {
-  require not kinds.is_empty()
-  decreases parties.size
-
-  claim value_count(parties, kinds) == parties.size * block_size
-
-  if parties.size > 0 { blocks_are_whole(parties[..parties.size - 1], kinds) }
-}
-
 // `conflicts_in` has the conflict at each byte in the mask once, in order.
 pub proof fn conflicts_are_listed(block: BlockChanges, mask: u64) {
   spec conflicts = block.conflicts_in(mask)
@@ -128,7 +119,6 @@ proof fn conflict_is_by_parties(block: BlockChanges, k: masks.Lane64, node: Int)
     == any party in block.parties { party.node == node and has_bit(party.mask, k) }
 
   if block.kinds.kind_at(k) is some(kind) {
-    blocks_are_whole(block.parties, block.kinds)
     number_changes_are_by_parties(block.parties, block.values, kind, k, node)
   } else {
     changes_are_by_parties(block.parties, block.values, block.kinds, k, node)
@@ -150,7 +140,6 @@ pub proof fn conflicts_involving(block: BlockChanges, mask: u64, node: Int, own:
     rest = masks.clear_first_set_bit(mask)
     conflict_is_by_parties(block, first, node)
     conflicts_involving(block, rest, node, own)
-    prove block.conflict_at(first).involves(node) == has_bit(own, first)
     if has_bit(own, first) {
       prove (mask & own) != 0 and masks.first_set_bit(mask & own) == first
       prove masks.clear_first_set_bit(mask & own) == (rest & own)

@@ -129,9 +129,6 @@ pub proof fn mask_shows_touches(diff: Diff, position: Int, k: Int, width: Int) {
   claim has_any_bit(block.mask, k, width) == diff.touches(start + k, width)
 
   changes_in_block(diff, position)
-  prove every i in 0..width {
-    has_bit(block.mask, k + i) == (diff.change_at(start + k + i) is not none)
-  }
 }
 
 proof fn is_between(diff: Diff, twin: [u8], page: [u8]) {

@@ -41,7 +41,6 @@ pub proof fn bits_are_seen(memory: Memory, homes: Homes, number: Number, at: Int
 
   bytes = bytes_in(memory, homes, number)
   bits_have_the_bytes(number.kind, bytes, 0)
-  prove bytes[at - number.address] == byte_in(memory.drafts, homes, at)
 }
 
 pub proof fn old_bits_are_published(homes: Homes, number: Number, at: Int) {
@@ -50,7 +49,6 @@ pub proof fn old_bits_are_published(homes: Homes, number: Number, at: Int) {
 
   bytes = old_bytes(homes, number)
   bits_have_the_bytes(number.kind, bytes, 0)
-  prove bytes[at - number.address] == homes.byte(at)
 }
 
 // A number is aligned, so it's wholly in one page.
@@ -68,7 +66,6 @@ proof fn number_is_in_page(address: Int, homes: Homes, declared: Declarations) {
     }
   }
 
-  page_is_a_run(homes.layout, page)
   page_is_whole_blocks(homes.layout, page)
 }
 
@@ -175,16 +172,11 @@ proof fn base_has_the_number(
     writer_has_the_number(writer, address, number, memories, homes, declared)
   }
 
-  prove every memory in memories {
-    if is_changer(memory, homes, number) { has_changed(memory, homes, page) }
-  }
-
   merged = base.changes_to(number, writers)
   made = changes_to_number(memories, homes, number)
   number_changes_are_listed(memories, homes, number)
   merge.number_changes_are_listed(writers, base.twin, number.kind, first)
   prove every change in merged { made.has(change) }
-  prove every change in made { merged.has(change) }
   same_members_sorted(merged, made, (a, b) => a.node < b.node)
 }
 

@@ -141,8 +141,6 @@ proof fn block_is_added(
   claim has_added(after, before, block.index, writer, wanted, twin)
 
   start = block.index * block_size
-  bits_of_both(block.mask, wanted)
-  bits_of_both(block.mask & wanted, before.kinds.touched_by(block.mask))
   prove every k in 0..block_size {
     if before.kinds.kind_at(k) is none and has_bit(wanted, k) {
       after.changes_to(k) == with_change(before.changes_to(k), writer, start + k)
@@ -170,11 +168,6 @@ proof fn block_is_added(
 proof fn nothing_to_add(block: BlockChanges, index: Int, writer: Writer, wanted: u64, twin: [u8]) {
   require index >= 0, every own in writer.diff.blocks { own.index != index }
   claim has_added(block, block, index, writer, wanted, twin)
-
-  diff.changes_are_in_blocks(writer.diff)
-  prove every at in index * block_size..(index + 1) * block_size {
-    writer.diff.change_at(at) is none
-  }
 }
 
 // Whether these are the blocks' conflicts at the marked bytes below `end`, in order.

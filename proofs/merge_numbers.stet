@@ -70,8 +70,6 @@ proof fn words_are_in_blocks(writer: Writer) {
       any block in writer.diff.blocks { block.index == word / 8 }
     }
   }
-
-  diff.changes_are_in_blocks(writer.diff)
 }
 
 spec fn have_one_changer(writers: [Writer], at: Int, width: Int) -> Bool {
@@ -134,7 +132,8 @@ proof fn shared_blocks_will_do(
     }
   } by {
     if kind_starting_at(base.declared, base.start + at) is some(kind) {
-      prove at + kind.width <= 8 * (at / 8) + 8 by { cases kind }
+      // A number is aligned, so it ends in the word where it starts.
+      prove at + kind.width <= 8 * (at / 8) + 8
       prove every writer in writers {
         if writer.diff.touches(at, kind.width) { writer.changes_word(at / 8) }
       }
@@ -151,8 +150,6 @@ proof fn number_is_in_block(base: Base, at: Int) {
       and first / block_size == at / block_size
       and base.number_at(first) == number
   }
-
-  number_is_whole(base.declared, base.start + at)
 }
 
 // Whether a page and its marks are as a merge leaves them, but for the numbers that are still to
@@ -188,7 +185,6 @@ proof fn one_changer_settles(number: Number, at: Int, base: Base, writers: [Writ
 
   kind = number.kind
   changes = base.changes_to(number, writers)
-  number_is_in_block(base, at)
   changes_are_listed(writers, at)
   number_changes_are_listed(writers, base.twin, kind, first)
   prove changes.size <= 1 by {
@@ -197,13 +193,11 @@ proof fn one_changer_settles(number: Number, at: Int, base: Base, writers: [Writ
 
   rule.nothing_is_blended(number, changes, base.old_bits(number))
   if writers.first_where(writer => writer.diff.touches(first, kind.width)) is some(only) {
-    prove changes.size == 1 and changes[0].bits == only.bits_at(base.twin, kind, first)
     view = only.diff.view(base.twin, first, kind.width)
     bits_have_the_bytes(kind, view, 0)
     prove base.merged_byte(writers, at) == view[at - first]
     prove every change in changes_to(writers, at) { only.diff.change_at(at) == change.value }
   } else {
-    prove changes.is_empty() and changes_to(writers, at).is_empty()
     bits_have_the_bytes(kind, base.twin, first)
   }
 }
@@ -344,7 +338,5 @@ proof fn conflicts_list_changes(
     if base.number_at(at) is some(number) and kind_at(kinds, at) is none {
       one_changer_settles(number, at, base, writers)
     }
-
-    prove blocks[at / block_size].kinds.kind_at(at % block_size) == base.number_at(at)?.kind
   }
 }

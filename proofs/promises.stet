@@ -163,9 +163,6 @@ proof fn changers_are_seen(cluster: Cluster, number: Number) {
   }
 
   exchange.number_changes_are_listed(cluster.memories, cluster.homes, number)
-  prove every id, memory in cluster.memories {
-    cluster.is_changer(id, number) == exchange.is_changer(memory, cluster.homes, number)
-  }
 }
 
 proof fn changes_are_seen(cluster: Cluster, at: Int) {
