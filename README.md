@@ -116,9 +116,9 @@ NOTES.md has the finer rules.
 
 ## What's proved
 These hold for any number of nodes and any sizes. promises.stet has the barrier's promises, and proved.stet follows a write through the public calls.
-- **No write is lost.** After a barrier, every node sees the same memory. An undeclared byte that nobody changed is as it was, and any other has the value of the lowest-numbered node that changed it. No node is left with a stale copy.
+- **No write is lost.** After a barrier, every node sees the same memory. An undeclared byte is as it was if nobody changed it, and otherwise has the value of the lowest-numbered node that changed it. No node is left with a stale copy.
 - **Conflicts are exact.** An undeclared byte is reported, once and in order, exactly when two nodes changed it to different values. Its report lists each node that changed it, and the value. `conflicts()` gives a node those in the last report that it had a part in, once and in order, and no others. For both, `size`, `is_empty`, `first_items` and `iter` give just those conflicts.
-- **A declared number is settled whole, by its rule,** from just its old value and its changers' values. Only a sum of several can leave bits that no changer did. Where they're combined, a min or a max keeps the first value that no other beats, and a sum of integers has every changer's part. A number is reported, once and in order among the bytes, exactly when it's settled as under `:single` and its changers' bits differ. Its report has its kind and each changer's bits.
+- **A declared number is settled whole, by its rule,** from just its old value and its changers' values. Only a sum of several can leave bits that no changer did. Where they're combined, a min or a max keeps the first value that no other beats, and a sum of integers has every changer's part, apart from wrapping. A number is reported, once and in order among the bytes, exactly when it's settled as under `:single` and its changers' bits differ. Its report has its kind and each changer's bits.
 - **`declare` is refused exactly for the four reasons above,** and then changes nothing. Otherwise it declares just that range, and changes no byte, copy or home.
 - **A home moves only to the node that changed the page most,** counted in changed bytes. It moves exactly when some node changed more than the home did, and a tie goes to the lowest-numbered. The report lists exactly those moves, and `home_of` gives the new home.
 - **A diff has the changed bytes and no others,** with no mask for an unchanged block.
