@@ -1,20 +1,22 @@
 # Notes
 
 ## Open questions about the spec
-1. **Should a sum over missing data be reported even when its changers agree?** If a sum's old value is a marker and two nodes each write 2.0, the ticket settles it as under *single*: 2.0, and no conflict. The program does that. But elsewhere a sum's equal values each count, so rule 10 could be read as asking for a report.
+1. **What should releasing do to a fetched page that the node has changed in this round?** The ticket gives back every fetched page in the range, and a page that's given back takes no memory, so the node's writes would be lost, against rules 1 and 6. The program keeps such a page and its twin until the barrier, and doesn't count it. The rest of the range is given back.
 
 ## Rules that must always hold
 1. **No write is lost.** After a barrier, every node sees all earlier writes to distinct undeclared bytes, even where several nodes wrote the same page.
-2. **No clash is hidden, and none is made up.** An undeclared byte is reported, by its address, exactly when nodes changed it to different values in the same round. A declared number is reported, at its first byte, exactly when its changers left different bits and weren't combined.
+2. **No clash is hidden, and none is made up.** An undeclared byte is reported, by its address, exactly when nodes changed it to different values in the same round. A declared number is reported, at its first byte, exactly when its changers left different bits and weren't combined, or it's a sum whose old value isn't finite and its several changers all left the same bits, which aren't a NaN.
 3. **A page's home moves only to the node that changed it most in that round.**
 4. **Only changed bytes are sent at a barrier,** with the masks that say where they go.
 5. **Everyone waits.** No node gets past a barrier until all have reached it.
 6. **The answer doesn't depend on timing.** Between barriers a node sees the memory as it was at the last barrier, plus its own writes, in whatever order the nodes run.
-7. **A refused read, write or declaration changes nothing.**
+7. **A refused read, write, release or declaration changes nothing.**
 8. **Reading floats and writing them back to the same place changes no byte,** whatever the memory held.
 9. **A report has no cap.** However large a clash is, every conflicting byte or number is reported, once and in order, with what each node wrote, and nothing else is.
-10. **A declared number is settled whole, by its rule,** whatever the homes, the page size or the order of arrival. No changer's part is left out unless a conflict is reported.
+10. **A declared number is settled whole, by its rule,** whatever the homes, the page size or the order of arrival. No changer's part is left out unless a conflict is reported. Changers that all leave the same NaN in a sum have no part to lose: they agree that it's missing.
 11. **Declaring changes nothing outside its range.** Nor does it change a round's homes, fetches or traffic, even where a sum cancels out.
+12. **A page that a node gave back takes no memory there** until the node touches it again.
+13. **One node's release changes nothing on any other node.**
 
 ## Other rules
 - A conflicting byte takes the value of the lowest-numbered node that changed it, whichever node is the home or arrived first. The rest of the round takes effect as usual.
@@ -32,3 +34,4 @@
 - A float sum goes in node order, and rounds to its own width after each subtraction and addition. A NaN that results is the standard one, and is no conflict.
 - A tie for a min or a max, as between 0.0 and -0.0, goes to the lowest-numbered changer.
 - A declaration takes no memory for each of its numbers, and those that a round doesn't touch don't slow it.
+- A fetched page that a node has written, but whose bytes are all as they were at the last barrier, is given back and counted like any other.
