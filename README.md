@@ -69,7 +69,7 @@ A number's kind is `:u32`, `:u64`, `:f32` or `:f64`. Its *changers* are the node
 | `:sum` | That changer's value, plus each other's value minus the old one, in node order. Equal values each count. Integers wrap, and floats round to their own width at each step. |
 | `:min`, `:max` | The least or greatest of the changers' values. |
 
-Combining is no conflict, but missing data can't be combined. If a changer left a NaN, or a sum's old value isn't finite, the number is settled and reported as under `:single`. So nodes that leave the same bits there count once, with no conflict.
+Combining is no conflict, but missing data can't be combined. If a changer left a NaN, or a sum's old value isn't finite, the number is settled and reported as under `:single`. Such a sum keeps only one changer's part, so several changers are a conflict even if they all left the same bits, unless those bits are a NaN.
 
 Reads and writes of every kind work on declared memory as on any other. Homes, fetches and traffic still go by the bytes that each node changed.
 

@@ -12,9 +12,10 @@ import ./rule { NumberChange }
 // A value that a node gave to a byte.
 pub data Change { node: Int, value: u8 }
 
-// A byte or a declared number that nodes changed to different values in one round. For a byte,
-// `changes` has every node that changed it, in the order of their numbers, and the byte now has the
-// first one's value. For a number, `changes` is empty, and `number` has the whole values.
+// A byte or a declared number that nodes changed to different values in one round, or a sum whose
+// parts couldn't be added. For a byte, `changes` has every node that changed it, in the order of
+// their numbers, and the byte now has the first one's value. For a number, `changes` is empty, and
+// `number` has the whole values.
 pub data Conflict { address: Int, changes: List<Change> = [], number: NumberConflict? = none }
 
 // `changes` has each of a number's changers, in order, and the number now has the first one's bits.

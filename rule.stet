@@ -19,7 +19,9 @@ pub fn Number.settle(self, changes: [NumberChange], was: u64) -> Settlement {
 
   first = changes.first() else return Settlement { bits: was }
   if not @can_combine(changes, was) {
-    is_conflict = changes.any(change => change.bits != first.bits)
+    // A sum's equal values each count, so keeping just one loses a part. A NaN isn't a part.
+    loses_a_part = @rule == :sum and changes.size > 1 and not @kind.is_nan(first.bits)
+    is_conflict = loses_a_part or changes.any(change => change.bits != first.bits)
     return Settlement { bits: first.bits, is_conflict }
   }
 
@@ -61,7 +63,11 @@ pub spec fn Number.settled(self, changes: [NumberChange], was: u64) -> u64 {
 pub spec fn Number.is_conflict(self, changes: [NumberChange], was: u64) -> Bool {
   opaque
 
-  @is_as_single(changes, was) and any change in changes { change.bits != changes[0].bits }
+  if any change in changes { change.bits != changes[0].bits } { return @is_as_single(changes, was) }
+  @rule == :sum
+    and not @kind.is_finite(was)
+    and changes.size > 1
+    and not @kind.is_nan(changes[0].bits)
 }
 
 pub spec fn Number.is_as_single(self, changes: [NumberChange], was: u64) -> Bool {
@@ -119,6 +125,17 @@ pub proof fn first_extreme_is_kept(number: Number, changes: [NumberChange], was:
   if changes.size > 1 {
     first_extreme_is_kept(number, changes[..changes.size - 1], was)
   }
+}
+
+// A sum that isn't reported has been added up from all of its changers, unless they all left the
+// same NaN, which it keeps.
+pub proof fn no_part_is_lost_silently(number: Number, changes: [NumberChange], was: u64) {
+  spec bits = number.settled(changes, was)
+
+  require number.rule == :sum, not number.is_conflict(changes, was)
+
+  claim bits == number.combined(changes, was)
+    or (number.kind.is_nan(bits) and every change in changes { change.bits == bits })
 }
 
 // A sum of integers has every changer's part, apart from wrapping.

@@ -50,17 +50,26 @@ test "the old value takes no part in a min or a max, and a tie goes to the first
   expect_floats(rule, F64.from_bits(marker), [-0.0, 0.0], -0.0)
 }
 
-test "missing data isn't combined, and conflicts unless all left the same bits" {
-  (nan, infinity) = (F64.from_bits(marker), F64.infinity())
+test "a changer's NaN isn't combined, and conflicts unless all left the same bits" {
+  nan = F64.from_bits(marker)
   for rule in Rule.all {
     expect_floats(rule, 1.0, [2.0, 3.0, 0.5, nan], 2.0, is_conflict: true)
     expect settled_bits(:f64, rule, 0, [marker, marker]) == Settlement { bits: marker }
   }
+}
 
+test "several changers of a sum that wasn't finite conflict, unless all left the same NaN" {
+  (nan, infinity) = (F64.from_bits(marker), F64.infinity())
   for was in [nan, infinity, -infinity] {
     expect_floats(:sum, was, [2.0, 3.0], 2.0, is_conflict: true)
-    expect_floats(:sum, was, [2.0, 2.0], 2.0)
+    expect_floats(:sum, was, [2.0, 2.0], 2.0, is_conflict: true)
+    expect_floats(:sum, was, [2.0], 2.0)
+    expect settled_bits(:f64, :sum, was.bits(), [marker, marker]) == Settlement { bits: marker }
+    expect settled_bits(:f64, :sum, was.bits(), [marker, marker + 1])
+      == Settlement { bits: marker, is_conflict: true }
   }
+
+  expect_floats(:sum, nan, [infinity, infinity, infinity], infinity, is_conflict: true)
 }
 
 test "a NaN that a sum makes is the standard one, and an integer is never missing" {

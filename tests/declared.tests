@@ -138,6 +138,28 @@ test "missing data is settled and reported as a single number is" {
   }
 }
 
+test "equal parts of a sum that wasn't finite are reported, to the caller and both nodes" {
+  var cluster = holding(:f64, :sum, each(marker, F64.infinity().bits()))
+  report = write(edit cluster, :f64, floats([(1, 2.0), (2, 2.0)]))
+  expect_everywhere(edit cluster, (2.0).bits())
+
+  all: List<Text> = ["conflict at address 0: node 1 wrote 2, node 2 wrote 2"]
+  expect report.conflicts.size == 1 and messages(report.conflicts) == all
+  expect own_messages(edit cluster, each(1, 2)) == all
+  expect own_messages(edit cluster, each(0, 3)).is_empty()
+}
+
+test "a number that wasn't finite has no conflict if no part of a sum is lost" {
+  (was, two) = (each(marker, F64.infinity().bits()), (2.0).bits())
+  expect_settled(:f64, :sum, was, [(1, two)], two)
+  expect_settled(:f64, each(Rule.max, Rule.min, Rule.single), was, [(1, two), (2, two)], two)
+}
+
+test "nodes that all mark a sum as missing don't conflict" {
+  was = each(1.0, F64.infinity())
+  expect_settled(:f64, :sum, was.bits(), [(1, marker), (2, marker)], marker)
+}
+
 test "infinities that cancel give the standard NaN" {
   writes = floats([(0, F64.infinity()), (1, -F64.infinity())])
   expect_settled(:f64, :sum, 0, writes, 0x7ff8_0000_0000_0000)

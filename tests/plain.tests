@@ -186,7 +186,8 @@ fn Plain.settle_number(edit self, address: Int, declared: Declared, edit report:
   }
 
   @agreed[address..end].copy_from(first)
-  if values.any(value => value != first) {
+  if values.any(value => value != first)
+      or (values.size > 1 and declared.reports_agreement(first, was)) {
     number = NumberConflict { kind: declared.kind, changes }
     report.conflicts.push(Conflict { address, number })
   }

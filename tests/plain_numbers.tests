@@ -29,6 +29,12 @@ pub fn Declared.combined(self, values: [List<u8>], was: [u8]) -> List<u8>? {
   }
 }
 
+// Whether several changers that all left `value` are a conflict even so.
+pub fn Declared.reports_agreement(self, value: [u8], was: [u8]) -> Bool {
+  if @kind is :u32 | :u64 { return false }
+  @rule == :sum and not float_of(was).is_finite() and not float_of(value).is_nan()
+}
+
 fn Declared.integer_sum(self, values: [List<u8>], was: [u8]) -> List<u8> {
   var total = i128(bits_of(was))
   for value in values { total += i128(bits_of(value)) - i128(bits_of(was)) }
