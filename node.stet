@@ -130,6 +130,23 @@ pub fn Node.write_bytes(edit self, address: Int, bytes: [u8]) fails OutOfRange {
   }
 }
 
+// Gives back the fetched pages that any of the `size` bytes at `address` are in, and returns how
+// many. A page that the node has changed in this round stays, since it has the only copy of those
+// writes.
+pub fn Node.release(edit self, address: Int, size: Int) -> Int fails OutOfRange {
+  @homes.layout.check_range(address, size)
+  if size == 0 { return 0 }
+
+  first = @homes.layout.locate(address).0
+  end = @homes.layout.locate(address + size - 1).0 + 1
+  var count = 0
+  for page in first..end {
+    if @memory.give_back(page) { count += 1 }
+  }
+
+  count
+}
+
 // Calls `visit` with the bytes from `address` to the end of its page.
 inline fn Node.reading<T: Owned>(edit self, address: Size, visit: fn([u8]) -> T) -> T {
   (page, offset) = @homes.layout.locate(address)
@@ -173,6 +190,16 @@ pub fn Memory.twin(self, id: Int, page: Int, homes: Homes) -> [u8] {
   claim if @is_coherent(homes) { result == homes.page(page) }
 
   if homes.home(page) == id { homes.contents(page) } else { @copies.bytes(page)[..] }
+}
+
+// Drops a fetched page and any draft of it, unless the draft has changes. Returns whether it did.
+fn Memory.give_back(edit self, page: Int) -> Bool {
+  if not @copies.has(page) { return false }
+  if @drafts.has(page) and @drafts.bytes(page) != @copies.bytes(page) { return false }
+
+  @copies.remove(page)
+  @drafts.remove(page)
+  true
 }
 
 // Drops the round's drafts, and the copies that its changes made stale. A home only moves when its
