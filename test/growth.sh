@@ -26,6 +26,7 @@ fn work(edit node: Node, sharing: Sharing, round: Int) {
   node.write_u64(at, node.read_u64(at))
   node.write_f32(at, node.read_f32(at))
   node.write_f64(at, node.read_f64(at))
+  _ = node.release(at, 32)
   node.write_bytes(at, List.filled(32, u8(1 + 2 * round + node.id % 2)))
 }
 

@@ -110,6 +110,16 @@ fn Plain.touch(edit self, node: Int, address: Int, size: Int) {
   }
 }
 
+// Returns how many pages the node gave back.
+pub fn Plain.release(edit self, node: Int, address: Int, size: Int) -> Int {
+  held = @fetched.size
+  for page in Set.of(List.filled_by(size, i => (address + i) / @page_size)) {
+    if @changed_addresses(node, page).is_empty() { _ = @fetched.swap_remove((node, page)) }
+  }
+
+  held - @fetched.size
+}
+
 pub fn Plain.barrier(edit self) -> Report {
   var report = Report {
     traffic: Traffic { fetched_pages: @fetch_count, fetched_bytes: @fetch_count * @page_size },

@@ -18,13 +18,27 @@ table float_width(call: Call) -> Int? {
 // A write of these bytes, or a read that should find them. It may be out of range.
 data Access { is_write: Bool, call: Call, address: Int, bytes: List<u8> }
 
+// A release that should give back `count` pages, or be refused if that's none.
+data Release { address: Int, size: Int, count: Int? }
+
+type Step = access(Access) | release(Release)
+
 // One node's work, which ends early with `failure` if its last access is out of range.
-data Work { accesses: List<Access> = [], failure: OutOfRange? = none }
+data Work { steps: List<Step> = [], failure: OutOfRange? = none }
 
 fn Work.run(self, edit node: Node) fails OutOfRange {
-  for access in @accesses {
-    if access.is_write { access.write(edit node) } else { access.read(edit node) }
+  for step in @steps {
+    match step {
+      :access(access) if access.is_write => access.write(edit node)
+      :access(access) => access.read(edit node)
+      :release(release) => release.run(edit node)
+    }
   }
+}
+
+fn Release.run(self, edit node: Node) {
+  count = some(node.release(@address, @size)) catch _ { none }
+  expect count == @count
 }
 
 fn Access.write(self, edit node: Node) fails OutOfRange {
@@ -112,11 +126,21 @@ fn any_work(edit plain: Plain, id: Int, edit rng: Rng) -> Work {
       if float_width(access.call) is some(width) { access.bytes = as_floats(access.bytes, width) }
     }
 
-    work.accesses.push(access)
+    work.steps.push(:access(access))
     if work.failure is not none { break }
+    if rng.chance(0.25) {
+      work.steps.push(:release(any_release(edit plain, id, edit rng)))
+    }
   }
 
   work
+}
+
+fn any_release(edit plain: Plain, id: Int, edit rng: Rng) -> Release {
+  access = any_access(plain, edit rng)
+  (address, size) = (access.address, access.bytes.size)
+  if not 0 <= address <= plain.agreed.size - size { return Release { address, size, count: none } }
+  Release { address, size, count: plain.release(id, address, size) }
 }
 
 // The two versions, and what the test knows of the barrier.
@@ -171,7 +195,7 @@ fn Pair.arrive(edit self, id: Int) {
 fn Pair.run_round(edit self, edit rng: Rng) {
   // A waiting node mustn't run, and this write would show if it did.
   stray = Access { is_write: true, call: :bytes, address: 0, bytes: [9] }
-  var works = List.filled(@is_waiting.size, Work { accesses: [stray] })
+  var works = List.filled(@is_waiting.size, Work { steps: [:access(stray)] })
   for id in 0..works.size {
     if @is_waiting[id] { continue }
     works[id] = any_work(edit @plain, id, edit rng)
