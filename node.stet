@@ -197,8 +197,8 @@ fn Memory.give_back(edit self, page: Int) -> Bool {
   if not @copies.has(page) { return false }
   if @drafts.has(page) and @drafts.bytes(page) != @copies.bytes(page) { return false }
 
-  @copies.remove(page)
-  @drafts.remove(page)
+  @copies.evict(page)
+  @drafts.evict(page)
   true
 }
 

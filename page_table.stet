@@ -3,7 +3,8 @@
 pub data Frame { page: Int, bytes: List<u8> }
 
 // For each page, `slots` has its position in `frames` plus one, or 0 if it isn't held.
-pub type PageTable { slots: List<u32>, pub readonly frames: List<Frame> = [] }
+// `evictions` counts those since `frames` was last shrunk.
+pub type PageTable { slots: List<u32>, pub readonly frames: List<Frame> = [], evictions: Int = 0 }
   claim every page, slot in @slots {
     slot == 0 or (slot <= @frames.size and @frames[slot - 1].page == page)
   }
@@ -42,6 +43,21 @@ pub fn PageTable.remove(edit self, page: Int) {
   @slots[@frames[@frames.size - 1].page] = slot  // The last frame fills the gap.
   @slots[page] = 0
   @frames.swap_remove(Int(slot) - 1)
+}
+
+// Removes a page, and frees the spare room in `frames` once more pages have been evicted than are
+// left. Waiting until then keeps the average cost constant.
+pub fn PageTable.evict(edit self, page: Int) {
+  claim @page_count() == (old self).page_count() and @get(page) is none
+  claim every other: Int { other == page or @get(other) == (old self).get(other) }
+
+  if not @has(page) { return }
+  @remove(page)
+  @evictions += 1
+  if @evictions > @frames.size {
+    @frames.shrink_to_fit()
+    @evictions = 0
+  }
 }
 
 pub fn PageTable.clear(edit self) {

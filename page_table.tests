@@ -1,5 +1,5 @@
 type Page = Int where 0 <= it < 4
-type Step = add(Page, u8) | remove(Page) | clear
+type Step = add(Page, u8) | remove(Page) | evict(Page) | clear
 
 test "it behaves like a Map" (steps: List<Step>) {
   var pages = PageTable.new(4), model = Map<Int, u8>()
@@ -11,6 +11,10 @@ test "it behaves like a Map" (steps: List<Step>) {
       }
       :remove(page) => {
         pages.remove(page)
+        _ = model.swap_remove(page)
+      }
+      :evict(page) => {
+        pages.evict(page)
         _ = model.swap_remove(page)
       }
       :clear => {
