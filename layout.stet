@@ -83,6 +83,11 @@ pub spec fn Layout.holds(self, address: Int, size: Int) -> Bool {
   address >= 0 and size >= 0 and address + size <= @size
 }
 
+// Whether any of the `size` bytes at `address` is in the page.
+pub spec fn Layout.touches(self, address: Int, size: Int, page: Int) -> Bool {
+  max(address, @start_of(page)) < min(address + size, @start_of(page) + @page_size())
+}
+
 pub inline fn Layout.check_range(self, address: Int, size: Int) fails OutOfRange {
   claim succeeds == @holds(address, size)
   claim never panics

@@ -134,6 +134,29 @@ pub fn Node.write_bytes(edit self, address: Int, bytes: [u8]) fails OutOfRange {
 // many. A page that the node has changed in this round stays, since it has the only copy of those
 // writes.
 pub fn Node.release(edit self, address: Int, size: Int) -> Int fails OutOfRange {
+  claim succeeds == (old @homes.layout).holds(address, size)
+  claim if fails { identical(@memory, old @memory) }
+  claim if succeeds {
+    every page: Int {
+      if @homes.layout.touches(address, size, page) and (old @memory).can_give_back(page) {
+        @memory.has_none_of(page)
+      } else {
+        @memory.has_same_page(page, old @memory)
+      }
+    }
+  }
+
+  claim if succeeds {
+    result == old @memory.copies.frames.size - @memory.copies.frames.size
+  }
+
+  // It loses no write, and fetches nothing.
+  claim if (old self).is_coherent() {
+    every at: Int { @sees(at) == (old self).sees(at) }
+  }
+
+  claim @memory.faults == old @memory.faults
+
   @homes.layout.check_range(address, size)
   if size == 0 { return 0 }
 
@@ -141,6 +164,16 @@ pub fn Node.release(edit self, address: Int, size: Int) -> Int fails OutOfRange 
   end = @homes.layout.locate(address + size - 1).0 + 1
   var count = 0
   for page in first..end {
+    invariant every other: Int {
+      if first <= other < page and (old @memory).can_give_back(other) {
+        @memory.has_none_of(other)
+      } else {
+        @memory.has_same_page(other, old @memory)
+      }
+    }
+
+    invariant count == old @memory.copies.frames.size - @memory.copies.frames.size
+
     if @memory.give_back(page) { count += 1 }
   }
 
@@ -261,4 +294,17 @@ pub spec fn Memory.has_started_round(self, before: Memory, changed_pages: [Int])
   (every page: Int { @drafts.get(page) is none }) and every page: Int {
     @copies.get(page) == if changed_pages.has(page) { none } else { before.copies.get(page) }
   }
+}
+
+// Whether it has fetched a page, and hasn't changed it in this round.
+pub spec fn Memory.can_give_back(self, page: Int) -> Bool {
+  @copies.get(page) is some(bytes) and (@drafts.get(page) else bytes) == bytes
+}
+
+pub spec fn Memory.has_none_of(self, page: Int) -> Bool {
+  @copies.get(page) is none and @drafts.get(page) is none
+}
+
+pub spec fn Memory.has_same_page(self, page: Int, other: Memory) -> Bool {
+  @copies.get(page) == other.copies.get(page) and @drafts.get(page) == other.drafts.get(page)
 }

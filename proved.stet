@@ -21,6 +21,7 @@ pub type Call =
   | write_f32(Int, F32)
   | write_f64(Int, F64)
   | write_f64s(Int, List<F64>)
+  | release(Int, Int)
 
 // A round has a list of calls for each node.
 pub type Step =
@@ -77,6 +78,7 @@ fn make_calls(edit node: Node, calls: [Call]) {
       :write_f32(address, value) => node.write_f32(address, value)
       :write_f64(address, value) => node.write_f64(address, value)
       :write_f64s(address, values) => node.write_f64s(address, values)
+      :release(address, size) => _ = node.release(address, size)
     }
   }
 }
@@ -181,6 +183,19 @@ pub fn read_on(edit cluster: Cluster, id: Int, address: Int, size: Int) -> List<
   }
 
   cluster.run_on(id, (edit node) => node.read_bytes(address, size))
+}
+
+// A release changes no byte that any node sees, no home, and nothing that another node holds.
+pub fn release_on(edit cluster: Cluster, id: Int, address: Int, size: Int) -> Int {
+  proved require cluster.is_coherent()
+  claim succeeds
+    == ((old cluster).can_run(id) and size >= 0 and 0 <= address <= (old cluster).size() - size)
+  claim every other: Int { other == id or cluster.has_same_node(other, old cluster) }
+  claim every reader: Int {
+    every at: Int { cluster.sees(reader, at) == (old cluster).sees(reader, at) }
+  }
+
+  cluster.run_on(id, (edit node) => node.release(address, size))
 }
 
 // A node is told of just those conflicts in the last barrier's report that it had a part in.
