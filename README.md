@@ -73,6 +73,38 @@ Combining is no conflict, but missing data can't be combined. If a changer left 
 
 Reads and writes of every kind work on declared memory as on any other. Homes, fetches and traffic still go by the bytes that each node changed.
 
+## Scanning a large grid
+A node keeps the pages that it fetches. To scan more than it has room for, release each row when you're done with it.
+
+```stet
+import local/dsm { Cluster }
+
+const side = 1024
+const row_size = 8 * side
+
+fn main() {
+  var cluster = Cluster.new(node_count: 4, size: side * row_size)
+  _ = cluster.run_round((edit node) => {
+    for y in node.id..side by 4 { node.write_f64s(y * row_size, [0.5; side]) }
+  })
+
+  cluster.run_on(0, (edit node) => {
+    var row = [0.0; side], total = 0.0, given_back = 0
+    for y in 0..side {
+      node.read_f64s(y * row_size, edit row)
+      for rain in row { total += rain }
+      given_back += node.release(y * row_size, row_size)
+    }
+
+    Console.print("{total} {given_back}")  // 524288 1536
+  })
+}
+```
+
+**A page that the node has changed in this round stays,** and isn't counted, since its writes aren't sent until the barrier.
+
+A page that was given back is fetched again if the node touches it, and the round's traffic counts every fetch. So if rows share a page, releasing them one by one fetches it for each.
+
 ## Calls
 
 | On a Cluster | What it does |
@@ -90,6 +122,7 @@ Reads and writes of every kind work on declared memory as on any other. Homes, f
 | `read_bytes`, `read_into`, `write_bytes` | Copy any run of bytes. |
 | `read_u32`, `read_u64`, `read_f32`, `read_f64`, and a `write_` for each | Copy one little-endian number, at any address. |
 | `read_f64s`, `write_f64s` | Copy a row of floats, much faster than one at a time. |
+| `release(address, size)` | Gives back the fetched pages that the range touches, even in part, and returns how many. It passes over pages whose home the node is, that it doesn't hold, or that it has changed in this round. It fetches nothing, and is refused as a read is. |
 | `conflicts()` | Returns the last barrier's Conflicts that this node had a part in. |
 
 Between barriers, a node sees the memory as it was at the last one, plus its own writes. An access that isn't wholly in the memory fails with `OutOfRange`.
@@ -118,31 +151,34 @@ NOTES.md has the finer rules.
 These hold for any number of nodes and any sizes. promises.stet has the barrier's promises, and proved.stet follows a write through the public calls.
 - **No write is lost.** After a barrier, every node sees the same memory. An undeclared byte is as it was if nobody changed it, and otherwise has the value of the lowest-numbered node that changed it. No node is left with a stale copy.
 - **Conflicts are exact.** An undeclared byte is reported, once and in order, exactly when two nodes changed it to different values. Its report lists each node that changed it, and the value. `conflicts()` gives a node those in the last report that it had a part in, once and in order, and no others. For both, `size`, `is_empty`, `first_items` and `iter` give just those conflicts.
-- **A declared number is settled whole, by its rule,** from just its old value and its changers' values. Only a sum of several can leave bits that no changer did. Where they're combined, a min or a max keeps the first value that no other beats, and a sum of integers has every changer's part, apart from wrapping. A number is reported, once and in order among the bytes, exactly when it's settled as under `:single` and its changers' bits differ. Its report has its kind and each changer's bits.
+- **A declared number is settled whole, by its rule,** from just its old value and its changers' values. Only a sum of several can leave bits that no changer did. Where they're combined, a min or a max keeps the first value that no other beats, and a sum of integers has every changer's part, apart from wrapping. A number is reported, once and in order among the bytes, exactly when it's settled as under `:single` and its changers' bits differ, or it's a sum that wasn't finite and its several changers all left the same bits, which aren't a NaN. Its report has its kind and each changer's bits.
+- **A sum that isn't reported is added up from all of its changers,** unless they all left the same NaN, which it keeps.
 - **`declare` is refused exactly for the four reasons above,** and then changes nothing. Otherwise it declares just that range, and changes no byte, copy or home.
 - **A home moves only to the node that changed the page most,** counted in changed bytes. It moves exactly when some node changed more than the home did, and a tie goes to the lowest-numbered. The report lists exactly those moves, and `home_of` gives the new home.
 - **A diff has the changed bytes and no others,** with no mask for an unchanged block.
 - **Everyone waits.** A waiting node can't run or arrive again, and the round ends exactly when the last node arrives. If `run_round` fails, there's no barrier, and just the nodes whose work succeeded have newly arrived, with their writes kept.
 - **Timing doesn't matter.** Until the barrier, a node's work changes nothing that another node sees. A `run_round` that succeeds is as if each node had run alone, and then they had met.
 - **Each read and write does just what it says,** for bytes, numbers and rows. A read returns what the node sees. A write stores its bytes, except for a float's NaN over a NaN, and alters no others. Either is refused exactly when it isn't wholly in the memory, and then changes nothing.
+- **A release drops exactly the fetched pages that its range touches and its node hasn't changed,** with any drafts of them, and returns how many. It fetches nothing, and changes no byte that any node sees, no home, and nothing on another node. It's refused exactly when a read would be, and then changes nothing.
 - **Reading floats and writing them back to the same place changes no byte,** whatever the memory held.
 - **`Cluster.new` accepts exactly these shapes:** at least one node, a page size as above, and from 0 to 2^56 bytes in fewer than 2^32 pages.
 
 Where the proofs stop:
-- What they say of the memory's contents, conflicts and homes is about a *coherent* cluster, in which no copy is stale and no draft is the wrong size or written past the memory's end. A new cluster is proved to be coherent, and to stay so through any sequence of `declare`, `run_on`, `arrive` and `run_round` whose work is any list of reads and writes, refused or not.
-- Your own `work` is covered in that each of a Node's methods is proved to keep it coherent. That work has no other way to change a Node rests on the compiler, and test/misuse.sh checks that it refuses some attempts. The claims on `run_on` and `run_round` are proved for the closures in this package, one of which makes any list of reads and writes.
+- What they say of the memory's contents, conflicts and homes is about a *coherent* cluster, in which no copy is stale and no draft is the wrong size or written past the memory's end. A new cluster is proved to be coherent, and to stay so through any sequence of `declare`, `run_on`, `arrive` and `run_round` whose work is any list of reads, writes and releases, refused or not.
+- Your own `work` is covered in that each of a Node's methods is proved to keep it coherent. That work has no other way to change a Node rests on the compiler, and test/misuse.sh checks that it refuses some attempts. The claims on `run_on` and `run_round` are proved for the closures in this package, one of which makes any list of reads, writes and releases.
 - They're about calls that return. Nothing proves that a call can't panic or run out of memory, and indexes and sums are checked at run time where they aren't proved.
 - They take it that a parallel loop gives a plain loop's result.
 
 ## What's only tested
 - The report's `traffic`, and so that a page is fetched only when it has to be, that the new home's diff isn't sent, and that declaring changes neither.
 - The steps that the rules are made of: how two values compare, which are NaNs or finite, and how one step of a float sum rounds. The claims share those with the code.
+- That the pages which a release drops take no memory afterward, and that it never counts a page whose home the node is.
 - That the first homes are equal runs.
 - Which failure a failed `run_round` returns, and that the nodes whose work failed keep their writes.
 - The memory that a clash takes, that the first few conflicts are cheap, what declarations cost, and `==` on Conflicts.
 - Which `SetupError` or `DeclareError` a refusal gets, the messages of failures and conflicts, and the address and size in an `OutOfRange`.
 
-Drawn programs are compared with a plain version that has no twins or diffs (tests/). They use every read and write, all three ways to run, and work that fails, on up to 300 nodes and pages of up to 32 KiB. Some also declare numbers as they go, of every kind and rule. The demo's model is compared with the same one in ordinary memory, and test/large.stet runs 256 MiB, 2 MiB pages and 500 nodes on real threads. test/growth.sh checks that a round's work grows in step with the number of nodes, when they share a few pages. test/clash_size.sh checks the memory of clashes of many shapes, and test/large_clash.stet checks each conflict of one over 128 MiB. test/large_declared.stet does so for a declared grid, and test/declared_cost.sh checks the work and memory that declarations add.
+Drawn programs are compared with a plain version that has no twins or diffs (tests/). They use every read and write, releases, all three ways to run, and work that fails, on up to 300 nodes and pages of up to 32 KiB. Some also declare numbers as they go, of every kind and rule. The demo's model is compared with the same one in ordinary memory, and test/large.stet runs 256 MiB, 2 MiB pages and 500 nodes on real threads. test/growth.sh checks that a round's work grows in step with the number of nodes, when they share a few pages. test/clash_size.sh checks the memory of clashes of many shapes, and test/large_clash.stet checks each conflict of one over 128 MiB. test/large_declared.stet does so for a declared grid, and test/declared_cost.sh checks the work and memory that declarations add. test/large_release.stet has sixteen nodes scan 256 MiB at once, and test/release_cost.sh checks that released pages leave nothing on the heap.
 
 ## Speed and memory
 bench/ times a round on 256 MiB, with four nodes on four cores:
@@ -157,7 +193,9 @@ bench/ times a round on 256 MiB, with four nodes on four cores:
 | A million conflicting bytes, side by side | 3 ms | 6.3 MiB |
 | Half a million, one in every 64 bytes | 65 ms | 115 MiB |
 
-A node holds the pages whose home it is, a second copy of each page that it's writing, and each page that it has fetched, until that page changes. Nothing is evicted, so a node that reads the whole memory holds all of it. A page that nobody touches takes only its entries in the tables, which are 32 bytes, and 8 more for each node. `Cluster.new` makes those tables at once, so an allowed shape whose tables don't fit stops the program for lack of memory.
+A node holds the pages whose home it is, a second copy of each page that it's writing, and each page that it has fetched, until that page changes or the node releases it. Sixteen nodes that each scan a 256 MiB grid take 4.3 GiB, or 300 MiB if they release each row. A release looks up each page in its range, whether or not the node holds it.
+
+A page that nobody touches takes only its entries in the tables, which are 32 bytes, and 8 more for each node. `Cluster.new` makes those tables at once, so an allowed shape whose tables don't fit stops the program for lack of memory.
 
 At a barrier, every node looks up every changed page. When each node changes a page of its own, a round takes under 1 ms on 1,024 nodes, and 50 ms on 16,384.
 

@@ -22,3 +22,4 @@ check_example() {
 
 check_example 1 "0.5 1.5 2.5 3.5"
 check_example 2 "40 25.5"
+check_example 3 "524288 1536"
