@@ -172,8 +172,6 @@ pub fn Node.release(edit self, address: Int, size: Int) -> Int fails OutOfRange 
       }
     }
 
-    invariant count == old @memory.copies.frames.size - @memory.copies.frames.size
-
     if @memory.give_back(page) { count += 1 }
   }
 

@@ -66,6 +66,7 @@ proof fn number_is_in_page(address: Int, homes: Homes, declared: Declarations) {
     }
   }
 
+  // No number crosses the edge of a block, and a page ends at one.
   page_is_whole_blocks(homes.layout, page)
 }
 

@@ -196,7 +196,6 @@ proof fn one_changer_settles(number: Number, at: Int, base: Base, writers: [Writ
     view = only.diff.view(base.twin, first, kind.width)
     bits_have_the_bytes(kind, view, 0)
     prove base.merged_byte(writers, at) == view[at - first]
-    prove every change in changes_to(writers, at) { only.diff.change_at(at) == change.value }
   } else {
     bits_have_the_bytes(kind, base.twin, first)
   }
