@@ -149,29 +149,32 @@ NOTES.md has the finer rules.
 
 ## What's proved
 These hold for any number of nodes and any sizes. promises.stet has the barrier's promises, and proved.stet follows a write through the public calls.
+
+A node has *changed* a byte only if it leaves it different from the last barrier. A write that leaves the old value counts for nothing in these rules, and is never reported. That includes adding to a total that's a NaN or infinite, as in `node.read_f64(rain) + 2.0`.
 - **No write is lost.** After a barrier, every node sees the same memory. An undeclared byte is as it was if nobody changed it, and otherwise has the value of the lowest-numbered node that changed it. No node is left with a stale copy.
 - **Conflicts are exact.** An undeclared byte is reported, once and in order, exactly when two nodes changed it to different values. Its report lists each node that changed it, and the value. `conflicts()` gives a node those in the last report that it had a part in, once and in order, and no others. For both, `size`, `is_empty`, `first_items` and `iter` give just those conflicts.
-- **A declared number is settled whole, by its rule,** from just its old value and its changers' values. Only a sum of several can leave bits that no changer did. Where they're combined, a min or a max keeps the first value that no other beats, and a sum of integers has every changer's part, apart from wrapping. A number is reported, once and in order among the bytes, exactly when it's settled as under `:single` and its changers' bits differ, or it's a sum that wasn't finite and its several changers all left the same bits, which aren't a NaN. Its report has its kind and each changer's bits.
-- **A sum that isn't reported is added up from all of its changers,** unless they all left the same NaN, which it keeps.
+- **A declared number is settled whole, by its rule,** from just its old value and its changers' values. If it has changers, it ends with one changer's bits, unless it's a sum of several. A min or a max that's combined keeps the first value that no other beats.
+- **A declared number is reported in exactly two cases.** Either its changers left different bits and weren't combined, or it's a sum that wasn't finite and several changers all left the same bits, other than a NaN. It's reported once, in address order, with its kind and each changer's bits.
+- **A sum that isn't reported is added up from all of its changers,** unless they all left the same NaN, which it keeps. For integers, the total is proved to be right, apart from wrapping. For floats, it's proved that each changer's value goes into the addition, but the arithmetic is only tested.
 - **`declare` is refused exactly for the four reasons above,** and then changes nothing. Otherwise it declares just that range, and changes no byte, copy or home.
 - **A home moves only to the node that changed the page most,** counted in changed bytes. It moves exactly when some node changed more than the home did, and a tie goes to the lowest-numbered. The report lists exactly those moves, and `home_of` gives the new home.
 - **A diff has the changed bytes and no others,** with no mask for an unchanged block.
 - **Everyone waits.** A waiting node can't run or arrive again, and the round ends exactly when the last node arrives. If `run_round` fails, there's no barrier, and just the nodes whose work succeeded have newly arrived, with their writes kept.
 - **Timing doesn't matter.** Until the barrier, a node's work changes nothing that another node sees. A `run_round` that succeeds is as if each node had run alone, and then they had met.
 - **Each read and write does just what it says,** for bytes, numbers and rows. A read returns what the node sees. A write stores its bytes, except for a float's NaN over a NaN, and alters no others. Either is refused exactly when it isn't wholly in the memory, and then changes nothing.
-- **A release drops exactly the fetched pages that its range touches and its node hasn't changed,** with any drafts of them, and returns how many. It fetches nothing, and changes no byte that any node sees, no home, and nothing on another node. It's refused exactly when a read would be, and then changes nothing.
+- **A release drops exactly the fetched pages that its range touches and its node hasn't changed in this round,** and returns how many. The node keeps no copy of them. It fetches nothing, and changes no byte that any node sees, no home, and nothing on another node. It's refused exactly when a read would be, and then changes nothing.
 - **Reading floats and writing them back to the same place changes no byte,** whatever the memory held.
 - **`Cluster.new` accepts exactly these shapes:** at least one node, a page size as above, and from 0 to 2^56 bytes in fewer than 2^32 pages.
 
 Where the proofs stop:
-- What they say of the memory's contents, conflicts and homes is about a *coherent* cluster, in which no copy is stale and no draft is the wrong size or written past the memory's end. A new cluster is proved to be coherent, and to stay so through any sequence of `declare`, `run_on`, `arrive` and `run_round` whose work is any list of reads, writes and releases, refused or not.
+- What they say of the memory's contents, conflicts and homes is about a *coherent* cluster, in which no node's copy of a page is stale, the wrong size, or written past the memory's end. A new cluster is proved to be coherent, and to stay so through any sequence of `declare`, `run_on`, `arrive` and `run_round` whose work is any list of reads, writes and releases, refused or not.
 - Your own `work` is covered in that each of a Node's methods is proved to keep it coherent. That work has no other way to change a Node rests on the compiler, and test/misuse.sh checks that it refuses some attempts. The claims on `run_on` and `run_round` are proved for the closures in this package, one of which makes any list of reads, writes and releases.
 - They're about calls that return. Nothing proves that a call can't panic or run out of memory, and indexes and sums are checked at run time where they aren't proved.
 - They take it that a parallel loop gives a plain loop's result.
 
 ## What's only tested
 - The report's `traffic`, and so that a page is fetched only when it has to be, that the new home's diff isn't sent, and that declaring changes neither.
-- The steps that the rules are made of: how two values compare, which are NaNs or finite, and how one step of a float sum rounds. The claims share those with the code.
+- The arithmetic in the rules for declared numbers: which of two values is less, which are NaNs or finite, and the subtraction, addition and rounding in a float sum. The claims use the same code for those, so they wouldn't catch a mistake in it.
 - That the pages which a release drops take no memory afterward, and that it never counts a page whose home the node is.
 - That the first homes are equal runs.
 - Which failure a failed `run_round` returns, and that the nodes whose work failed keep their writes.
