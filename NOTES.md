@@ -1,7 +1,7 @@
 # Notes
 
 ## Open questions about the spec
-1. **What should releasing do to a fetched page that the node has changed in this round?** The ticket gives back every fetched page in the range, and a page that's given back takes no memory, so the node's writes would be lost, against rules 1 and 6. The program keeps such a page and its twin until the barrier, and doesn't count it. The rest of the range is given back.
+None.
 
 ## Rules that must always hold
 1. **No write is lost.** After a barrier, every node sees all earlier writes to distinct undeclared bytes, even where several nodes wrote the same page.
@@ -17,6 +17,7 @@
 11. **Declaring changes nothing outside its range.** Nor does it change a round's homes, fetches or traffic, even where a sum cancels out.
 12. **A page that a node gave back takes no memory there** until the node touches it again.
 13. **One node's release changes nothing on any other node.**
+14. **A release gives back exactly the fetched pages in its range that the node hasn't changed, and loses no write.** A fetched page that the node has changed in this round stays, and isn't counted.
 
 ## Other rules
 - A conflicting byte takes the value of the lowest-numbered node that changed it, whichever node is the home or arrived first. The rest of the round takes effect as usual.

@@ -113,3 +113,30 @@ test "a page that was written but has no changes is given back, and can be writt
   expect meet(edit cluster).traffic == fetching(2).traffic
   expect get(edit cluster, each(0..4), 200, 2) == [0, 8]
 }
+
+test "a page stays for as long as any change is left in it, wherever that is" {
+  var cluster = Cluster.new(2, 8192, page_size: 4096)
+  steps: List<(List<(Int, u8)>, Int)> = [
+    ([(4100, 7), (8000, 9)], 0),
+    ([(4100, 0)], 0),
+    ([(4098, 5), (8000, 0)], 0),
+    ([(4098, 0)], 1),
+  ]
+
+  for (writes, count) in steps {
+    for (address, byte) in writes { put(edit cluster, 0, address, [byte]) }
+    expect release(edit cluster, 0, 4096, 1) == count
+  }
+
+  expect meet(edit cluster) == Report { traffic: Traffic { fetched_pages: 1, fetched_bytes: 4096 } }
+}
+
+test "a wide release gives back just the unchanged pages that are in its range" {
+  var cluster = Cluster.new(4, 65_536, page_size: 64)
+  for address in [20_000, 40_000, 60_000] { _ = get(edit cluster, 0, address, 1) }
+  put(edit cluster, 0, 50_000, [7])
+  expect release(edit cluster, 0, 20_032, 39_936) == 1
+  expect release(edit cluster, 0, 0, 65_536) == 2
+  expect meet(edit cluster) == Report { ..fetching(4), moves: [Move { page: 781, from: 3, to: 0 }] }
+  expect get(edit cluster, 1, 50_000, 1) == [7]
+}
