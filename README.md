@@ -37,6 +37,11 @@ fn main() {
   cluster.declare(rain, count: 1, kind: :f64, rule: :sum)
   cluster.declare(strongest_wind, count: 1, kind: :f64, rule: :max)
 
+  // An extreme needs a starting value that any real one beats.
+  _ = cluster.run_round((edit node) => {
+    if node.id == 0 { node.write_f64(strongest_wind, -F64.infinity()) }
+  })
+
   for gusts in [[12.0, 25.5, 9.0, 18.0], [20.0, 7.5, 11.0, 16.0]] {
     report = cluster.run_round((edit node) => {
       node.write_f64(rain, node.read_f64(rain) + 5.0)
@@ -59,6 +64,10 @@ fn main() {
 
 **Update a total or an extreme from the value that the node reads.** A node's part of a sum is what it left minus the old value. The old value takes no part in a min or a max, so a node that just writes its own gust can lower the record.
 
+**An extreme needs a starting value:** minus infinity for a max, and plus infinity for a min. The memory starts as zeros, so without one, the lowest of pressures from 990 to 993 is 0.0.
+
+**A node that leaves the old value takes no part,** so one number can't give each round's own extreme. If four nodes write 30.0, 12.0, 9.0 and 5.0 to a max in every round, it reads 30, 12, 30, 12, with no conflict. Use [two numbers in turn](#each-steps-own-extreme) for that.
+
 **Reset a sum from just one node, in a round when no other changes it.** Two nodes that both write 0.0 over 40.0 each take 40.0 away, and leave -40.0.
 
 A number's kind is `:u32`, `:u64`, `:f32` or `:f64`. Its *changers* are the nodes that left any of its bytes different from the last barrier. With none it stays, and with one it takes exactly that node's bits. With several:
@@ -72,6 +81,40 @@ A number's kind is `:u32`, `:u64`, `:f32` or `:f64`. Its *changers* are the node
 Combining is no conflict, but missing data can't be combined. If a changer left a NaN, or a sum's old value isn't finite, the number is settled and reported as under `:single`. Such a sum keeps only one changer's part, so several changers are a conflict even if they all left the same bits, unless those bits are a NaN.
 
 Reads and writes of every kind work on declared memory as on any other. Homes, fetches and traffic still go by the bytes that each node changed.
+
+## Each step's own extreme
+Use two numbers in turn. In each step, every node writes its value to one, and one node puts the starting value back in the other. That takes no extra barrier.
+
+```stet
+import local/dsm { Cluster }
+
+const calm = -F64.infinity()
+
+// The address of a step's strongest wind.
+fn strongest_wind(step: Int) -> Int { 8 * (step % 2) }
+
+fn main() {
+  var cluster = Cluster.new(node_count: 4, size: 1 << 20)
+  cluster.declare(0, count: 2, kind: :f64, rule: :max)
+  _ = cluster.run_round((edit node) => {
+    if node.id == 0 { node.write_f64s(0, [calm; 2]) }
+  })
+
+  steady = [30.0, 12.0, 9.0, 5.0]
+  for step, gusts in [steady, steady, steady, [7.0, 12.0, 9.0, 5.0]] {
+    report = cluster.run_round((edit node) => {
+      node.write_f64(strongest_wind(step), gusts[node.id])
+      if node.id == 0 { node.write_f64(strongest_wind(step + 1), calm) }
+    })
+
+    for conflict in report.conflicts.first_items(10) { Log.line("{conflict}") }
+    wind = cluster.run_on(0, (edit node) => node.read_f64(strongest_wind(step)))
+    Console.print("{wind}")  // 30, 30, 30 and then 12
+  }
+}
+```
+
+For the least value, use `:min` and plus infinity. The nodes can also read a step's extreme during the next step, but node 0 has to read it before it resets it.
 
 ## Scanning a large grid
 A node keeps the pages that it fetches. To scan more than it has room for, release each row when you're done with it.
