@@ -208,6 +208,13 @@ test "a refused declaration says why, and changes nothing" {
   expect cluster.run_round((edit _node) => {}) == Report {}
 }
 
+test "an overlap names the lowest declaration in the way, though it was made later" {
+  var cluster = new_cluster()
+  for address in [32, 16] { cluster.declare(address, 1, :f64, :sum) }
+  expect cluster.declare(8, 4, :f64, :sum) fails :overlaps(16)
+  for address in [24, 8] { expect cluster.declare(address, 1, :f64, :sum) succeeds }
+}
+
 // This doesn't use the plain version, so it can't share a mistake about the rules.
 test "declaring changes nothing outside its range, nor the homes or the traffic" (seed: u32) {
   var rng = random.new(seed)
