@@ -1,7 +1,8 @@
 #!/bin/sh
 # Declaring a whole grid should take no memory for each number, and shouldn't slow a model whose
-# nodes write bands of it. Nor should many small declarations slow a round that touches a few. This
-# goes by stet's counts of the work and the heap, which are the same on any machine.
+# nodes write bands of it. Nor should many small declarations slow a round that touches a few, or
+# each other, in any order. This goes by stet's counts of the work and the heap, which are the same
+# on any machine.
 
 # Takes a call and a unit, and prints how many of that unit the call took.
 cost_of() {
@@ -24,6 +25,12 @@ fn totals(count: Int, round_count: Int) {
   for _ in 0..round_count {
     _ = cluster.run_round((edit node) => node.write_u64(at, node.read_u64(at) + 1))
   }
+}
+
+// The count is a power of two, so an odd stride reaches every number.
+fn in_order(count: Int, stride: Int) {
+  var cluster = Cluster.new(1, 8 * count)
+  for i in 0..count { cluster.declare(8 * (i * stride).floor_mod(count), 1, :f64, :sum) }
 }
 
 $1
@@ -58,4 +65,19 @@ rounds_with() {
 }
 
 expect_close "a round with 10,000 declarations" "$(rounds_with 1)" "$(rounds_with 10000)"
+
+# Up, down, a few fields in turn in each direction, and scattered. Eight times the declarations
+# should take about eight times the work, and each may take 72 bytes.
+for stride in 1 -1 3 -5 1023 40503; do
+  few=$(cost_of "in_order(8192, $stride)" "units of work")
+  expect_close "declaring with a stride of $stride" \
+    "${few:+$((10 * few))}" "$(cost_of "in_order(65536, $stride)" "units of work")"
+
+  heap=$(cost_of "in_order(65536, $stride)" "bytes of heap")
+  if ! [ "$heap" -le $((72 * 65536)) ]; then
+    echo "declaring with a stride of $stride: took $heap bytes"
+    status=1
+  fi
+done
+
 exit $status
