@@ -18,6 +18,7 @@ None.
 12. **A page that a node gave back takes no memory there** until the node touches it again.
 13. **One node's release changes nothing on any other node.**
 14. **A release gives back exactly the fetched pages in its range that the node hasn't changed, and loses no write.** A fetched page that the node has changed in this round stays, and isn't counted.
+15. **The order in which separate ranges were declared makes no difference to any answer.**
 
 ## Other rules
 - A conflicting byte takes the value of the lowest-numbered node that changed it, whichever node is the home or arrived first. The rest of the round takes effect as usual.
@@ -31,8 +32,9 @@ None.
 - A barrier's report goes to the caller that ended the round. Each node in a conflict can also ask for its own, until the next barrier.
 - A report that's kept stays the same after later rounds. Its count and its first few conflicts can be had without paying for the rest, and so can a node's.
 - Four nodes that clash over a whole 128 MiB grid peak under 4 GiB, whether or not it's declared, and also while the caller and each node go through their conflicts.
-- A declaration is checked for its count, its alignment, its range and an overlap, in that order.
+- A declaration is checked for its count, its alignment, its range and an overlap, in that order. An overlap names the lowest declaration that's in the way.
 - A float sum goes in node order, and rounds to its own width after each subtraction and addition. A NaN that results is the standard one, and is no conflict.
 - A tie for a min or a max, as between 0.0 and -0.0, goes to the lowest-numbered changer.
 - A declaration takes no memory for each of its numbers, and those that a round doesn't touch don't slow it.
+- Two million declarations take a few seconds at most, in any order, and up to 72 bytes each.
 - A fetched page that a node has written, but whose bytes are all as they were at the last barrier, is given back and counted like any other.

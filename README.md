@@ -224,7 +224,7 @@ Where the proofs stop:
 - The memory that a clash takes, that the first few conflicts are cheap, what declarations cost, and `==` on Conflicts.
 - Which `SetupError` or `DeclareError` a refusal gets, the messages of failures and conflicts, and the address and size in an `OutOfRange`.
 
-Drawn programs are compared with a plain version that has no twins or diffs (tests/). They use every read and write, releases, all three ways to run, and work that fails, on up to 300 nodes and pages of up to 32 KiB. Some also declare numbers as they go, of every kind and rule. The demo's model is compared with the same one in ordinary memory, and test/large.stet runs 256 MiB, 2 MiB pages and 500 nodes on real threads. test/growth.sh checks that a round's work grows in step with the number of nodes, when they share a few pages. test/clash_size.sh checks the memory of clashes of many shapes, and test/large_clash.stet checks each conflict of one over 128 MiB. test/large_declared.stet does so for a declared grid, and test/declared_cost.sh checks the work and memory that declarations add. test/large_release.stet has sixteen nodes scan 256 MiB at once, and test/release_cost.sh checks that released pages leave nothing on the heap.
+Drawn programs are compared with a plain version that has no twins or diffs (tests/). They use every read and write, releases, all three ways to run, and work that fails, on up to 300 nodes and pages of up to 32 KiB. Some also declare numbers as they go, of every kind and rule. The demo's model is compared with the same one in ordinary memory, and test/large.stet runs 256 MiB, 2 MiB pages and 500 nodes on real threads. test/growth.sh checks that a round's work grows in step with the number of nodes, when they share a few pages. test/clash_size.sh checks the memory of clashes of many shapes, and test/large_clash.stet checks each conflict of one over 128 MiB. test/large_declared.stet does so for a declared grid, and test/declared_cost.sh checks the work and memory that declarations add, in several orders. test/large_declaring.stet times two million of them. test/large_release.stet has sixteen nodes scan 256 MiB at once, and test/release_cost.sh checks that released pages leave nothing on the heap.
 
 ## Speed and memory
 bench/ times a round on 256 MiB, with four nodes on four cores:
@@ -245,7 +245,7 @@ A page that nobody touches takes only its entries in the tables, which are 32 by
 
 At a barrier, every node looks up every changed page. When each node changes a page of its own, a round takes under 1 ms on 1,024 nodes, and 50 ms on 16,384.
 
-A declaration takes 24 bytes, whatever its count, and a barrier only looks up those on pages that several nodes changed. They're kept in a sorted list, so make very many of them in address order: 100,000 take 4 ms that way, and a second in the opposite order.
+A declaration takes from 24 to about 50 bytes, whatever its count, and a barrier only looks up those on pages that several nodes changed. They can be made in any order: two million take 0.1 s in address order, 0.25 s one field at a time, and 2 s shuffled.
 
 Conflicts are kept packed, by blocks of 64 bytes, and each is unpacked as you reach it. A block that has any takes about 100 bytes, 32 more for each node with a part in them, and one for each value, or 64 for each node if the block has a declared number. When four nodes all write a whole grid of floats:
 

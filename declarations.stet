@@ -1,5 +1,8 @@
 // The ranges of the memory that a program has declared to be numbers.
 
+part proofs/declarations
+
+import sorted { Entry, SortedMap }
 import ./kind { Kind }
 import ./rule { Number, Rule }
 
@@ -21,28 +24,26 @@ DeclareError is Shown {
 // The numbers from address `start` up to `end`.
 data Declaration { start: Size, end: Size, kind: Kind, rule: Rule }
 
-pub type Declarations { ranges: List<Declaration> = [] }
-  claim every range in @ranges {
-    range.start < range.end
-      and range.start % range.kind.width == 0
-      and range.end % range.kind.width == 0
-  }
-  claim every j, range in @ranges {
-    every i in 0..j { @ranges[i].end <= range.start }
-  }
+// A declaration as it's stored, without the end that's its key.
+data Stored { start: Size, kind: Kind, rule: Rule }
+
+fn declaration_in(entry: Entry<Size, Stored>) -> Declaration {
+  Stored { start, kind, rule } = entry.value
+  Declaration { start, end: entry.key, kind, rule }
+}
+
+// All of a cluster's declarations, which are cheap to add in any order.
+pub type Declarations { by_end: SortedMap<Size, Stored> = SortedMap.new() }
+  claim @by_end.is_valid() and are_separate(@ranges())
+
+// Those on one page. A merge looks up each of its numbers, which is faster in a list.
+pub type PageDeclarations { ranges: List<Declaration> }
+  claim are_separate(@ranges)
 
 pub fn Declarations.empty() -> Declarations {
   claim every at: Int { result.number_at(at) is none }
 
   Declarations {}
-}
-
-pub fn Declarations.is_empty(self) -> Bool {
-  claim if result {
-    every at: Int { @number_at(at) is none }
-  }
-
-  @ranges.is_empty()
 }
 
 pub fn Declarations.add(
@@ -64,49 +65,95 @@ pub fn Declarations.add(
   if address < 0 or count > (memory_size - address) / kind.width { fail :out_of_range }
 
   end = address + count * kind.width
-  position = @count_below(address)
-  if @ranges.get(position) is some(next) and next.start < end {
-    prove @number_at(max(address, next.start)) is not none
-    fail :overlaps(next.start)
+  proof splits_at(self, address)
+  if @by_end.iter().greater_than(address).first() is some(next) and next.value.start < end {
+    prove @number_at(max(address, next.value.start)) is not none
+    fail :overlaps(next.value.start)
   }
 
-  @ranges.insert(position, Declaration { start: address, end, kind, rule })
+  spec position = @count_below(address)
+  spec was = @ranges()
+  prove every i, range in was {
+    if i < position { range.end <= address } else { end <= range.start }
+  }
+
+  prove every at in address..end { @number_at(at) is none }
+  proof splits_at(self, end)
+  prove sorted.count_below(@by_end.entries(), end) == position and @count_below(end) == position
+  _ = @by_end.put(end, Stored { start: address, kind, rule })
+  spec added = Declaration { start: address, end, kind, rule }
+  spec now = @by_end.entries().map(entry => declaration_in(entry))
+  prove now == was[..position] + [added] + was[position..]
+  proof inserted(was, now, position, added)
+}
+
+// Returns just the declarations that have a byte from `start` up to `end`.
+pub fn Declarations.between(self, start: Size, end: Int) -> PageDeclarations {
+  claim every at in start..end { result.number_at(at) == @number_at(at) }
+
+  proof splits_at(self, start)
+  spec first = @count_below(start)
+  var ranges = List<Declaration>()
+  for entry in @by_end.iter().greater_than(start) {
+    invariant first + ranges.size <= @ranges().size
+    invariant _rest.entries() == @by_end.entries()[first + ranges.size..]
+    invariant ranges == @ranges()[first..first + ranges.size]
+
+    if entry.value.start >= end { break }
+    ranges.push(declaration_in(entry))
+  }
+
+  prove every range in @ranges()[first + ranges.size..] { end <= range.start }
+  proof sliced(@ranges(), ranges, first, start, end)
+  PageDeclarations { ranges }
+}
+
+pub fn PageDeclarations.is_empty(self) -> Bool {
+  claim if result {
+    every at: Int { @number_at(at) is none }
+  }
+
+  @ranges.is_empty()
 }
 
 // Returns the number that a byte is part of, or none if the byte isn't declared.
-pub fn Declarations.find(self, address: Int) -> Number? {
+pub fn PageDeclarations.find(self, address: Int) -> Number? {
   claim result == @number_at(address)
 
-  range = try @ranges.get(@count_below(address))
+  range = try @ranges.get(@ranges.partition_point(range => range.end <= address))
   if address < range.start { return none }
   Number { address: address - address % range.kind.width, kind: range.kind, rule: range.rule }
 }
 
-// Returns just the declarations that have a byte from `start` up to `end`.
-pub fn Declarations.between(self, start: Int, end: Int) -> Declarations {
-  claim every at in start..end { result.number_at(at) == @number_at(at) }
-
-  later = @ranges[@count_below(start)..]
-  Declarations { ranges: later[..later.partition_point(range => range.start < end)] }
+spec fn Declarations.ranges(self) -> List<Declaration> {
+  @by_end.entries().map(entry => declaration_in(entry))
 }
 
-// The number of ranges that are wholly below an address.
-fn Declarations.count_below(self, address: Int) -> Size {
-  claim result <= @ranges.size
-  claim every i, range in @ranges { (i < result) == (range.end <= address) }
-
-  @ranges.partition_point(range => range.end <= address)
+// Whether each range has whole numbers, and ends before the next one starts.
+spec fn are_separate(ranges: [Declaration]) -> Bool {
+  (every range in ranges {
+    range.start < range.end
+      and range.start % range.kind.width == 0
+      and range.end % range.kind.width == 0
+  })
+    and every j, range in ranges {
+      every i in 0..j { ranges[i].end <= range.start }
+    }
 }
 
 // The number that a byte is part of.
-pub spec fn Declarations.number_at(self, at: Int) -> Number? {
+pub spec fn Declarations.number_at(self, at: Int) -> Number? { number_in(@ranges(), at) }
+
+pub spec fn PageDeclarations.number_at(self, at: Int) -> Number? { number_in(@ranges, at) }
+
+spec fn number_in(ranges: [Declaration], at: Int) -> Number? {
   opaque
 
   claim if result is some(number) {
     0 <= number.address <= at < number.end() and number.address % number.kind.width == 0
   }
 
-  range = try @ranges.first_where(range => range.start <= at < range.end)
+  range = try ranges.first_where(range => range.start <= at < range.end)
   address = try Size.of(at - at % range.kind.width)
   Number { address, kind: range.kind, rule: range.rule }
 }
@@ -146,6 +193,12 @@ pub spec fn Declarations.has_added(
 
 // All of a number's bytes are part of that number.
 pub proof fn number_is_whole(declared: Declarations, address: Int) {
+  claim if declared.number_at(address) is some(number) {
+    every at in number.address..number.end() { declared.number_at(at) == number }
+  }
+}
+
+pub proof fn page_number_is_whole(declared: PageDeclarations, address: Int) {
   claim if declared.number_at(address) is some(number) {
     every at in number.address..number.end() { declared.number_at(at) == number }
   }

@@ -20,7 +20,7 @@ test "a range is accepted if its bytes are free, and then each is found in its n
   }
 
   for at, number in numbers {
-    expect declared.find(at) == number
+    expect declared.between(0, 250).find(at) == number
     expect declared.between(at / 64 * 64, at / 64 * 64 + 64).find(at) == number
     expect declared.between(at, at + 1).is_empty() == (number is none)
   }
@@ -33,7 +33,7 @@ test "the largest addresses and counts don't overflow" {
   expect declared.add(address, count, :f64, :sum, 1 << 56) fails :out_of_range
 
   declared.add(0, 1 << 53, :f64, :sum, 1 << 56)
-  expect declared.find((1 << 56) - 1)?.address == (1 << 56) - 8
+  expect declared.between(0, 1 << 56).find((1 << 56) - 1)?.address == (1 << 56) - 8
 }
 
 test "a refusal says why" {

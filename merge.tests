@@ -1,5 +1,6 @@
 import random
 import ./conflicts { Conflicts }
+import ./declarations { Declarations }
 
 const page_size = 2 * block_size
 const start = 1024
@@ -16,7 +17,7 @@ fn merged(home: Int, writes: [List<(Int, u8)>]) -> (List<u8>, List<Conflict>) {
   writers =
     List.filled_by(pages.size, node => Writer { node, diff: Diff.between(twin, pages[node]) })
   var page = copy pages[home]
-  base = Base { start, twin, declared: Declarations.empty() }
+  base = Base { start, twin, declared: Declarations.empty().between(start, start + page_size) }
   conflicts = Conflicts.of(merge(edit page, base, home, writers))
   (page, conflicts.iter().list())
 }
