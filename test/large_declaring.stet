@@ -1,10 +1,9 @@
 // Each cell of a 1024 by 1024 grid has a sum and a max, side by side, which are declared one at a
-// time. That has to take under 10 s in any order. It goes by processor time, since other scripts
-// run beside this one.
+// time. That has to take under 10 s in any order.
 
 import dsm { Cluster }
 import random
-import unix
+import ./usage { time_used }
 
 const cell_count = 1 << 20
 
@@ -38,9 +37,4 @@ fn check(order: Str, addresses: [Int]) {
   })
 
   if time_used() - start > 10s { panic("{order}: it took {time_used() - start}") }
-}
-
-fn time_used() -> Duration {
-  :ok(user, system, _) = Process.resource_usage() else panic("the time used isn't known")
-  Duration.from_ms((user + system) / 1000)
 }
