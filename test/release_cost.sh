@@ -1,6 +1,7 @@
 #!/bin/sh
 # A page that's given back should leave nothing behind, not even room in a list, which for the
 # smallest pages is half as much as their bytes. Nor should freeing that room make releases slow.
+# Nor should a release's work grow with the size of a page that has to stay.
 # This goes by stet's counts of the work and the heap, which are the same on any machine.
 
 # Takes a call and a unit, and prints how many of that unit the call took.
@@ -31,6 +32,53 @@ fn window(held_count: Int) {
   })
 }
 
+type Order = up | down | inward | outward | scattered
+type Job = fill | one_byte_each | put_back | put_back_in_reverse | slide | try_each
+
+const row_count = 1024
+const row_size = 1024
+
+fn row_at(order: Order, turn: Int) -> Int {
+  match order {
+    :up => turn
+    :down => row_count - 1 - turn
+    :inward => if turn % 2 == 0 { turn / 2 } else { row_count - 1 - turn / 2 }
+    :outward => row_at(:inward, row_count - 1 - turn)
+    :scattered => (500 + 389 * turn) % row_count
+  }
+}
+
+// Returns a job's writes, as the turn of each row, and the bytes that go at its end.
+fn writes_of(job: Job) -> List<(Int, List<u8>)> {
+  (full, empty) = (List.filled(row_size, u8(1)), List.filled(row_size, u8(0)))
+  turns = List.filled_by(row_count, turn => turn)
+  filling = turns.map(turn => (turn, full))
+  match job {
+    :fill => filling
+    :one_byte_each => turns.map(turn => (turn, copy full[..1]))
+    :put_back => filling + turns.map(turn => (turn, empty))
+    :put_back_in_reverse => filling + turns.reversed().map(turn => (turn, empty))
+
+    // Each row is put back once the next is written.
+    :slide => filling[..1] + turns[1..].flat_map(turn => [(turn, full), (turn - 1, empty)])
+
+    // The first row stays, and each other is put back at once.
+    :try_each => filling[..1] + turns[1..].flat_map(turn => [(turn, full), (turn, empty)])
+  }
+}
+
+// A node writes the rows of another's page, and may release each as it goes.
+fn on_one_page(job: Job, order: Order, releases: Bool) {
+  var cluster = Cluster.new(2, row_count * row_size, page_size: row_count * row_size)
+  cluster.run_on(1, (edit node) => {
+    for (turn, bytes) in writes_of(job) {
+      end = (row_at(order, turn) + 1) * row_size
+      node.write_bytes(end - bytes.size, bytes)
+      if releases { _ = node.release(end - row_size, row_size) }
+    }
+  })
+}
+
 $1
 END
 }
@@ -53,4 +101,14 @@ expect_close() {
 expect_close "bytes of heap" "in_turn(1, 0)" "in_turn(16, 0)" 0
 expect_close "bytes of heap" "in_turn(1, 1)" "in_turn(16, 1)" 1
 expect_close "units of work" "window(8)" "window(1024)" 25
+
+expect_cheap_releases() {
+  expect_close "units of work" "on_one_page(:$1, :$2, false)" "on_one_page(:$1, :$2, true)" 50
+}
+
+for job in fill one_byte_each put_back put_back_in_reverse try_each; do
+  for order in up down inward outward scattered; do expect_cheap_releases $job $order; done
+done
+
+for order in up down; do expect_cheap_releases slide $order; done
 exit $status

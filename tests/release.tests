@@ -1,4 +1,5 @@
 import dsm { Cluster, Move, OutOfRange, Report, Traffic }
+import random
 
 // Node n starts as the home of page n.
 fn new_cluster() -> Cluster { Cluster.new(4, 256, page_size: 64) }
@@ -139,4 +140,30 @@ test "a wide release gives back just the unchanged pages that are in its range" 
   expect release(edit cluster, 0, 0, 65_536) == 2
   expect meet(edit cluster) == Report { ..fetching(4), moves: [Move { page: 781, from: 3, to: 0 }] }
   expect get(edit cluster, 1, 50_000, 1) == [7]
+}
+
+test "a large page is given back exactly when its last change is put back" (seed: u32) {
+  var rng = random.new(seed)
+  size = 64 << rng.below(9)
+  var cluster = Cluster.new(2, 2 * size, page_size: size), page = List.filled(size, u8(0))
+
+  // A few bytes come and go. Most are at the edge of the page, or of some part of it.
+  offsets = List.filled_by(3, _ => {
+    step = [1, 64, 512, size][rng.below(4)]
+    (step * rng.below(size) - rng.below(2)).floor_mod(size)
+  })
+
+  for _ in 0..40 {
+    for _ in 0..rng.between(1, 2) {
+      at = offsets[rng.below(3)]
+      page[at] = u8(rng.chance(0.4))
+      put(edit cluster, 0, size + at, [page[at]])
+    }
+
+    expect release(edit cluster, 0, size + rng.below(size), 1)
+      == Int(offsets.all(at => page[at] == 0))
+  }
+
+  _ = meet(edit cluster)
+  expect get(edit cluster, 1, size, size) == page
 }
