@@ -38,3 +38,4 @@ None.
 - A declaration takes no memory for each of its numbers, and those that a round doesn't touch don't slow it.
 - Two million declarations take a few seconds at most, in any order, and up to 72 bytes each.
 - A fetched page that a node has written, but whose bytes are all as they were at the last barrier, is given back and counted like any other.
+- Filling a page's rows and releasing each takes about as long as just filling them, going up or down, however large the page is. So does putting the old rows back and releasing each.

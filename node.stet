@@ -226,7 +226,7 @@ pub fn Memory.twin(self, id: Int, page: Int, homes: Homes) -> [u8] {
 // Drops a fetched page and any draft of it, unless the draft has changes. Returns whether it did.
 fn Memory.give_back(edit self, page: Int) -> Bool {
   if not @copies.has(page) { return false }
-  if @drafts.has(page) and @drafts.bytes(page) != @copies.bytes(page) { return false }
+  if @drafts.has(page) and @drafts.differs(page, @copies.bytes(page)) { return false }
 
   @copies.evict(page)
   @drafts.evict(page)

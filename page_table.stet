@@ -1,6 +1,11 @@
 // Some of the address space's pages, held in one node's memory.
 
-pub data Frame { page: Int, bytes: List<u8> }
+// How many bytes of a page are compared with its twin at a time.
+const piece_size = 512
+
+// `last_change` is the offset near which the page was last found to differ from its twin. It's only
+// a place to start looking, so writes don't have to keep it up to date.
+pub data Frame { page: u32, last_change: u32 = 0, bytes: List<u8> }
 
 // For each page, `slots` has its position in `frames` plus one, or 0 if it isn't held.
 // `evictions` counts those since `frames` was last shrunk.
@@ -29,8 +34,41 @@ pub fn PageTable.add(edit self, page: Int, take bytes: List<u8>) {
   claim @page_count() == (old self).page_count() and @get(page) == some(bytes)
   claim every other: Int { other == page or @get(other) == (old self).get(other) }
 
-  @frames.push(Frame { page, bytes })
+  @frames.push(Frame { page: u32(page), bytes })
   @slots[page] = u32(@frames.size)
+}
+
+// Whether a page that's held differs from its twin. Asking again is cheap, so long as the change
+// that was found is still there, or another is near it.
+pub fn PageTable.differs(edit self, page: Int, twin: [u8]) -> Bool {
+  claim result == (@get(page) is some(bytes) and bytes != twin)
+  claim @page_count() == (old self).page_count()
+  claim every any_page: Int { @get(any_page) == (old self).get(any_page) }
+
+  edit frame = @frames[Int(@slots[page]) - 1]
+  frame.last_change = u32(find_change(frame.bytes, twin, frame.last_change) else return false)
+  true
+}
+
+// Returns the offset of a piece in which a page differs from its twin, or none if they're the same.
+// It looks outward from `near` in both directions, since rows may be put back in either.
+fn find_change(page: [u8], twin: [u8], near: Int) -> Int? {
+  require page.size == twin.size, 0 <= near <= page.size
+
+  claim (result is none) == (page == twin)
+
+  var low = near, high = near
+  while low > 0 or high < page.size {
+    invariant 0 <= low <= high <= page.size
+    invariant every at in low..high { page[at] == twin[at] }
+
+    (lower, higher) = (max(low - piece_size, 0), min(high + piece_size, page.size))
+    if page[high..higher] != twin[high..higher] { return high }
+    if page[lower..low] != twin[lower..low] { return lower }
+    (low, high) = (lower, higher)
+  }
+
+  none
 }
 
 // Does nothing if the page isn't held.
