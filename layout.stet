@@ -35,6 +35,8 @@ type PageBits = Int where 6 <= it <= 30
 
 // The last page is as large as the others, even if the memory ends partway through it.
 pub type Layout { pub readonly size: Size, page_bits: PageBits }
+  // Every copy of a page is this large, so it's the smallest size, or less than twice the memory.
+  claim @page_size() == 64 or @page_size() < 2 * @size
 
 pub fn Layout.new(size: Int, page_size: Int) -> Layout fails SetupError {
   claim succeeds == is_allowed(size, page_size)
