@@ -31,7 +31,7 @@ None.
 - The pages' first homes divide the address space into equal runs, in the order of the nodes.
 - A barrier's report goes to the caller that ended the round. Each node in a conflict can also ask for its own, until the next barrier.
 - A report that's kept stays the same after later rounds. Its count and its first few conflicts can be had without paying for the rest, and so can a node's.
-- Four nodes that clash over a whole 128 MiB grid peak under 4 GiB, whether or not it's declared, and also while the caller and each node go through their conflicts.
+- Four nodes that clash over a whole 128 MiB grid peak under 4 GiB, on pages of any size, whether or not it's declared, and also while the caller and each node go through their conflicts.
 - A declaration is checked for its count, its alignment, its range and an overlap, in that order. An overlap names the lowest declaration that's in the way.
 - A float sum goes in node order, and rounds to its own width after each subtraction and addition. A NaN that results is the standard one, and is no conflict.
 - A tie for a min or a max, as between 0.0 and -0.0, goes to the lowest-numbered changer.

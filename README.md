@@ -208,6 +208,7 @@ A node has *changed* a byte only if it leaves it different from the last barrier
 - **A release drops exactly the fetched pages that its range touches and its node hasn't changed in this round,** and returns how many. The node keeps no copy of them. It fetches nothing, and changes no byte that any node sees, no home, and nothing on another node. It's refused exactly when a read would be, and then changes nothing.
 - **Reading floats and writing them back to the same place changes no byte,** whatever the memory held.
 - **`Cluster.new` accepts exactly these shapes:** at least one node, a page size as above, and from 0 to 2^56 bytes in fewer than 2^32 pages.
+- **A page is held in less than twice the memory's size,** or in 64 bytes, and the memory still divides into pages as was asked.
 
 Where the proofs stop:
 - What they say of the memory's contents, conflicts and homes is about a *coherent* cluster, in which no node's copy of a page is stale, the wrong size, or written past the memory's end. A new cluster is proved to be coherent, and to stay so through any sequence of `declare`, `run_on`, `arrive` and `run_round` whose work is any list of reads, writes and releases, refused or not.
@@ -224,7 +225,7 @@ Where the proofs stop:
 - The memory that a clash takes, that the first few conflicts are cheap, what declarations and releases cost, and `==` on Conflicts.
 - Which `SetupError` or `DeclareError` a refusal gets, the messages of failures and conflicts, and the address and size in an `OutOfRange`.
 
-Drawn programs are compared with a plain version that has no twins or diffs (tests/). They use every read and write, releases, all three ways to run, and work that fails, on up to 300 nodes and pages of up to 32 KiB. Some also declare numbers as they go, of every kind and rule. The demo's model is compared with the same one in ordinary memory, and test/large.stet runs 256 MiB, 2 MiB pages and 500 nodes on real threads. test/growth.sh checks that a round's work grows in step with the number of nodes, when they share a few pages. test/clash_size.sh checks the memory of clashes of many shapes, and test/large_clash.stet checks each conflict of one over 128 MiB. test/large_declared.stet does so for a declared grid, and test/declared_cost.sh checks the work and memory that declarations add, in several orders. test/large_declaring.stet times two million of them. test/large_release.stet has sixteen nodes scan 256 MiB at once, and test/release_cost.sh checks that released pages leave nothing on the heap. It also checks the work of releasing a changed page's rows, which test/large_changed_page.stet times on 256 MiB.
+Drawn programs are compared with a plain version that has no twins or diffs (tests/). They use every read and write, releases, all three ways to run, and work that fails, on up to 300 nodes and pages of up to 32 KiB, or up to 1 GiB for a small memory. Some also declare numbers as they go, of every kind and rule. The demo's model is compared with the same one in ordinary memory, and test/large.stet runs 256 MiB, 2 MiB pages and 500 nodes on real threads. test/growth.sh checks that a round's work grows in step with the number of nodes, when they share a few pages. test/clash_size.sh checks the memory of clashes of many shapes, and test/large_clash.stet checks each conflict of one over 128 MiB. test/large_page.stet checks the peak on a page that's larger than the memory. test/large_declared.stet does so for a declared grid, and test/declared_cost.sh checks the work and memory that declarations add, in several orders. test/large_declaring.stet times two million of them. test/large_release.stet has sixteen nodes scan 256 MiB at once, and test/release_cost.sh checks that released pages leave nothing on the heap. It also checks the work of releasing a changed page's rows, which test/large_changed_page.stet times on 256 MiB.
 
 ## Speed and memory
 bench/ times a round on 256 MiB, with four nodes on four cores:
@@ -244,6 +245,8 @@ A node holds the pages whose home it is, a second copy of each page that it's wr
 To tell whether a written page has changes, a release looks outward from the last one that it found there. So filling a large page's rows and releasing each takes about as long as just filling them, and so does putting the old rows back. It only has far to look when the node has undone that change and has no other near it.
 
 A page that nobody touches takes only its entries in the tables, which are 32 bytes, and 8 more for each node. `Cluster.new` makes those tables at once, so an allowed shape whose tables don't fit stops the program for lack of memory.
+
+A page that's larger than the memory costs only what the smallest page that holds the memory would. `page_size()` still gives the size that was asked for, and traffic counts that whole size for each fetch.
 
 At a barrier, every node looks up every changed page. When each node changes a page of its own, a round takes under 1 ms on 1,024 nodes, and 50 ms on 16,384.
 

@@ -34,13 +34,24 @@ OutOfRange is Shown {
 type PageBits = Int where 6 <= it <= 30
 
 // The last page is as large as the others, even if the memory ends partway through it.
-pub type Layout { pub readonly size: Size, page_bits: PageBits }
+//
+// `nominal_page_size` is the one that was asked for, which callers are told and traffic counts.
+// Where a smaller page would hold the whole memory, the smallest such is used in its place.
+pub type Layout {
+  pub readonly size: Size,
+  pub readonly nominal_page_size: Int,
+  page_bits: PageBits,
+}
   // Every copy of a page is this large, so it's the smallest size, or less than twice the memory.
   claim @page_size() == 64 or @page_size() < 2 * @size
+  // The memory divides into pages just as it would at the nominal size.
+  claim @page_size() == @nominal_page_size or @size <= @page_size() < @nominal_page_size
 
 pub fn Layout.new(size: Int, page_size: Int) -> Layout fails SetupError {
   claim succeeds == is_allowed(size, page_size)
-  claim if succeeds { result.size == size and result.page_size() == page_size }
+  claim if succeeds {
+    result.size == size and result.nominal_page_size == page_size
+  }
 
   if size < 0 { fail :negative_size }
   if not (block_size <= page_size <= max_page_size and page_size.is_power_of_two()) {
@@ -48,8 +59,8 @@ pub fn Layout.new(size: Int, page_size: Int) -> Layout fails SetupError {
   }
 
   if size.ceil_div(page_size) > max_page_count { fail :too_large }
-  page_bits = u64(page_size).trailing_zeros()
-  Layout { size: Size.of(size) else fail :too_large, page_bits }
+  page_bits = u64(size.clamp(block_size, page_size) - 1).bit_width()
+  Layout { size: Size.of(size) else fail :too_large, nominal_page_size: page_size, page_bits }
 }
 
 // Whether a memory can have this shape. The limits are written out, so that a slip in the constants

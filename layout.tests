@@ -17,3 +17,9 @@ test "the memory may end partway through a page" {
   expect layout.check_range(122, 8) succeeds
   expect layout.check_range(123, 8) fails OutOfRange { address: 123, size: 8 }
 }
+
+test "a page that's larger than the memory is held as the smallest one that will do" {
+  (size, held) = each((0, 64), (64, 64), (65, 128), (1 << 20, 1 << 20), ((1 << 29) + 1, 1 << 30))
+  layout = Layout.new(size, max_page_size)
+  expect layout.page_size() == held and layout.nominal_page_size == max_page_size
+}

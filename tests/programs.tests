@@ -228,6 +228,10 @@ fn compare(
   declares: Bool = false,
 ) {
   size = rng.between(1, most_pages) * page_size - [0, rng.below(page_size)][rng.below(2)]
+  compare_on(node_count, size, page_size, edit rng, declares)
+}
+
+fn compare_on(node_count: Int, size: Int, page_size: Int, edit rng: Rng, declares: Bool) {
   var pair = Pair {
     cluster: Cluster.new(node_count, size, page_size),
     plain: Plain.new(node_count, size, page_size),
@@ -283,4 +287,11 @@ test "so do those that declare them on large pages, or on many nodes" (seed: u32
   var rng = random.new(seed)
   (node_count, page_size) = [(4, 4096), (3, 8192), (30, 128), (100, 64)][rng.below(4)]
   compare(node_count, page_size, most_pages: 3, edit rng, declares: true)
+}
+
+test "so do those whose page is larger than the memory" (seed: u32) {
+  set_time_limit(120s)
+  var rng = random.new(seed)
+  size = (32 << rng.below(6)) + rng.between(-1, 1)
+  compare_on(rng.between(1, 5), size, 2048 << rng.below(20), edit rng, declares: rng.chance(0.5))
 }
