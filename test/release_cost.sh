@@ -1,8 +1,9 @@
 #!/bin/sh
 # A page that's given back should leave nothing behind, not even room in a list, which for the
 # smallest pages is half as much as their bytes. Nor should freeing that room make releases slow.
-# Nor should a release's work grow with the size of a page that has to stay.
-# This goes by stet's counts of the work and the heap, which are the same on any machine.
+# A release's work should follow the pages in its range or those that the node holds, whichever are
+# fewer, and not the size of a page that has to stay. This goes by stet's counts of the work and the
+# heap, which are the same on any machine.
 
 # Takes a call and a unit, and prints how many of that unit the call took.
 cost_of() {
@@ -29,6 +30,15 @@ fn window(held_count: Int) {
       if page < 8192 { _ = node.read_u32(64 * page) }
       if page >= held_count { _ = node.release(64 * (page - held_count), 1) }
     }
+  })
+}
+
+// A node holds some pages that it has changed, and releases the same range a number of times.
+fn repeating(held_count: Int, range_count: Int, times: Int) {
+  var cluster = Cluster.new(2, 64 * 65_536, page_size: 64)
+  cluster.run_on(1, (edit node) => {
+    for page in 0..held_count { node.write_u32(64 * page, 1) }
+    for _ in 0..times { _ = node.release(0, 64 * range_count) }
   })
 }
 
@@ -101,6 +111,18 @@ expect_close() {
 expect_close "bytes of heap" "in_turn(1, 0)" "in_turn(16, 0)" 0
 expect_close "bytes of heap" "in_turn(1, 1)" "in_turn(16, 1)" 1
 expect_close "units of work" "window(8)" "window(1024)" 25
+
+for held in 0 16 4096; do
+  for range in 1 16 4096 65536; do
+    none=$(cost_of "repeating($held, $range, 0)" "units of work")
+    ten=$(cost_of "repeating($held, $range, 10)" "units of work")
+    fewer=$((held < range ? held : range))
+    if [ -z "$none" ] || [ -z "$ten" ] || [ $(((ten - none) / 10)) -gt $((100 + 60 * fewer)) ]; then
+      echo "releasing $range pages with $held held took $(((ten - none) / 10)) units of work"
+      status=1
+    fi
+  done
+done
 
 expect_cheap_releases() {
   expect_close "units of work" "on_one_page(:$1, :$2, false)" "on_one_page(:$1, :$2, true)" 50

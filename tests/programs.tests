@@ -136,9 +136,15 @@ fn any_work(edit plain: Plain, id: Int, edit rng: Rng) -> Work {
   work
 }
 
+// Most have the range of an access, and the rest may span any part of the memory.
 fn any_release(edit plain: Plain, id: Int, edit rng: Rng) -> Release {
   access = any_access(plain, edit rng)
-  (address, size) = (access.address, access.bytes.size)
+  var address = access.address, size = access.bytes.size
+  if rng.chance(0.3) {
+    size = rng.between(0, plain.agreed.size)
+    address = rng.between(0, plain.agreed.size - size)
+  }
+
   if not 0 <= address <= plain.agreed.size - size { return Release { address, size, count: none } }
   Release { address, size, count: plain.release(id, address, size) }
 }
