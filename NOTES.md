@@ -39,3 +39,4 @@ None.
 - Two million declarations take a few seconds at most, in any order, and up to 72 bytes each.
 - A fetched page that a node has written, but whose bytes are all as they were at the last barrier, is given back and counted like any other.
 - Filling a page's rows and releasing each takes about as long as just filling them, going up or down, however large the page is. So does putting the old rows back and releasing each.
+- A wide release costs in step with the pages that the node holds, and a narrow one with the pages in its range.

@@ -225,7 +225,7 @@ Where the proofs stop:
 - The memory that a clash takes, that the first few conflicts are cheap, what declarations and releases cost, and `==` on Conflicts.
 - Which `SetupError` or `DeclareError` a refusal gets, the messages of failures and conflicts, and the address and size in an `OutOfRange`.
 
-Drawn programs are compared with a plain version that has no twins or diffs (tests/). They use every read and write, releases, all three ways to run, and work that fails, on up to 300 nodes and pages of up to 32 KiB, or up to 1 GiB for a small memory. Some also declare numbers as they go, of every kind and rule. The demo's model is compared with the same one in ordinary memory, and test/large.stet runs 256 MiB, 2 MiB pages and 500 nodes on real threads. test/growth.sh checks that a round's work grows in step with the number of nodes, when they share a few pages. test/clash_size.sh checks the memory of clashes of many shapes, and test/large_clash.stet checks each conflict of one over 128 MiB. test/large_page.stet checks the peak on a page that's larger than the memory. test/large_declared.stet does so for a declared grid, and test/declared_cost.sh checks the work and memory that declarations add, in several orders. test/large_declaring.stet times two million of them. test/large_release.stet has sixteen nodes scan 256 MiB at once, and test/release_cost.sh checks that released pages leave nothing on the heap. It also checks the work of releasing a changed page's rows, which test/large_changed_page.stet times on 256 MiB.
+Drawn programs are compared with a plain version that has no twins or diffs (tests/). They use every read and write, releases, all three ways to run, and work that fails, on up to 300 nodes and pages of up to 32 KiB, or up to 1 GiB for a small memory. Some also declare numbers as they go, of every kind and rule. The demo's model is compared with the same one in ordinary memory, and test/large.stet runs 256 MiB, 2 MiB pages and 500 nodes on real threads. test/growth.sh checks that a round's work grows in step with the number of nodes, when they share a few pages. test/clash_size.sh checks the memory of clashes of many shapes, and test/large_clash.stet checks each conflict of one over 128 MiB. test/large_page.stet checks the peak on a page that's larger than the memory. test/large_declared.stet does so for a declared grid, and test/declared_cost.sh checks the work and memory that declarations add, in several orders. test/large_declaring.stet times two million of them. test/large_release.stet has sixteen nodes scan 256 MiB at once, and test/release_cost.sh checks that released pages leave nothing on the heap. It also checks the work of releasing a changed page's rows, which test/large_changed_page.stet times on 256 MiB, and of wide releases, which test/large_wide_release.stet times.
 
 ## Speed and memory
 bench/ times a round on 256 MiB, with four nodes on four cores:
@@ -240,9 +240,9 @@ bench/ times a round on 256 MiB, with four nodes on four cores:
 | A million conflicting bytes, side by side | 3 ms | 6.3 MiB |
 | Half a million, one in every 64 bytes | 65 ms | 115 MiB |
 
-A node holds the pages whose home it is, a second copy of each page that it's writing, and each page that it has fetched, until that page changes or the node releases it. Sixteen nodes that each scan a 256 MiB grid take 4.3 GiB, or 300 MiB if they release each row. A release looks up each page in its range, whether or not the node holds it.
+A node holds the pages whose home it is, a second copy of each page that it's writing, and each page that it has fetched, until that page changes or the node releases it. Sixteen nodes that each scan a 256 MiB grid take 4.3 GiB, or 300 MiB if they release each row.
 
-To tell whether a written page has changes, a release looks outward from the last one that it found there. So filling a large page's rows and releasing each takes about as long as just filling them, and so does putting the old rows back. It only has far to look when the node has undone that change and has no other near it.
+A release goes through the pages in its range or those that the node has fetched, whichever are fewer. So releasing the whole memory is a cheap way to give everything back. To tell whether a written page has changes, a release looks outward from the last one that it found there. So filling a large page's rows and releasing each takes about as long as just filling them, and so does putting the old rows back. It only has far to look when the node has undone that change and has no other near it.
 
 A page that nobody touches takes only its entries in the tables, which are 32 bytes, and 8 more for each node. `Cluster.new` makes those tables at once, so an allowed shape whose tables don't fit stops the program for lack of memory.
 

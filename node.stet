@@ -162,20 +162,16 @@ pub fn Node.release(edit self, address: Int, size: Int) -> Int fails OutOfRange 
 
   first = @homes.layout.locate(address).0
   end = @homes.layout.locate(address + size - 1).0 + 1
-  var count = 0
-  for page in first..end {
-    invariant every other: Int {
-      if first <= other < page and (old @memory).can_give_back(other) {
-        @memory.has_none_of(other)
-      } else {
-        @memory.has_same_page(other, old @memory)
-      }
-    }
 
-    if @memory.give_back(page) { count += 1 }
+  // It goes through the range's pages or the fetched ones, whichever are fewer.
+  held = @memory.copies.frames.size
+  if end - first <= held {
+    @memory.give_back_by_range(first, end)
+  } else {
+    @memory.give_back_by_frame(first, end)
   }
 
-  count
+  held - @memory.copies.frames.size
 }
 
 // Calls `visit` with the bytes from `address` to the end of its page.
@@ -223,14 +219,34 @@ pub fn Memory.twin(self, id: Int, page: Int, homes: Homes) -> [u8] {
   if homes.home(page) == id { homes.contents(page) } else { @copies.bytes(page)[..] }
 }
 
-// Drops a fetched page and any draft of it, unless the draft has changes. Returns whether it did.
-fn Memory.give_back(edit self, page: Int) -> Bool {
-  if not @copies.has(page) { return false }
-  if @drafts.has(page) and @drafts.differs(page, @copies.bytes(page)) { return false }
+fn Memory.give_back_by_range(edit self, first: Int, end: Int) {
+  claim @has_given_back(page => first <= page < end, old self)
+
+  for page in first..end {
+    invariant @has_given_back(other => first <= other < page, old self)
+
+    @give_back(page)
+  }
+}
+
+fn Memory.give_back_by_frame(edit self, first: Int, end: Int) {
+  claim @has_given_back(page => first <= page < end, old self)
+
+  pages = @copies.frames.map(frame => Int(frame.page))
+  for done, page in pages {
+    invariant @has_given_back(other => first <= other < end and pages[..done].has(other), old self)
+
+    if first <= page < end { @give_back(page) }
+  }
+}
+
+// Drops a fetched page and any draft of it, unless the draft has changes.
+fn Memory.give_back(edit self, page: Int) {
+  if not @copies.has(page) { return }
+  if @drafts.has(page) and @drafts.differs(page, @copies.bytes(page)) { return }
 
   @copies.evict(page)
   @drafts.evict(page)
-  true
 }
 
 // Drops the round's drafts, and the copies that its changes made stale. A home only moves when its
@@ -291,6 +307,17 @@ pub spec fn Memory.is_coherent(self, homes: Homes) -> Bool {
 pub spec fn Memory.has_started_round(self, before: Memory, changed_pages: [Int]) -> Bool {
   (every page: Int { @drafts.get(page) is none }) and every page: Int {
     @copies.get(page) == if changed_pages.has(page) { none } else { before.copies.get(page) }
+  }
+}
+
+// Whether it has dropped each chosen page that could be given back, and kept every other.
+spec fn Memory.has_given_back(self, is_chosen: fn(Int) -> Bool, before: Memory) -> Bool {
+  every page: Int {
+    if is_chosen(page) and before.can_give_back(page) {
+      @has_none_of(page)
+    } else {
+      @has_same_page(page, before)
+    }
   }
 }
 
