@@ -199,7 +199,7 @@ A node has *changed* a byte only if it leaves it different from the last barrier
 - **A declared number is settled whole, by its rule,** from just its old value and its changers' values. If it has changers, it ends with one changer's bits, unless it's a sum of several. A min or a max that's combined keeps the first value that no other beats.
 - **A declared number is reported in exactly two cases.** Either its changers left different bits and weren't combined, or it's a sum that wasn't finite and several changers all left the same bits, other than a NaN. It's reported once, in address order, with its kind and each changer's bits.
 - **A sum that isn't reported is added up from all of its changers,** unless they all left the same NaN, which it keeps. For integers, the total is proved to be right, apart from wrapping. For floats, it's proved that each changer's value goes into the addition, but the arithmetic is only tested.
-- **`declare` is refused exactly for the four reasons above,** and then changes nothing. Otherwise it declares just that range, and changes no byte, copy or home.
+- **`declare` is refused exactly for the four reasons above,** and then changes nothing. Otherwise it declares just that range, and changes no byte, copy or home. Two declarations are accepted in both orders or in neither, and declare the same numbers in each.
 - **A home moves only to the node that changed the page most,** counted in changed bytes. It moves exactly when some node changed more than the home did, and a tie goes to the lowest-numbered. The report lists exactly those moves, and `home_of` gives the new home.
 - **A diff has the changed bytes and no others,** with no mask for an unchanged block.
 - **Everyone waits.** A waiting node can't run or arrive again, and the round ends exactly when the last node arrives. If `run_round` fails, there's no barrier, and just the nodes whose work succeeded have newly arrived, with their writes kept.
@@ -221,11 +221,12 @@ Where the proofs stop:
 - The arithmetic in the rules for declared numbers: which of two values is less, which are NaNs or finite, and the subtraction, addition and rounding in a float sum. The claims use the same code for those, so they wouldn't catch a mistake in it.
 - That the pages which a release drops take no memory afterward, and that it never counts a page whose home the node is.
 - That the first homes are equal runs.
+- That two numbers which are used in turn give each step's own extreme.
 - Which failure a failed `run_round` returns, and that the nodes whose work failed keep their writes.
 - The memory that a clash takes, that the first few conflicts are cheap, what declarations and releases cost, and `==` on Conflicts.
 - Which `SetupError` or `DeclareError` a refusal gets, the messages of failures and conflicts, and the address and size in an `OutOfRange`.
 
-Drawn programs are compared with a plain version that has no twins or diffs (tests/). They use every read and write, releases, all three ways to run, and work that fails, on up to 300 nodes and pages of up to 32 KiB, or up to 1 GiB for a small memory. Some also declare numbers as they go, of every kind and rule. The demo's model is compared with the same one in ordinary memory, and test/large.stet runs 256 MiB, 2 MiB pages and 500 nodes on real threads. test/growth.sh checks that a round's work grows in step with the number of nodes, when they share a few pages. test/clash_size.sh checks the memory of clashes of many shapes, and test/large_clash.stet checks each conflict of one over 128 MiB. test/large_page.stet checks the peak on a page that's larger than the memory. test/large_declared.stet does so for a declared grid, and test/declared_cost.sh checks the work and memory that declarations add, in several orders. test/large_declaring.stet times two million of them. test/large_release.stet has sixteen nodes scan 256 MiB at once, and test/release_cost.sh checks that released pages leave nothing on the heap. It also checks the work of releasing a changed page's rows, which test/large_changed_page.stet times on 256 MiB, and of wide releases, which test/large_wide_release.stet times.
+Drawn programs are compared with a plain version that has no twins or diffs (tests/). They use every read and write, releases, all three ways to run, and work that fails, on up to 300 nodes and pages of up to 32 KiB, or up to 1 GiB for a small memory. Some also declare numbers as they go, of every kind and rule, and others declare some 1,500 ranges in a drawn order. The demo's model is compared with the same one in ordinary memory, and test/large.stet runs 256 MiB, 2 MiB pages and 500 nodes on real threads. test/growth.sh checks that a round's work grows in step with the number of nodes, when they share a few pages. test/clash_size.sh checks the memory of clashes of many shapes, and test/large_clash.stet checks each conflict of one over 128 MiB. test/large_page.stet checks the peak on a page that's larger than the memory. test/large_declared.stet does so for a declared grid, and test/declared_cost.sh checks the work and memory that declarations add, in several orders. test/large_declaring.stet times two million of them. test/large_release.stet has sixteen nodes scan 256 MiB at once, and test/release_cost.sh checks that released pages leave nothing on the heap. It also checks the work of releasing a changed page's rows, which test/large_changed_page.stet times on 256 MiB, and of wide releases, which test/large_wide_release.stet times.
 
 ## Speed and memory
 bench/ times a round on 256 MiB, with four nodes on four cores:

@@ -153,6 +153,9 @@ pub spec fn Cluster.is_declared(self, address: Int) -> Bool {
   @declared.number_at(address) is not none
 }
 
+// The declared number that a byte is part of.
+internal spec fn Cluster.number_at(self, address: Int) -> Number? { @declared.number_at(address) }
+
 // Whether each node that wasn't waiting is as it would be if it had been the only one to run.
 pub spec fn Cluster.has_run_each_alone<E>(
   self,

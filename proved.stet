@@ -198,6 +198,25 @@ pub fn release_on(edit cluster: Cluster, id: Int, address: Int, size: Int) -> In
   cluster.run_on(id, (edit node) => node.release(address, size))
 }
 
+pub data Range { address: Int, count: Int, kind: Kind, rule: Rule }
+
+// Two declarations are accepted in both orders or in neither, and declare the same numbers in each.
+pub fn declare_in_both_orders(cluster: Cluster, a: Range, b: Range) -> (Cluster?, Cluster?) {
+  claim (result.0 is none) == (result.1 is none)
+  claim if result is (some(one), some(other)) {
+    every at: Int { one.number_at(at) == other.number_at(at) }
+  }
+
+  (after_declaring(cluster, a, b), after_declaring(cluster, b, a))
+}
+
+fn after_declaring(take cluster: Cluster, first: Range, second: Range) -> Cluster? {
+  var after = cluster
+  after.declare(first.address, first.count, first.kind, first.rule) catch _ { return none }
+  after.declare(second.address, second.count, second.kind, second.rule) catch _ { return none }
+  after
+}
+
 // A node is told of just those conflicts in the last barrier's report that it had a part in.
 pub fn conflicts_on(edit cluster: Cluster, id: Int) -> List<Conflict> {
   claim succeeds == (old cluster).can_run(id)
