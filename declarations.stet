@@ -95,7 +95,6 @@ pub fn Declarations.between(self, start: Size, end: Int) -> PageDeclarations {
   spec first = @count_below(start)
   var ranges = List<Declaration>()
   for entry in @by_end.iter().greater_than(start) {
-    invariant first + ranges.size <= @ranges().size
     invariant _rest.entries() == @by_end.entries()[first + ranges.size..]
     invariant ranges == @ranges()[first..first + ranges.size]
 
@@ -104,7 +103,6 @@ pub fn Declarations.between(self, start: Size, end: Int) -> PageDeclarations {
   }
 
   prove every range in @ranges()[first + ranges.size..] { end <= range.start }
-  proof sliced(@ranges(), ranges, first, start, end)
   PageDeclarations { ranges }
 }
 

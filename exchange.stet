@@ -75,6 +75,7 @@ pub fn exchange(edit homes: Homes, edit memories: [Memory], declared: Declaratio
     outcomes_make_the_barrier(settled_pages, report, homes, old memories, old homes, declared)
   }
 
+  // No copy is stale, since the nodes only kept those of pages that didn't change.
   prove if are_coherent(old memories, old homes) {
     every memory in memories { memory.is_coherent(homes) }
   } by {

@@ -76,7 +76,6 @@ pub fn Node.read_into(edit self, address: Int, edit out: [u8]) fails OutOfRange 
 
   var done = 0
   while done < out.size {
-    invariant identical(@memory.drafts, old @memory.drafts)
     invariant if (old self).is_coherent() {
       @is_coherent() and every i in 0..done { out[i] == @sees(address + i) }
     }
@@ -222,11 +221,7 @@ pub fn Memory.twin(self, id: Int, page: Int, homes: Homes) -> [u8] {
 fn Memory.give_back_by_range(edit self, first: Int, end: Int) {
   claim @has_given_back(page => first <= page < end, old self)
 
-  for page in first..end {
-    invariant @has_given_back(other => first <= other < page, old self)
-
-    @give_back(page)
-  }
+  for page in first..end { @give_back(page) }
 }
 
 fn Memory.give_back_by_frame(edit self, first: Int, end: Int) {

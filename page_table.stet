@@ -59,7 +59,6 @@ fn find_change(page: [u8], twin: [u8], near: Int) -> Int? {
 
   var low = near, high = near
   while low > 0 or high < page.size {
-    invariant 0 <= low <= high <= page.size
     invariant every at in low..high { page[at] == twin[at] }
 
     (lower, higher) = (max(low - piece_size, 0), min(high + piece_size, page.size))

@@ -47,14 +47,3 @@ proof fn inserted(was: [Declaration], now: [Declaration], position: Int, added: 
     }
   }
 }
-
-// The ranges that are outside `start` to `end` make no difference there.
-proof fn sliced(all: [Declaration], some_ranges: [Declaration], first: Int, start: Int, end: Int) {
-  require are_separate(all), 0 <= first <= all.size - some_ranges.size
-  require some_ranges == all[first..first + some_ranges.size]
-  require every range in all[..first] { range.end <= start }
-  require every range in all[first + some_ranges.size..] { end <= range.start }
-
-  claim are_separate(some_ranges)
-  claim every at in start..end { number_in(some_ranges, at) == number_in(all, at) }
-}

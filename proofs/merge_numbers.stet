@@ -308,8 +308,6 @@ proof fn next_block_is_merged(
       == (at / block_size == index and is_to_settle(at, kinds, base))
     if number_in(block, base, block_size, base.start + at) is some(number) {
       prove block.kinds.kind_at(number.address - block.start) == number.kind
-      prove block.changes_to_number(number.address - block.start)
-        == base.changes_to(number, writers)
     }
   }
 }

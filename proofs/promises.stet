@@ -188,7 +188,6 @@ proof fn counts_agree(cluster: Cluster, page: Int) {
   claim every id: Int {
     cluster.changed_in(page, id) == exchange.changed_by(id, page, cluster.memories, cluster.homes)
   } by {
-    page_is_a_run(cluster.homes.layout, page)
     offsets = range_list(0, cluster.homes.layout.page_size())
     start = cluster.homes.layout.start_of(page)
     if cluster.memories.get(id) is some(memory) {
