@@ -284,6 +284,16 @@ pub fn write_in_a_round(edit cluster: Cluster, writes: [List<Write>]) -> Report 
       }
   }
 
+  // Without this, the next step takes a long search.
+  prove every id in 0..writes.size {
+    after_writing(old cluster, id, writes) is some(alone)
+      and alone.is_coherent()
+      and every at: Int {
+        alone.published(at) == (old cluster).published(at)
+          and alone.sees(id, at) == left_by(writes[id], at, alone.published(at))
+      }
+  }
+
   prove any met: Cluster {
     cluster.has_ended_round(report, met)
       and met.node_count() == writes.size
