@@ -226,7 +226,13 @@ Where the proofs stop:
 - The memory that a clash takes, that the first few conflicts are cheap, what declarations and releases cost, and `==` on Conflicts.
 - Which `SetupError` or `DeclareError` a refusal gets, the messages of failures and conflicts, and the address and size in an `OutOfRange`.
 
-Drawn programs are compared with a plain version that has no twins or diffs (tests/). They use every read and write, releases, all three ways to run, and work that fails, on up to 300 nodes and pages of up to 32 KiB, or up to 1 GiB for a small memory. Some also declare numbers as they go, of every kind and rule, and others declare some 1,500 ranges in a drawn order. The demo's model is compared with the same one in ordinary memory, and test/large.stet runs 256 MiB, 2 MiB pages and 500 nodes on real threads. test/growth.sh checks that a round's work grows in step with the number of nodes, when they share a few pages. test/clash_size.sh checks the memory of clashes of many shapes, and test/large_clash.stet checks each conflict of one over 128 MiB. test/large_page.stet checks the peak on a page that's larger than the memory. test/large_declared.stet does so for a declared grid, and test/declared_cost.sh checks the work and memory that declarations add, in several orders. test/large_declaring.stet times two million of them. test/large_release.stet has sixteen nodes scan 256 MiB at once, and test/release_cost.sh checks that released pages leave nothing on the heap. It also checks the work of releasing a changed page's rows, which test/large_changed_page.stet times on 256 MiB, and of wide releases, which test/large_wide_release.stet times.
+Drawn programs are compared with a plain version that has no twins or diffs (tests/). They use every read and write, releases, all three ways to run, and work that fails, on up to 300 nodes and pages of up to 32 KiB, or up to 1 GiB for a small memory. Some also declare numbers as they go, of every kind and rule, and others declare some 1,500 ranges in a drawn order. The demo's model is compared with the same one in ordinary memory.
+
+The scripts in test/ check real sizes and costs:
+- large.stet runs 256 MiB, 2 MiB pages and 500 nodes on real threads. growth.sh checks that a round's work grows in step with the number of nodes, when they share a few pages.
+- clash_size.sh checks the memory of clashes of many shapes. large_clash.stet checks each conflict of one over 128 MiB, and large_declared.stet does so for a declared grid. large_page.stet checks the peak on a page that's larger than the memory.
+- declared_cost.sh checks the work and memory that declarations add, in several orders, and large_declaring.stet times two million of them.
+- release_cost.sh checks the work of releases, and that released pages leave nothing on the heap. large_release.stet has sixteen nodes scan 256 MiB at once, large_wide_release.stet times that with wide releases, and large_changed_page.stet times releasing the rows of a changed page.
 
 ## Speed and memory
 bench/ times a round on 256 MiB, with four nodes on four cores:
@@ -243,7 +249,7 @@ bench/ times a round on 256 MiB, with four nodes on four cores:
 
 A node holds the pages whose home it is, a second copy of each page that it's writing, and each page that it has fetched, until that page changes or the node releases it. Sixteen nodes that each scan a 256 MiB grid take 4.3 GiB, or 300 MiB if they release each row.
 
-A release goes through the pages in its range or those that the node has fetched, whichever are fewer. So releasing the whole memory is a cheap way to give everything back. To tell whether a written page has changes, a release looks outward from the last one that it found there. So filling a large page's rows and releasing each takes about as long as just filling them, and so does putting the old rows back. It only has far to look when the node has undone that change and has no other near it.
+A release goes through the pages in its range or those that the node has fetched, whichever are fewer. So releasing the whole memory is a cheap way to give everything back. To tell whether a written page has changes, a release looks outward from the last one that it found there. So filling a large page's rows and releasing each takes about as long as just filling them, and so does putting the old rows back. But if the node has undone that change and has no other near it, a release may compare the whole page.
 
 A page that nobody touches takes only its entries in the tables, which are 32 bytes, and 8 more for each node. `Cluster.new` makes those tables at once, so an allowed shape whose tables don't fit stops the program for lack of memory.
 
@@ -251,7 +257,7 @@ A page that's larger than the memory costs only what the smallest page that hold
 
 At a barrier, every node looks up every changed page. When each node changes a page of its own, a round takes under 1 ms on 1,024 nodes, and 50 ms on 16,384.
 
-A declaration takes from 24 to about 50 bytes, whatever its count, and a barrier only looks up those on pages that several nodes changed. They can be made in any order: two million take 0.1 s in address order, 0.25 s one field at a time, and 2 s shuffled.
+A declaration takes at most about 50 bytes on average, whatever its count, and a barrier only looks up those on pages that several nodes changed. They can be made in any order: two million take 0.1 s in address order, 0.25 s one field at a time, and 2 s shuffled.
 
 Conflicts are kept packed, by blocks of 64 bytes, and each is unpacked as you reach it. A block that has any takes about 100 bytes, 32 more for each node with a part in them, and one for each value, or 64 for each node if the block has a declared number. When four nodes all write a whole grid of floats:
 
