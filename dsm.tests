@@ -204,15 +204,59 @@ test "running failed work again repeats its writes" {
   expect cluster.get(1, 0, 1) == [2]
 }
 
+test "a cluster that's copied while a node waits goes on apart from the original" {
+  var original = Cluster.new(4, 256, page_size: 64)
+  original.declare(0, 1, :f64, :sum)
+  original.run_on(1, (edit node) => node.write_f64(0, 2.0))
+  expect original.arrive(1) is none
+  var copied = copy original
+
+  original.run_on(2, (edit node) => node.write_f64(0, 3.0))
+  expect original.run_round((edit _node) => {}).conflicts.is_empty()
+  expect original.run_on(0, (edit node) => node.read_f64(0)) == 5.0
+
+  expect copied.get(1, 0, 8) fails NodeError.waiting(1)
+  copied.run_on(2, (edit node) => node.write_f64(0, 7.0))
+  expect copied.run_round((edit _node) => {}).conflicts.is_empty()
+  expect copied.run_on(0, (edit node) => node.read_f64(0)) == 9.0
+  expect original.run_on(0, (edit node) => node.read_f64(0)) == 5.0
+}
+
 test "a cluster knows its shape" {
   cluster = Cluster.new(3, 10_000)
   expect (cluster.node_count(), cluster.size(), cluster.page_size()) == (3, 10_000, 4096)
 }
 
+test "an empty memory allows only accesses of no bytes" {
+  var cluster = Cluster.new(3, 0)
+  expect cluster.get(1, 0, 0).is_empty()
+  expect cluster.put(1, 0, []) succeeds
+  expect cluster.run_on(1, (edit node) => node.release(0, 0)) == 0
+
+  expect cluster.get(1, 0, 1) fails OutOfRange { address: 0, size: 1 }
+  expect cluster.home_of(0) fails OutOfRange { address: 0, size: 1 }
+  expect cluster.declare(0, 1, :f64, :sum) fails :out_of_range
+  expect cluster.meet() == Report {}
+}
+
+test "a shape that's impossible, or a node that isn't there, is refused for that reason" {
+  expect Cluster.new(0, 256, page_size: 64) fails :no_nodes
+  expect Cluster.new(4, -1, page_size: 64) fails :negative_size
+  expect Cluster.new(4, 1 << 38, page_size: 64) fails :too_large
+  expect Cluster.new(4, 256, page_size: 64).arrive(4) fails :no_such_node(4)
+}
+
 test "failures say what was wrong" {
   expect "{NodeError.waiting(2)}" == "node 2 is waiting at the barrier"
+  expect "{NodeError.no_such_node(4)}" == "there is no node 4"
+  expect "{SetupError.no_nodes}" == "a cluster needs at least one node"
+  expect "{SetupError.negative_size}" == "the memory's size can't be negative"
+  expect "{SetupError.too_large}"
+    == "the memory can have at most 2^56 bytes, in at most 4294967295 pages"
   expect "{SetupError.bad_page_size}"
     == "a page's size has to be a power of two from 64 to 1073741824"
   expect "{OutOfRange { address: -1, size: 8 }}"
     == "an access to 8 bytes at address -1 is outside the memory"
+  expect "{OutOfRange { address: 0, size: 1 }}"
+    == "an access to 1 byte at address 0 is outside the memory"
 }

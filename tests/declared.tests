@@ -81,6 +81,10 @@ test "every node adds to a total, and one resets it" {
   expect_everywhere(edit cluster, 0)
 }
 
+test "two nodes that both reset a total each take it away" {
+  expect_settled(:f64, :sum, (40.0).bits(), floats([(1, 0.0), (2, 0.0)]), (-40.0).bits())
+}
+
 test "a sum that cancels out still moves its page and sends its diff" {
   var cluster = holding(:u64, :sum, 10)
   expect write(edit cluster, :u64, [(1, 15), (2, 5)]) == Report {
@@ -135,6 +139,35 @@ test "missing data is settled and reported as a single number is" {
   expect conflicts.first_items(1)[0].number == NumberConflict {
     kind: :f64,
     changes: [NumberChange { node: 1, bits: first }, NumberChange { node: 2, bits: (3.0).bits() }],
+  }
+}
+
+test "only a NaN marks missing data, so a sum treats -9999.0 as any other value" {
+  expect_settled(:f64, :sum, (-9999.0).bits(), floats([(1, 2.0), (2, 3.0)]), (10_004.0).bits())
+}
+
+test "adding to a missing sum isn't a change, so that part is left out with no conflict" {
+  var cluster = holding(:f64, :sum, marker)
+  cluster.run_on(1, (edit node) => node.write_f64(0, node.read_f64(0) + 2.0))
+  expect write(edit cluster, :f64, floats([(2, 3.0)])).conflicts.is_empty()
+  expect_everywhere(edit cluster, (3.0).bits())
+}
+
+test "a marker that's written as an integer conflicts with the same one written as a float" {
+  var cluster = holding(:f64, :single, 0)
+  report = cluster.run_round((edit node) => {
+    if node.id == 1 { node.write_u64(0, marker) }
+    if node.id == 2 { node.write_f64(0, F64.from_bits(marker)) }
+  })
+
+  expect_everywhere(edit cluster, marker)
+  expect messages(report.conflicts) == ["conflict at address 0: node 1 wrote NaN, node 2 wrote NaN"]
+  expect report.conflicts.first_items(1)[0].number == NumberConflict {
+    kind: :f64,
+    changes: [
+      NumberChange { node: 1, bits: marker },
+      NumberChange { node: 2, bits: 0x7ff8_0000_0000_0000 },
+    ],
   }
 }
 

@@ -44,6 +44,17 @@ test "part of a page releases it, but an empty range doesn't, and a home keeps i
   expect meet(edit cluster) == fetching(5)
 }
 
+test "releasing the rows of one page in turn fetches it again for each" {
+  var cluster = Cluster.new(2, 8192, page_size: 4096)
+  for address in 4096..8192 by 1024 {
+    _ = get(edit cluster, 0, address, 1024)
+    expect release(edit cluster, 0, address, 1024) == 1
+  }
+
+  expect meet(edit cluster)
+    == Report { traffic: Traffic { fetched_pages: 4, fetched_bytes: 16_384 } }
+}
+
 test "a range that isn't wholly in the memory is refused, and nothing is given back" {
   var cluster = new_cluster()
   _ = get(edit cluster, 0, 0, 256)
