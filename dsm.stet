@@ -89,7 +89,7 @@ pub fn Cluster.node_count(self) -> Int { @memories.size }
 
 pub fn Cluster.size(self) -> Int { @homes.layout.size }
 
-pub fn Cluster.page_size(self) -> Int { @homes.layout.nominal_page_size }
+pub fn Cluster.page_size(self) -> Int { @homes.layout.asked_page_size }
 
 // Returns the home of the page that holds `address`.
 pub fn Cluster.home_of(self, address: Int) -> Int fails OutOfRange {

@@ -98,7 +98,7 @@ fn publish(take outcomes: List<Outcome>, edit homes: Homes, edit memories: [Memo
   spec all = outcomes
   var report = Report {}, all_clashes = List<Clash>()
   report.traffic.fetched_pages = memories.sum(memory => memory.faults)
-  report.traffic.fetched_bytes = report.traffic.fetched_pages * homes.layout.nominal_page_size
+  report.traffic.fetched_bytes = report.traffic.fetched_pages * homes.layout.asked_page_size
   for done, outcome in take outcomes {
     invariant if are_by_page(all) {
       have_their_pages(all[..done], homes, old memories, old homes)
@@ -246,8 +246,8 @@ fn settle(notices: [Notice], memories: [Memory], homes: Homes, declared: Declara
 fn base_of(page: Int, homes: Homes, declared: Declarations) -> Base {
   claim is_base_of(result, page, homes, declared)
 
-  start = page * homes.layout.page_size()
-  end = start + homes.layout.page_size()
+  start = page * homes.layout.held_page_size()
+  end = start + homes.layout.held_page_size()
   Base { start, twin: homes.contents(page), declared: declared.between(start, end) }
 }
 

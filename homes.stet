@@ -10,7 +10,7 @@ type Entry { home: Int, bytes: List<u8> = [] }
 pub type Homes { pub readonly layout: Layout, entries: List<Entry>, zeros: List<u8> }
   claim @entries.size == @layout.page_count()
   claim every entry in @entries { entry.bytes.is_empty() or entry.bytes.size == @zeros.size }
-  claim @zeros.size == @layout.page_size() and every byte in @zeros { byte == 0 }
+  claim @zeros.size == @layout.held_page_size() and every byte in @zeros { byte == 0 }
 
 // Gives each node an equal run of pages, which are all zeros.
 pub fn Homes.new(layout: Layout, node_count: Int) -> Homes {
@@ -25,7 +25,7 @@ pub fn Homes.new(layout: Layout, node_count: Int) -> Homes {
   entries =
     List.filled_by(page_count, page => Entry { home: Int(i128(page) * node_count / page_count) })
 
-  Homes { layout, entries, zeros: List.filled(layout.page_size(), u8(0)) }
+  Homes { layout, entries, zeros: List.filled(layout.held_page_size(), u8(0)) }
 }
 
 pub inline fn Homes.home(self, page: Int) -> Int { @entries[page].home }
@@ -54,7 +54,7 @@ pub spec fn Homes.home_of(self, page: Int) -> Int? { @entries.get(page)?.home }
 
 // What `contents` returns.
 pub spec fn Homes.page(self, page: Int) -> List<u8> {
-  claim result.size == @layout.page_size()
+  claim result.size == @layout.held_page_size()
 
   if @entries.get(page) is some(entry) and not entry.bytes.is_empty() {
     entry.bytes

@@ -35,23 +35,17 @@ type PageBits = Int where 6 <= it <= 30
 
 // The last page is as large as the others, even if the memory ends partway through it.
 //
-// `nominal_page_size` is the one that was asked for, which callers are told and traffic counts.
-// Where a smaller page would hold the whole memory, the smallest such is used in its place.
-pub type Layout {
-  pub readonly size: Size,
-  pub readonly nominal_page_size: Int,
-  page_bits: PageBits,
-}
+// A page has two sizes. Callers are told `asked_page_size`, and traffic counts it. Copies and
+// offsets go by `held_page_size`, which is less only if a smaller page would hold the whole memory.
+pub type Layout { pub readonly size: Size, pub readonly asked_page_size: Int, page_bits: PageBits }
   // Every copy of a page is this large, so it's the smallest size, or less than twice the memory.
-  claim @page_size() == 64 or @page_size() < 2 * @size
-  // The memory divides into pages just as it would at the nominal size.
-  claim @page_size() == @nominal_page_size or @size <= @page_size() < @nominal_page_size
+  claim @held_page_size() == 64 or @held_page_size() < 2 * @size
+  // The memory divides into pages just as it would at the size that was asked for.
+  claim @held_page_size() == @asked_page_size or @size <= @held_page_size() < @asked_page_size
 
 pub fn Layout.new(size: Int, page_size: Int) -> Layout fails SetupError {
   claim succeeds == is_allowed(size, page_size)
-  claim if succeeds {
-    result.size == size and result.nominal_page_size == page_size
-  }
+  claim if succeeds { result.size == size and result.asked_page_size == page_size }
 
   if size < 0 { fail :negative_size }
   if not (block_size <= page_size <= max_page_size and page_size.is_power_of_two()) {
@@ -60,7 +54,7 @@ pub fn Layout.new(size: Int, page_size: Int) -> Layout fails SetupError {
 
   if size.ceil_div(page_size) > max_page_count { fail :too_large }
   page_bits = u64(size.clamp(block_size, page_size) - 1).bit_width()
-  Layout { size: Size.of(size) else fail :too_large, nominal_page_size: page_size, page_bits }
+  Layout { size: Size.of(size) else fail :too_large, asked_page_size: page_size, page_bits }
 }
 
 // Whether a memory can have this shape. The limits are written out, so that a slip in the constants
@@ -71,24 +65,24 @@ pub spec fn is_allowed(size: Int, page_size: Int) -> Bool {
     and size <= page_size * 0xffff_ffff
 }
 
-pub fn Layout.page_size(self) -> Int { 1 << @page_bits }
+pub fn Layout.held_page_size(self) -> Int { 1 << @page_bits }
 
-pub fn Layout.page_count(self) -> Int { @size.ceil_div(@page_size()) }
+pub fn Layout.page_count(self) -> Int { @size.ceil_div(@held_page_size()) }
 
 // Returns the page that an address is in, and its offset there.
 pub inline fn Layout.locate(self, address: Size) -> (Size, Size) {
   claim result.0 == @page_of(address) and result.1 == @offset_of(address)
 
-  (address >> @page_bits, address & (@page_size() - 1))
+  (address >> @page_bits, address & (@held_page_size() - 1))
 }
 
 // The number of bytes from an address to the end of its page.
 pub inline fn Layout.left_in_page(self, address: Size) -> Size {
   claim result > 0
-  claim result <= @page_size() and (address + result) % @page_size() == 0
-  claim result == @page_size() - @offset_of(address)
+  claim result <= @held_page_size() and (address + result) % @held_page_size() == 0
+  claim result == @held_page_size() - @offset_of(address)
 
-  @page_size() - @locate(address).1
+  @held_page_size() - @locate(address).1
 }
 
 // Whether the `size` bytes at `address` are all in the memory.
@@ -98,7 +92,7 @@ pub spec fn Layout.holds(self, address: Int, size: Int) -> Bool {
 
 // Whether any of the `size` bytes at `address` is in the page.
 pub spec fn Layout.touches(self, address: Int, size: Int, page: Int) -> Bool {
-  max(address, @start_of(page)) < min(address + size, @start_of(page) + @page_size())
+  max(address, @start_of(page)) < min(address + size, @start_of(page) + @held_page_size())
 }
 
 pub inline fn Layout.check_range(self, address: Int, size: Int) fails OutOfRange {
@@ -113,35 +107,35 @@ pub spec fn Layout.page_of(self, address: Int) -> Int {
 
   claim if 0 <= address < @size { 0 <= result < @page_count() } by { cases @page_bits }
 
-  address.floor_div(@page_size())
+  address.floor_div(@held_page_size())
 }
 
 pub spec fn Layout.offset_of(self, address: Int) -> Int {
   opaque
 
-  claim 0 <= result < @page_size()
+  claim 0 <= result < @held_page_size()
 
-  address.floor_mod(@page_size())
+  address.floor_mod(@held_page_size())
 }
 
 pub spec fn Layout.start_of(self, page: Int) -> Int {
   opaque
 
-  page * @page_size()
+  page * @held_page_size()
 }
 
 // A page is a run of addresses, and no other address is in it.
 pub proof fn page_is_a_run(layout: Layout, page: Int) {
   spec start = layout.start_of(page)
   claim every at: Int {
-    (layout.page_of(at) == page) == (start <= at < start + layout.page_size())
+    (layout.page_of(at) == page) == (start <= at < start + layout.held_page_size())
   }
 
-  claim every at in start..start + layout.page_size() {
+  claim every at in start..start + layout.held_page_size() {
     layout.page_of(at) == page and layout.offset_of(at) == at - start
   }
 }
 
 pub proof fn page_is_whole_blocks(layout: Layout, page: Int) {
-  claim layout.page_size() % block_size == 0 and layout.start_of(page) % block_size == 0
+  claim layout.held_page_size() % block_size == 0 and layout.start_of(page) % block_size == 0
 }

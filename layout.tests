@@ -21,5 +21,5 @@ test "the memory may end partway through a page" {
 test "a page that's larger than the memory is held as the smallest one that will do" {
   (size, held) = each((0, 64), (64, 64), (65, 128), (1 << 20, 1 << 20), ((1 << 29) + 1, 1 << 30))
   layout = Layout.new(size, max_page_size)
-  expect layout.page_size() == held and layout.nominal_page_size == max_page_size
+  expect layout.held_page_size() == held and layout.asked_page_size == max_page_size
 }

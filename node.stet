@@ -291,7 +291,7 @@ pub spec fn Memory.is_coherent(self, homes: Homes) -> Bool {
     if @copies.get(page) is some(bytes) { bytes == homes.page(page) }
   })
     and (every page: Int {
-      if @drafts.get(page) is some(bytes) { bytes.size == homes.layout.page_size() }
+      if @drafts.get(page) is some(bytes) { bytes.size == homes.layout.held_page_size() }
     })
     and every at: Int {
       0 <= at < homes.layout.size or byte_in(@drafts, homes, at) == homes.byte(at)

@@ -136,7 +136,7 @@ pub spec fn Cluster.has_clash(self, at: Int) -> Bool {
 // The number of bytes of a page that a node has changed in this round.
 pub spec fn Cluster.changed_in(self, page: Int, id: Int) -> Int {
   start = @homes.layout.start_of(page)
-  range_list(0, @homes.layout.page_size()).count(offset => @has_changed(id, start + offset))
+  range_list(0, @homes.layout.held_page_size()).count(offset => @has_changed(id, start + offset))
 }
 
 pub spec fn Cluster.has_changed(self, id: Int, address: Int) -> Bool {

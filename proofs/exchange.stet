@@ -66,7 +66,7 @@ spec fn has_every_write(
   declared: Declarations,
 ) -> Bool {
   start = homes.layout.start_of(page)
-  bytes.size == homes.layout.page_size() and every at in start..start + bytes.size {
+  bytes.size == homes.layout.held_page_size() and every at in start..start + bytes.size {
     bytes[at - start] == next_byte(at, memories, homes, declared)
   }
 }
@@ -79,7 +79,7 @@ spec fn has_every_conflict(
   declared: Declarations,
 ) -> Bool {
   start = homes.layout.start_of(page)
-  end = start + homes.layout.page_size()
+  end = start + homes.layout.held_page_size()
   are_by_address(conflicts)
     and (every conflict in conflicts {
       start <= conflict.address < end
@@ -306,7 +306,7 @@ proof fn writers_have_the_changes(writers: [Writer], page: Int, memories: [Memor
 
   require are_coherent(memories, homes), are_the_writers(writers, page, memories, homes)
 
-  claim every at in start..start + homes.layout.page_size() {
+  claim every at in start..start + homes.layout.held_page_size() {
     changes_to(memories, homes, at) == merge.changes_to(writers, at - start)
       and if changes_to(memories, homes, at).is_empty() {
         every memory in memories {
@@ -356,7 +356,7 @@ proof fn joined_conflicts(
     last = outcomes[outcomes.size - 1]
     joined_conflicts(earlier, memories, homes, declared)
     prove every outcome in earlier {
-      homes.layout.start_of(outcome.page) + homes.layout.page_size()
+      homes.layout.start_of(outcome.page) + homes.layout.held_page_size()
         <= homes.layout.start_of(last.page)
     }
   }

@@ -6,7 +6,7 @@ spec fn is_base_of(base: Base, page: Int, homes: Homes, declared: Declarations) 
   base.is_aligned()
     and base.start == homes.layout.start_of(page)
     and base.twin == homes.page(page)
-    and every at in base.start..base.start + homes.layout.page_size() {
+    and every at in base.start..base.start + homes.layout.held_page_size() {
       base.declared.number_at(at) == declared.number_at(at)
     }
 }
@@ -57,7 +57,7 @@ proof fn number_is_in_page(address: Int, homes: Homes, declared: Declarations) {
   spec start = homes.layout.start_of(page)
 
   claim if declared.number_at(address) is some(number) {
-    start <= number.address and number.end() <= start + homes.layout.page_size()
+    start <= number.address and number.end() <= start + homes.layout.held_page_size()
   }
 
   claim if declared.number_at(address) is some(number) {
@@ -190,7 +190,7 @@ proof fn merge_is_the_round(
   homes: Homes,
   declared: Declarations,
 ) {
-  spec end = base.start + homes.layout.page_size()
+  spec end = base.start + homes.layout.held_page_size()
 
   require are_coherent(memories, homes), are_the_writers(writers, page, memories, homes)
   require is_base_of(base, page, homes, declared)

@@ -10,8 +10,8 @@ proof fn rest_of_page(node: Node, address: Int) {
 
   require 0 <= address < layout.size
 
-  claim if node.is_coherent() { page.size == layout.page_size() }
-  claim every at in address..address + layout.page_size() - offset {
+  claim if node.is_coherent() { page.size == layout.held_page_size() }
+  claim every at in address..address + layout.held_page_size() - offset {
     node.sees(at) == (page.get(offset + at - address) else 0)
   }
 }
@@ -40,7 +40,7 @@ proof fn wrote_in_page(before: Node, after: Node, address: Int, count: Int) {
   spec now = page_in(after.memory.drafts, homes, page)
 
   require before.is_coherent(), identical(after.homes, homes)
-  require homes.layout.holds(address, count), offset + count <= homes.layout.page_size()
+  require homes.layout.holds(address, count), offset + count <= homes.layout.held_page_size()
   require every other: Int {
     if after.memory.copies.get(other) is some(bytes) { bytes == homes.page(other) }
   }

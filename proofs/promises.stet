@@ -188,7 +188,7 @@ proof fn counts_agree(cluster: Cluster, page: Int) {
   claim every id: Int {
     cluster.changed_in(page, id) == exchange.changed_by(id, page, cluster.memories, cluster.homes)
   } by {
-    offsets = range_list(0, cluster.homes.layout.page_size())
+    offsets = range_list(0, cluster.homes.layout.held_page_size())
     start = cluster.homes.layout.start_of(page)
     if cluster.memories.get(id) is some(memory) {
       twin = cluster.homes.page(page)
