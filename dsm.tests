@@ -37,7 +37,7 @@ test "a page is fetched once, and never by its home" {
     cluster.put(0, 0, List.filled(4 * 64, u8(1)))
   }
 
-  expect cluster.memories[0].faults == 2
+  expect cluster.memories[0].fetch_count == 2
 }
 
 test "an access that isn't wholly in the memory is refused, and changes nothing" {

@@ -97,7 +97,7 @@ fn publish(take outcomes: List<Outcome>, edit homes: Homes, edit memories: [Memo
 
   spec all = outcomes
   var report = Report {}, all_clashes = List<Clash>()
-  report.traffic.fetched_pages = memories.sum(memory => memory.faults)
+  report.traffic.fetched_pages = memories.sum(memory => memory.fetch_count)
   report.traffic.fetched_bytes = report.traffic.fetched_pages * homes.layout.asked_page_size
   for done, outcome in take outcomes {
     invariant if are_by_page(all) {

@@ -13,7 +13,7 @@ pub fn Gate.new(node_count: Int) -> Gate {
   Gate { is_waiting: List.filled(node_count, false), waiting_count: 0 }
 }
 
-// Returns true if the node was the last to arrive, and so has released them all.
+// Returns true if the node was the last to arrive, which ends the wait for all of them.
 pub fn Gate.arrive(edit self, node: Int) -> Bool {
   require 0 <= node < @is_waiting.size, not @is_waiting[node]
 

@@ -1,6 +1,6 @@
-// One node's view of the shared memory, and the faults that fill it.
+// One node's view of the shared memory, and the fetches that fill it.
 
-part numbers, proofs/node
+part typed_access, proofs/node
 
 import ./clash { involving }
 import ./conflict_index { ConflictIndex }
@@ -12,7 +12,7 @@ import ./page_table { PageTable }
 // What a node holds, apart from the pages whose home it is. `copies` are other homes' pages as they
 // were fetched, and are never written. `drafts` are the pages that it has written in this round, so
 // a draft's twin is the copy that it started from.
-pub data Memory { copies: PageTable, drafts: PageTable, faults: Int = 0 }
+pub data Memory { copies: PageTable, drafts: PageTable, fetch_count: Int = 0 }
 
 pub fn Memory.new(page_count: Size) -> Memory {
   claim every page: Int {
@@ -154,7 +154,7 @@ pub fn Node.release(edit self, address: Int, size: Int) -> Int fails OutOfRange 
     every at: Int { @sees(at) == (old self).sees(at) }
   }
 
-  claim @memory.faults == old @memory.faults
+  claim @memory.fetch_count == old @memory.fetch_count
 
   @homes.layout.check_range(address, size)
   if size == 0 { return 0 }
@@ -194,7 +194,7 @@ fn Node.fetch(edit self, page: Int) {
   claim if (old self).is_coherent() { @is_coherent() }
 
   @memory.copies.add(page, copy @homes.contents(page))
-  @memory.faults += 1
+  @memory.fetch_count += 1
 }
 
 fn Node.start_draft(edit self, page: Int) {
@@ -252,7 +252,7 @@ pub fn Memory.start_round(edit self, changed_pages: [Int]) {
   @drafts.clear()
   for page in changed_pages { @copies.remove(page) }
 
-  @faults = 0
+  @fetch_count = 0
 }
 
 // The byte that the node sees at an address.

@@ -18,7 +18,7 @@ pub spec fn Cluster.has_ended_round(self, report: Report, before: Cluster) -> Bo
     and @homes.layout == before.homes.layout
     and @has_declarations_of(before)
     and @reported() == report.conflicts.listed()
-    and @has_released_everyone()
+    and @is_at_round_start()
     and if before.is_coherent() {
       @is_coherent()
         and exchange.is_the_barrier(report, @homes, before.memories, before.homes, before.declared)
@@ -187,7 +187,7 @@ pub spec fn Cluster.has_same_node(self, id: Int, other: Cluster) -> Bool {
 }
 
 // Every node can run again, and sees what the barrier published.
-pub spec fn Cluster.has_released_everyone(self) -> Bool {
+pub spec fn Cluster.is_at_round_start(self) -> Bool {
   every id in 0..@node_count() {
     @can_run(id) and every at: Int { @sees(id, at) == @published(at) }
   }

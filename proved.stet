@@ -241,7 +241,7 @@ pub fn conflicts_on(edit cluster: Cluster, id: Int) -> List<Conflict> {
 
 // All of the nodes make their writes at once, in a round of their own.
 pub fn write_in_a_round(edit cluster: Cluster, writes: [List<Write>]) -> Report {
-  proved require cluster.is_coherent() and cluster.has_released_everyone()
+  proved require cluster.is_coherent() and cluster.is_at_round_start()
   proved require writes.size == cluster.node_count()
 
   // If one node changes an undeclared byte and no other does, every node sees that afterward.

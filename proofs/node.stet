@@ -16,7 +16,7 @@ proof fn rest_of_page(node: Node, address: Int) {
   }
 }
 
-// So are the eight-byte numbers that end in that page.
+// So are the eight-byte integers that end in that page.
 proof fn words_in_rest_of_page(node: Node, address: Int) {
   spec layout = node.homes.layout
   spec rest =

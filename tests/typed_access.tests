@@ -45,7 +45,7 @@ test "a row of floats is the same as one float at a time" {
 }
 
 // The last page has room for these, but the memory ends before it does.
-test "a number that runs past the end is refused, and none of it is written" {
+test "a value that runs past the end is refused, and none of it is written" {
   two_nodes().run_on(0, (edit node) => {
     var row = [1.1, 2.2]
     expect node.write_u32(size - 3, 0xffff_ffff) fails OutOfRange { address: 197, size: 4 }

@@ -1,5 +1,5 @@
-// Reads and writes of numbers. They're stored little-endian, and may be at any address, even across
-// the end of a page.
+// A node's reads and writes of integers and floats. They're stored little-endian, and may be at any
+// address, even across the end of a page. It makes no difference here what has been declared.
 //
 // Grids mark missing data with NaNs of many bit patterns, but a float has just one NaN. So a NaN
 // that's written over a NaN leaves its bytes alone, or writing a row back would change its markers.
@@ -230,7 +230,7 @@ pub spec fn after_f64(value: F64, was: u64) -> u64 {
   if value.is_nan() and F64.from_bits(was).is_nan() { was } else { value.bits() }
 }
 
-// The little-endian number that the node sees at an address.
+// The little-endian integer that the node sees at an address.
 pub spec fn Node.sees_u32(self, at: Int) -> u32 {
   [@sees(at), @sees(at + 1), @sees(at + 2), @sees(at + 3)].load_le32(0)
 }
