@@ -8,8 +8,8 @@ import ./kind { Kind }
 const every_fourth: u64 = 0x1111_1111_1111_1111
 
 // A number starts at a multiple of 4, so the one at byte k has bits k to k + 3 to itself. Bit k
-// says that it's there, the next that it has 8 bytes, and the next that it's a float. Every clash
-// has one of these, and packing it keeps the cost down for a program that declares nothing.
+// says that it's there, the next that it has 8 bytes, and the next that it's a float. Every block
+// of conflicts has one of these, so packing it saves memory even where nothing is declared.
 pub type BlockKinds { bits: u64 = 0 }
   // A number of 8 bytes starts at a multiple of 8.
   claim (@bits & 0x2020_2020_2020_2020) == 0

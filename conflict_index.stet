@@ -1,6 +1,6 @@
 // A barrier's conflicts, kept so that a node can find its own without looking at the others'.
 
-import ./clash { involving }
+import ./conflict_block { involving }
 import ./conflicts { Conflicts }
 
 // For each node, `by_node` has the conflicts that it had a part in.

@@ -3,7 +3,7 @@
 part proofs/conflicts
 
 import masks
-import ./clash { Clash, Conflict, involving, unpacked }
+import ./conflict_block { ConflictBlock, Conflict, involving, unpacked }
 
 // Conflicts in the order of their addresses. They never change, so copies share their memory, and
 // having none takes no memory at all.
@@ -11,28 +11,28 @@ pub type Conflicts { pub readonly size: Size = 0, selection: Frozen<Selection>? 
   claim @size == @listed().size
 
 // Some of a barrier's conflicts. Its report and its nodes each have their own picks.
-data Selection { clashes: Frozen<List<Clash>>, picks: List<Pick> }
+data Selection { blocks: Frozen<List<ConflictBlock>>, picks: List<Pick> }
 
-// The conflicts at the bytes in `mask`, of the clash at position `at`.
+// The conflicts at the bytes in `mask`, of the block at position `at`.
 data Pick { at: Size, mask: u64 }
 
 pub fn Conflicts.empty() -> Conflicts { Conflicts {} }
 
-internal fn Conflicts.of(take clashes: List<Clash>) -> Conflicts {
-  claim result.listed() == unpacked(clashes)
+internal fn Conflicts.of(take blocks: List<ConflictBlock>) -> Conflicts {
+  claim result.listed() == unpacked(blocks)
 
-  picks = List.filled_by(clashes.size, at => Pick { at, mask: clashes[at].mask })
-  proof whole_picks(clashes, picks)
-  Conflicts.picking(Frozen.of(clashes), picks)
+  picks = List.filled_by(blocks.size, at => Pick { at, mask: blocks[at].mask })
+  proof whole_picks(blocks, picks)
+  Conflicts.picking(Frozen.of(blocks), picks)
 }
 
-fn Conflicts.picking(clashes: Frozen<List<Clash>>, take picks: List<Pick>) -> Conflicts {
-  claim result.listed() == picked(clashes.value, picks)
+fn Conflicts.picking(blocks: Frozen<List<ConflictBlock>>, take picks: List<Pick>) -> Conflicts {
+  claim result.listed() == picked(blocks.value, picks)
 
   if picks.is_empty() { return Conflicts {} }
   size = picks.sum(pick => pick.mask.count_ones())
-  proof picked_size(clashes.value, picks)
-  Conflicts { size, selection: Frozen.of(Selection { clashes, picks }) }
+  proof picked_size(blocks.value, picks)
+  Conflicts { size, selection: Frozen.of(Selection { blocks, picks }) }
 }
 
 pub fn Conflicts.is_empty(self) -> Bool {
@@ -45,8 +45,8 @@ pub fn Conflicts.is_empty(self) -> Bool {
 pub fn Conflicts.iter(self) -> ConflictIter {
   claim result.remaining() == @listed()
 
-  selection = @selection else return ConflictIter { clashes: [], later: [] }
-  ConflictIter { clashes: selection.clashes.value, later: selection.picks }
+  selection = @selection else return ConflictIter { blocks: [], later: [] }
+  ConflictIter { blocks: selection.blocks.value, later: selection.picks }
 }
 
 // Returns the first `count` conflicts, or all of them if there are fewer.
@@ -70,16 +70,16 @@ internal fn Conflicts.by_node(self, node_count: Size) -> List<Conflicts> {
 
   var by_node = List.filled(node_count, Conflicts {})
   all = @selection else return by_node
-  clashes = all.clashes.value
+  blocks = all.blocks.value
   var picks = List.filled(node_count, List<Pick>())
   for done, pick in all.picks {
     invariant every node, own in picks {
-      picked(clashes, own) == involving(node, picked(clashes, all.picks[..done]))
+      picked(blocks, own) == involving(node, picked(blocks, all.picks[..done]))
     }
 
-    share_out(pick, clashes, edit picks)
-    prove picked(clashes, all.picks[..done + 1])
-      == picked(clashes, all.picks[..done]) + pick.conflicts(clashes)
+    share_out(pick, blocks, edit picks)
+    prove picked(blocks, all.picks[..done + 1])
+      == picked(blocks, all.picks[..done]) + pick.conflicts(blocks)
   }
 
   for node, own in take picks {
@@ -87,42 +87,42 @@ internal fn Conflicts.by_node(self, node_count: Size) -> List<Conflicts> {
       by_node[earlier].listed() == involving(earlier, @listed())
     }
 
-    by_node[node] = Conflicts.picking(all.clashes, own)
+    by_node[node] = Conflicts.picking(all.blocks, own)
   }
 
   by_node
 }
 
 // Adds each node's part of a pick to that node's list.
-fn share_out(pick: Pick, clashes: [Clash], edit by_node: [List<Pick>]) {
+fn share_out(pick: Pick, blocks: [ConflictBlock], edit by_node: [List<Pick>]) {
   claim every node, own in by_node {
-    picked(clashes, own)
-      == picked(clashes, (old by_node)[node]) + involving(node, pick.conflicts(clashes))
+    picked(blocks, own)
+      == picked(blocks, (old by_node)[node]) + involving(node, pick.conflicts(blocks))
   }
 
-  block = clashes[pick.at].block
-  for done, party in block.parties {
+  changes = blocks[pick.at].changes
+  for done, party in changes.parties {
     invariant every node, own in by_node {
-      was = picked(clashes, (old by_node)[node])
-      if any earlier in block.parties[..done] { earlier.node == node } {
-        picked(clashes, own) == was + involving(node, pick.conflicts(clashes))
+      was = picked(blocks, (old by_node)[node])
+      if any earlier in changes.parties[..done] { earlier.node == node } {
+        picked(blocks, own) == was + involving(node, pick.conflicts(blocks))
       } else {
-        picked(clashes, own) == was
+        picked(blocks, own) == was
       }
     }
 
-    proof clash.conflicts_involving(block, pick.mask, party.node, party.mask)
+    proof conflict_block.conflicts_involving(changes, pick.mask, party.node, party.mask)
     mask = pick.mask & party.mask
     if mask == 0 { continue }  // It only changed numbers that were settled without a conflict.
     by_node[party.node].push(Pick { ..pick, mask })
   }
 
   prove every node in 0..by_node.size {
-    if every party in block.parties { party.node != node } {
-      involving(node, pick.conflicts(clashes)).is_empty()
+    if every party in changes.parties { party.node != node } {
+      involving(node, pick.conflicts(blocks)).is_empty()
     }
   } by {
-    clash.conflicts_involving(block, pick.mask, node, 0)
+    conflict_block.conflicts_involving(changes, pick.mask, node, 0)
   }
 }
 
@@ -139,7 +139,11 @@ Conflicts is Shown {
 }
 
 // `left` has the conflicts that are still to come from the current pick.
-pub type ConflictIter { clashes: [Clash], left: Pick = Pick { at: 0, mask: 0 }, later: [Pick] }
+pub type ConflictIter {
+  blocks: [ConflictBlock],
+  left: Pick = Pick { at: 0, mask: 0 },
+  later: [Pick],
+}
 
 pub ConflictIter is Iterator {
   fn next(edit self) -> Conflict? {
@@ -164,16 +168,16 @@ pub ConflictIter is Iterator {
 
     k = masks.first_set_bit(@left.mask)
     @left.mask = masks.clear_first_set_bit(@left.mask)
-    @clashes[@left.at].conflict(k)
+    @blocks[@left.at].conflict(k)
   }
 }
 
 // All of the conflicts, as a list.
 pub spec fn Conflicts.listed(self) -> List<Conflict> {
   selection = @selection else return []
-  picked(selection.clashes.value, selection.picks)
+  picked(selection.blocks.value, selection.picks)
 }
 
 pub spec fn ConflictIter.remaining(self) -> List<Conflict> {
-  @left.conflicts(@clashes) + picked(@clashes, @later)
+  @left.conflicts(@blocks) + picked(@blocks, @later)
 }

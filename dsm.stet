@@ -9,7 +9,7 @@ pub module
 part promises, proofs/promises
 
 import parallel
-import ./clash
+import ./conflict_block
 import ./conflict_index { ConflictIndex }
 import ./conflicts
 import ./declarations { Declarations }
@@ -28,9 +28,9 @@ pub type Traffic = exchange.Traffic
 pub type Move = exchange.Move
 pub type Conflicts = conflicts.Conflicts
 pub type ConflictIter = conflicts.ConflictIter
-pub type Conflict = clash.Conflict
-pub type Change = clash.Change
-pub type NumberConflict = clash.NumberConflict
+pub type Conflict = conflict_block.Conflict
+pub type Change = conflict_block.Change
+pub type NumberConflict = conflict_block.NumberConflict
 pub type NumberChange = rule.NumberChange
 pub type Kind = kind.Kind
 pub type Rule = rule.Rule

@@ -9,7 +9,7 @@
 part proofs/exchange, proofs/exchange_numbers
 
 import parallel
-import ./clash { Change, Clash, Conflict, are_by_address, unpacked }
+import ./conflict_block { Change, ConflictBlock, Conflict, are_by_address, unpacked }
 import ./conflicts { Conflicts }
 import ./declarations { Declarations, number_is_whole }
 import ./diff { Diff }
@@ -48,7 +48,7 @@ data Outcome {
   page: Int,
   home: Int,
   merged: List<u8>? = none,
-  clashes: List<Clash> = [],
+  conflict_blocks: List<ConflictBlock> = [],
   diffs: Int = 0,
   diff_bytes: Int = 0,
 }
@@ -96,7 +96,7 @@ fn publish(take outcomes: List<Outcome>, edit homes: Homes, edit memories: [Memo
   }
 
   spec all = outcomes
-  var report = Report {}, all_clashes = List<Clash>()
+  var report = Report {}, all_blocks = List<ConflictBlock>()
   report.traffic.fetched_pages = memories.sum(memory => memory.fetch_count)
   report.traffic.fetched_bytes = report.traffic.fetched_pages * homes.layout.asked_page_size
   for done, outcome in take outcomes {
@@ -114,21 +114,22 @@ fn publish(take outcomes: List<Outcome>, edit homes: Homes, edit memories: [Memo
     }
 
     // The pages are in order, so their conflicts only have to be joined.
-    invariant unpacked(all_clashes) == all[..done].flat_map(outcome => unpacked(outcome.clashes))
+    invariant unpacked(all_blocks)
+      == all[..done].flat_map(outcome => unpacked(outcome.conflict_blocks))
 
-    Outcome { page, home, merged, clashes, diffs, diff_bytes } = take outcome
+    Outcome { page, home, merged, conflict_blocks, diffs, diff_bytes } = take outcome
     if home != homes.home(page) {
       report.moves.push(Move { page, from: homes.home(page), to: home })
     }
 
-    all_clashes.append(clashes)
+    all_blocks.append(conflict_blocks)
     report.traffic.diffs += diffs
     report.traffic.diff_bytes += diff_bytes
     bytes = take merged else memories[home].drafts.bytes(page).take()
     homes.publish(page, home, bytes)
   }
 
-  report.conflicts = Conflicts.of(all_clashes)
+  report.conflicts = Conflicts.of(all_blocks)
   report
 }
 
@@ -226,7 +227,7 @@ fn settle(notices: [Notice], memories: [Memory], homes: Homes, declared: Declara
   prove memories[home].drafts.get(page) == some(merged)
   spec draft = merged
   base = base_of(page, homes, declared)
-  clashes = merge.merge(edit merged, base, home, writers)
+  conflict_blocks = merge.merge(edit merged, base, home, writers)
   proof if is_given { writers_have_the_changes(writers, page, memories, homes) }
   prove if is_given { merge.is_home_copy(draft, base.twin, home, writers) }
   proof if is_given {
@@ -235,12 +236,12 @@ fn settle(notices: [Notice], memories: [Memory], homes: Homes, declared: Declara
 
   prove if is_given { has_every_write(merged, page, memories, homes, declared) }
   prove if is_given {
-    has_every_conflict(unpacked(clashes), page, memories, homes, declared)
+    has_every_conflict(unpacked(conflict_blocks), page, memories, homes, declared)
   }
 
   diff_bytes =
     writers.sum(writer => if writer.node == home { 0 } else { writer.diff.message_size() })
-  Outcome { page, home, merged, clashes, diffs: writers.size - 1, diff_bytes }
+  Outcome { page, home, merged, conflict_blocks, diffs: writers.size - 1, diff_bytes }
 }
 
 fn base_of(page: Int, homes: Homes, declared: Declarations) -> Base {
@@ -284,7 +285,7 @@ pub spec fn keeps_writes(
   every at: Int { now.byte(at) == next_byte(at, memories, was, declared) }
 }
 
-// Each disputed byte or number is listed once, in order, with every change that was made to it.
+// Each conflict is listed once, in order, with every change that was made to it.
 pub spec fn reports_conflicts(
   conflicts: [Conflict],
   memories: [Memory],
@@ -294,10 +295,10 @@ pub spec fn reports_conflicts(
   are_by_address(conflicts)
     and (every conflict in conflicts {
       lists_changes(conflict, memories, was, declared)
-        and is_disputed(conflict.address, memories, was, declared)
+        and has_conflict_at(conflict.address, memories, was, declared)
     })
     and every at: Int {
-      if is_disputed(at, memories, was, declared) {
+      if has_conflict_at(at, memories, was, declared) {
         any conflict in conflicts { conflict.address == at }
       }
     }
@@ -314,8 +315,13 @@ pub spec fn next_byte(at: Int, memories: [Memory], homes: Homes, declared: Decla
   byte_of(bits, at - number.address)
 }
 
-// An undeclared byte is disputed if nodes disagree on it. A number can only be at its first byte.
-pub spec fn is_disputed(at: Int, memories: [Memory], homes: Homes, declared: Declarations) -> Bool {
+// An undeclared byte is a conflict if nodes disagree on it. A number's is at its first byte.
+pub spec fn has_conflict_at(
+  at: Int,
+  memories: [Memory],
+  homes: Homes,
+  declared: Declarations,
+) -> Bool {
   opaque
 
   number = declared.number_at(at) else return disagree(changes_to(memories, homes, at))

@@ -4,7 +4,7 @@ part merge_numbers, proofs/merge, proofs/merge_numbers
 
 import masks { Lane64 }
 import ./block_kinds { BlockKinds }
-import ./clash { BlockChanges, Change, Clash, Conflict, are_by_address, unpacked }
+import ./conflict_block { BlockChanges, Change, ConflictBlock, Conflict, are_by_address, unpacked }
 import ./declarations { PageDeclarations, page_number_is_whole }
 import ./diff { Diff, block_size, has_any_bit }
 import ./kind { Kind, bits_have_the_bytes, byte_of, same_bytes_same_bits }
@@ -19,7 +19,7 @@ pub data Base { start: Size, twin: [u8], declared: PageDeclarations }
 // Adds the other writers' changes to `page`, which is the home's copy and already has the home's.
 // The writers are in the order of their numbers. Returns the conflicts in the order of their
 // addresses.
-pub fn merge(edit page: [u8], base: Base, home: Int, writers: [Writer]) -> List<Clash> {
+pub fn merge(edit page: [u8], base: Base, home: Int, writers: [Writer]) -> List<ConflictBlock> {
   spec is_given =
     are_in_order(writers) and base.is_aligned() and is_home_copy(old page, base.twin, home, writers)
 
@@ -32,42 +32,46 @@ pub fn merge(edit page: [u8], base: Base, home: Int, writers: [Writer]) -> List<
     every conflict in unpacked(result) {
       at = conflict.address - base.start
       0 <= at < page.size
-        and base.is_disputed(writers, at)
+        and base.has_conflict_at(writers, at)
         and base.lists_changes(conflict, writers)
     }
   }
 
   claim if is_given {
     every at in 0..page.size {
-      if base.is_disputed(writers, at) {
+      if base.has_conflict_at(writers, at) {
         any conflict in unpacked(result) { conflict.address == base.start + at }
       }
     }
   }
 
   // This is right for a declared number too, unless it has several changers.
-  var disputed = merge_bytes(edit page, home, writers)
+  var conflicting = merge_bytes(edit page, home, writers)
   kinds = kinds_to_settle(base, writers)
   proof if is_given {
-    bytes_leave_only_numbers(page, disputed, kinds, base, writers)
+    bytes_leave_only_numbers(page, conflicting, kinds, base, writers)
   }
 
-  if disputed.all(mask => mask == 0) and kinds.all(each => each.is_empty()) { return [] }
+  if conflicting.all(mask => mask == 0) and kinds.all(each => each.is_empty()) { return [] }
 
-  blocks = gather(disputed, kinds, base, writers)
-  spec gathered = disputed
+  blocks = gather(conflicting, kinds, base, writers)
+  spec gathered = conflicting
   for index, block in blocks {
-    invariant disputed.size == blocks.size
+    invariant conflicting.size == blocks.size
     invariant if is_given {
-      is_merged_below(index * block_size, page, disputed, kinds, base, writers)
+      is_merged_below(index * block_size, page, conflicting, kinds, base, writers)
     }
 
     spec page_before = page
-    spec disputed_before = disputed
-    if not block.kinds.is_empty() { settle_numbers(edit page, edit disputed[index], block, base) }
+    spec conflicting_before = conflicting
+    if not block.kinds.is_empty() {
+      settle_numbers(edit page, edit conflicting[index], block, base)
+    }
+
     proof if is_given {
       next_block_is_merged(
-        index, page_before, disputed_before, page, disputed, blocks, gathered, kinds, base, writers,
+        index, page_before, conflicting_before, page, conflicting, blocks, gathered, kinds, base,
+        writers,
       )
     }
   }
@@ -76,7 +80,7 @@ pub fn merge(edit page: [u8], base: Base, home: Int, writers: [Writer]) -> List<
     conflicts_list_changes(blocks, gathered, kinds, base, writers)
   }
 
-  clashes_in(blocks, disputed)
+  conflict_blocks_in(blocks, conflicting)
 }
 
 // Merges each byte by itself, and returns a mask for each block, of the bytes on which the writers
@@ -128,16 +132,16 @@ fn merge_bytes(edit page: [u8], home: Int, writers: [Writer]) -> List<u64> {
     return List.filled(page.size / block_size, u64(0))
   }
 
-  disputed = settle_disputes(edit page, writers)
+  conflicting = settle_conflicts(edit page, writers)
   proof if is_given {
     prove every at in 0..page.size {
-      is_marked(disputed, at) == disagree(changes_to(writers, at))
+      is_marked(conflicting, at) == disagree(changes_to(writers, at))
     } by {
       changes_are_listed(writers, at)
     }
   }
 
-  disputed
+  conflicting
 }
 
 // Whether more than one writer changed any byte.
@@ -176,7 +180,7 @@ fn overlap(page_size: Size, writers: [Writer]) -> Bool {
 // Gives each changed byte its first writer's value, and returns a mask for each block, of the bytes
 // on which the writers disagree. Each changed byte of `page` starts with one writer's value, so
 // they disagree exactly if applying some diff would alter it.
-simd fn settle_disputes(edit page: [u8], writers: [Writer]) -> List<u64> {
+simd fn settle_conflicts(edit page: [u8], writers: [Writer]) -> List<u64> {
   claim every at in 0..page.size { page[at] == settled(changes_to(writers, at), (old page)[at]) }
   claim result.size == page.size / block_size
   claim every at in 0..page.size {
@@ -223,53 +227,53 @@ simd fn settle_disputes(edit page: [u8], writers: [Writer]) -> List<u64> {
   found
 }
 
-// Returns each block's changes to its disputed bytes, and to any numbers that `kinds` gives it.
+// Returns each block's changes to its conflicting bytes, and to any numbers that `kinds` gives it.
 fn gather(
-  disputed: [u64],
+  conflicting: [u64],
   kinds: [BlockKinds],
   base: Base,
   writers: [Writer],
 ) -> List<BlockChanges> {
-  claim have_marked_changes(result, disputed, kinds, base, writers)
+  claim have_marked_changes(result, conflicting, kinds, base, writers)
 
-  var blocks = List.filled_by(disputed.size, index => {
+  var blocks = List.filled_by(conflicting.size, index => {
     BlockChanges.new(base.start + index * block_size, kinds.get(index) else BlockKinds.empty())
   })
 
   for done, writer in writers {
-    invariant have_marked_changes(blocks, disputed, kinds, base, writers[..done])
+    invariant have_marked_changes(blocks, conflicting, kinds, base, writers[..done])
 
-    add_changes(edit blocks, writer, disputed, base.twin)
+    add_changes(edit blocks, writer, conflicting, base.twin)
   }
 
   blocks
 }
 
-// Returns a clash for each block that has a disputed byte.
-fn clashes_in(take blocks: List<BlockChanges>, disputed: [u64]) -> List<Clash> {
+// Returns the blocks that have a conflict, each with its mask.
+fn conflict_blocks_in(take blocks: List<BlockChanges>, conflicting: [u64]) -> List<ConflictBlock> {
   spec all = old blocks
   spec start = all.first()?.start else 0
-  spec is_given = are_a_page(all, start) and all.size == disputed.size
+  spec is_given = are_a_page(all, start) and all.size == conflicting.size
 
   claim if is_given {
-    are_marked_conflicts(unpacked(result), disputed, start, all, disputed.size * block_size)
+    are_marked_conflicts(unpacked(result), conflicting, start, all, conflicting.size * block_size)
   }
 
-  var clashes = List<Clash>()
+  var conflict_blocks = List<ConflictBlock>()
   for index, block in take blocks {
     invariant if is_given {
-      are_marked_conflicts(unpacked(clashes), disputed, start, all, index * block_size)
+      are_marked_conflicts(unpacked(conflict_blocks), conflicting, start, all, index * block_size)
     }
 
     proof if is_given {
-      next_block_is_marked(unpacked(clashes), all, index, disputed, start)
+      next_block_is_marked(unpacked(conflict_blocks), all, index, conflicting, start)
     }
 
-    if disputed[index] == 0 { continue }
-    clashes.push(Clash.new(block, disputed[index]))
+    if conflicting[index] == 0 { continue }
+    conflict_blocks.push(ConflictBlock.new(block, conflicting[index]))
   }
 
-  clashes
+  conflict_blocks
 }
 
 // Adds a writer's changes to the blocks' numbers, and to the bytes that are in `wanted`, which has
@@ -335,7 +339,7 @@ pub spec fn Base.merged_byte(self, writers: [Writer], at: Int) -> u8 {
 }
 
 // Whether a conflict is reported at offset `at`.
-pub spec fn Base.is_disputed(self, writers: [Writer], at: Int) -> Bool {
+pub spec fn Base.has_conflict_at(self, writers: [Writer], at: Int) -> Bool {
   number = @number_at(at) else return disagree(changes_to(writers, at))
   number.address == @start + at
     and number.is_conflict(@changes_to(number, writers), @old_bits(number))

@@ -98,17 +98,21 @@ fn kinds_in(declared: PageDeclarations, start: Size) -> BlockKinds {
   kinds
 }
 
-// Gives each of a block's numbers its value. `disputed` is the block's mask, in which a number is
-// left with just its first byte if it's a conflict, and otherwise with none.
-fn settle_numbers(edit page: [u8], edit disputed: u64, block: BlockChanges, base: Base) {
+// Gives each of a block's numbers its value. `conflicting` is the block's mask, in which a number
+// is left with just its first byte if it's a conflict, and otherwise with none.
+fn settle_numbers(edit page: [u8], edit conflicting: u64, block: BlockChanges, base: Base) {
   spec is_given = has_declared_kinds(block, base)
 
   claim if is_given { has_settled(page, old page, block, base, block_size) }
-  claim if is_given { has_marked(disputed, old disputed, block, base, block_size) }
+  claim if is_given {
+    has_marked(conflicting, old conflicting, block, base, block_size)
+  }
 
   for slot in 0..block_size / 4 {
     invariant if is_given { has_settled(page, old page, block, base, 4 * slot) }
-    invariant if is_given { has_marked(disputed, old disputed, block, base, 4 * slot) }
+    invariant if is_given {
+      has_marked(conflicting, old conflicting, block, base, 4 * slot)
+    }
 
     k = 4 * slot
     if block.kinds.get(k) is none { continue }
@@ -116,7 +120,7 @@ fn settle_numbers(edit page: [u8], edit disputed: u64, block: BlockChanges, base
     (kind, at) = (number.kind, number.address - base.start)
     settlement = number.settle(block.unpack_number(k, kind), kind.load(base.twin, at))
     kind.store(edit page, at, settlement.bits)
-    disputed = with_number_marked(disputed, k, kind, settlement.is_conflict)
+    conflicting = with_number_marked(conflicting, k, kind, settlement.is_conflict)
     proof page_number_is_whole(base.declared, block.start + k)
   }
 }

@@ -2,7 +2,7 @@
 
 part typed_access, proofs/node
 
-import ./clash { involving }
+import ./conflict_block { involving }
 import ./conflict_index { ConflictIndex }
 import ./conflicts { Conflicts }
 import ./homes { Homes }

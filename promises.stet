@@ -23,7 +23,7 @@ pub spec fn Cluster.has_ended_round(self, report: Report, before: Cluster) -> Bo
       @is_coherent()
         and exchange.is_the_barrier(report, @homes, before.memories, before.homes, before.declared)
         and @has_lost_no_write(before)
-        and before.clashes_are(report.conflicts.listed())
+        and before.conflicts_are(report.conflicts.listed())
         and @has_kept_numbers_whole(report.conflicts.listed(), before)
         and @has_moved_homes_fairly(before)
     }
@@ -48,9 +48,10 @@ pub spec fn Cluster.has_lost_no_write(self, before: Cluster) -> Bool {
 }
 
 // An undeclared byte is reported exactly if two nodes changed it to different values.
-pub spec fn Cluster.clashes_are(self, conflicts: [Conflict]) -> Bool {
+pub spec fn Cluster.conflicts_are(self, conflicts: [Conflict]) -> Bool {
   (every conflict in conflicts { 0 <= conflict.address < @size() }) and every at: Int {
-    @is_declared(at) or @has_clash(at) == any conflict in conflicts { conflict.address == at }
+    @is_declared(at)
+      or @nodes_disagree_on(at) == any conflict in conflicts { conflict.address == at }
   }
 }
 
@@ -125,7 +126,7 @@ pub spec fn Cluster.has_moved_homes_fairly(self, before: Cluster) -> Bool {
   }
 }
 
-pub spec fn Cluster.has_clash(self, at: Int) -> Bool {
+pub spec fn Cluster.nodes_disagree_on(self, at: Int) -> Bool {
   any a in 0..@node_count() {
     any b in 0..@node_count() {
       @has_changed(a, at) and @has_changed(b, at) and @sees(a, at) != @sees(b, at)

@@ -84,10 +84,10 @@ spec fn has_every_conflict(
     and (every conflict in conflicts {
       start <= conflict.address < end
         and lists_changes(conflict, memories, homes, declared)
-        and is_disputed(conflict.address, memories, homes, declared)
+        and has_conflict_at(conflict.address, memories, homes, declared)
     })
     and every at in start..end {
-      if is_disputed(at, memories, homes, declared) {
+      if has_conflict_at(at, memories, homes, declared) {
         any conflict in conflicts { conflict.address == at }
       }
     }
@@ -107,7 +107,13 @@ spec fn is_right(
   declared: Declarations,
 ) -> Bool {
   has_every_write(outcome.bytes(memories), outcome.page, memories, homes, declared)
-    and has_every_conflict(unpacked(outcome.clashes), outcome.page, memories, homes, declared)
+    and has_every_conflict(
+      unpacked(outcome.conflict_blocks),
+      outcome.page,
+      memories,
+      homes,
+      declared,
+    )
     and (homes.home_of(outcome.page) is none
       or is_next_home(outcome.home, outcome.page, memories, homes))
 }
@@ -166,7 +172,7 @@ spec fn are_published(
 ) -> Bool {
   have_their_pages(outcomes, now, memories, was)
     and have_their_moves(outcomes, report.moves, was)
-    and report.conflicts.listed() == outcomes.flat_map(outcome => unpacked(outcome.clashes))
+    and report.conflicts.listed() == outcomes.flat_map(outcome => unpacked(outcome.conflict_blocks))
 }
 
 // Joining the nodes' notices leaves each page's in the order of the nodes.
@@ -255,7 +261,7 @@ proof fn one_writer_settles(
   page_is_a_run(homes.layout, only.page)
   prove every at in start..start + draft.size {
     draft[at - start] == next_byte(at, memories, homes, declared)
-      and not is_disputed(at, memories, homes, declared)
+      and not has_conflict_at(at, memories, homes, declared)
   } by {
     one_node_settles(at, only.node, memories, homes, declared)
   }
@@ -332,21 +338,21 @@ proof fn joined_conflicts(
   homes: Homes,
   declared: Declarations,
 ) {
-  spec conflicts = outcomes.flat_map(outcome => unpacked(outcome.clashes))
+  spec conflicts = outcomes.flat_map(outcome => unpacked(outcome.conflict_blocks))
 
   require are_by_page(outcomes)
   require every outcome in outcomes {
-    has_every_conflict(unpacked(outcome.clashes), outcome.page, memories, homes, declared)
+    has_every_conflict(unpacked(outcome.conflict_blocks), outcome.page, memories, homes, declared)
   }
 
   decreases outcomes.size
 
   claim every conflict in conflicts {
-    any outcome in outcomes { unpacked(outcome.clashes).has(conflict) }
+    any outcome in outcomes { unpacked(outcome.conflict_blocks).has(conflict) }
   }
 
   claim every outcome in outcomes {
-    every conflict in unpacked(outcome.clashes) { conflicts.has(conflict) }
+    every conflict in unpacked(outcome.conflict_blocks) { conflicts.has(conflict) }
   }
 
   claim are_by_address(conflicts)
@@ -378,7 +384,7 @@ proof fn outcomes_make_the_barrier(
 
   prove every at: Int {
     (next_byte(at, memories, was, declared) == was.byte(at)
-        and not is_disputed(at, memories, was, declared))
+        and not has_conflict_at(at, memories, was, declared))
       or any outcome in outcomes { outcome.page == was.layout.page_of(at) }
   } by {
     if every memory in memories { not has_changed(memory, was, was.layout.page_of(at)) } {
@@ -392,7 +398,7 @@ proof fn outcomes_make_the_barrier(
 
   joined_conflicts(outcomes, memories, was, declared)
   prove every at: Int {
-    if is_disputed(at, memories, was, declared) {
+    if has_conflict_at(at, memories, was, declared) {
       any conflict in report.conflicts.listed() { conflict.address == at }
     }
   }

@@ -83,7 +83,7 @@ proof fn one_node_settles(
     node == only or not has_changed(memory, homes, homes.layout.page_of(at))
   }
 
-  claim not is_disputed(at, memories, homes, declared)
+  claim not has_conflict_at(at, memories, homes, declared)
   claim next_byte(at, memories, homes, declared)
     == if memories.get(only) is some(memory) {
       byte_in(memory.drafts, homes, at)
@@ -197,7 +197,8 @@ proof fn merge_is_the_round(
 
   claim every at in base.start..end {
     next_byte(at, memories, homes, declared) == base.merged_byte(writers, at - base.start)
-      and is_disputed(at, memories, homes, declared) == base.is_disputed(writers, at - base.start)
+      and has_conflict_at(at, memories, homes, declared)
+        == base.has_conflict_at(writers, at - base.start)
   }
 
   claim every conflict: Conflict {

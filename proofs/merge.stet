@@ -212,7 +212,7 @@ proof fn next_block_is_marked(
 
   claim are_marked_conflicts(earlier + added, marks, start, blocks, (index + 1) * block_size)
 
-  clash.conflicts_are_listed(blocks[index], marks[index])
+  conflict_block.conflicts_are_listed(blocks[index], marks[index])
   prove every conflict in added {
     at = conflict.address - start
     index * block_size <= at < (index + 1) * block_size

@@ -165,7 +165,7 @@ spec fn is_merged_below(
   every at in 0..page.size {
     (at >= end and is_to_settle(at, kinds, base))
       or (page[at] == base.merged_byte(writers, at)
-        and is_marked(marks, at) == base.is_disputed(writers, at))
+        and is_marked(marks, at) == base.has_conflict_at(writers, at))
   }
 }
 
@@ -181,7 +181,7 @@ proof fn one_changer_settles(number: Number, at: Int, base: Base, writers: [Writ
   require base.number_at(at) == number, have_one_changer(writers, first, number.kind.width)
 
   claim base.merged_byte(writers, at) == settled(changes_to(writers, at), base.twin[at])
-  claim not base.is_disputed(writers, at) and not disagree(changes_to(writers, at))
+  claim not base.has_conflict_at(writers, at) and not disagree(changes_to(writers, at))
 
   kind = number.kind
   changes = base.changes_to(number, writers)
@@ -221,7 +221,7 @@ proof fn bytes_leave_only_numbers(
   prove every at in 0..page.size {
     is_to_settle(at, kinds, base)
       or (page[at] == base.merged_byte(writers, at)
-        and is_marked(marks, at) == base.is_disputed(writers, at))
+        and is_marked(marks, at) == base.has_conflict_at(writers, at))
   } by {
     number_is_in_block(base, at)
     if base.number_at(at) is some(number) and not is_to_settle(at, kinds, base) {
@@ -298,7 +298,7 @@ proof fn next_block_is_merged(
   prove every at in 0..page.size {
     if at / block_size == index and is_to_settle(at, kinds, base) {
       page[at] == base.merged_byte(writers, at)
-        and is_marked(marks, at) == base.is_disputed(writers, at)
+        and is_marked(marks, at) == base.has_conflict_at(writers, at)
     } else {
       page[at] == page_before[at] and is_marked(marks, at) == is_marked(marks_before, at)
     }
@@ -328,7 +328,7 @@ proof fn conflicts_list_changes(
   }
 
   claim every at in 0..base.twin.size {
-    if base.is_disputed(writers, at) {
+    if base.has_conflict_at(writers, at) {
       conflict_at(blocks, at) is some(conflict) and base.lists_changes(conflict, writers)
     }
   } by {

@@ -8,7 +8,7 @@ proof fn barrier_keeps_promises(after: Cluster, report: Report, before: Cluster)
     report, after.homes, before.memories, before.homes, before.declared,
   )
   claim after.has_lost_no_write(before)
-  claim before.clashes_are(report.conflicts.listed())
+  claim before.conflicts_are(report.conflicts.listed())
   claim after.has_kept_numbers_whole(report.conflicts.listed(), before) by {
     numbers_are_kept_whole(after, report.conflicts.listed(), before)
   }
@@ -29,11 +29,12 @@ proof fn barrier_keeps_promises(after: Cluster, report: Report, before: Cluster)
   }
 
   prove every at: Int {
-    before.has_clash(at) == merge.disagree(exchange.changes_to(before.memories, before.homes, at))
+    before.nodes_disagree_on(at)
+      == merge.disagree(exchange.changes_to(before.memories, before.homes, at))
   }
 
   prove every conflict in report.conflicts.listed() { 0 <= conflict.address < before.size() } by {
-    dispute_is_in_memory(before, conflict.address)
+    conflict_is_in_memory(before, conflict.address)
   }
 
   prove every page in 0..before.homes.layout.page_count() {
@@ -45,9 +46,9 @@ proof fn barrier_keeps_promises(after: Cluster, report: Report, before: Cluster)
   }
 }
 
-proof fn dispute_is_in_memory(cluster: Cluster, at: Int) {
+proof fn conflict_is_in_memory(cluster: Cluster, at: Int) {
   require cluster.is_coherent(), Int.min_value() <= at <= Int.max_value()
-  require exchange.is_disputed(at, cluster.memories, cluster.homes, cluster.declared)
+  require exchange.has_conflict_at(at, cluster.memories, cluster.homes, cluster.declared)
   claim 0 <= at < cluster.size()
 
   if cluster.declared.number_at(at) is some(number) {

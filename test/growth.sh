@@ -15,7 +15,7 @@ type Way = in_a_round | in_turn
 fn work(edit node: Node, sharing: Sharing, round: Int) {
   at = 32 * match sharing { :apart => node.id; :in_pairs => node.id / 2; :together => 0 }
 
-  // Where all the nodes clash, each one's answer has to list them all, so only one asks.
+  // Where all the nodes conflict, each one's answer has to list them all, so only one asks.
   if sharing != :together or node.id == 0 { _ = node.conflicts().iter().list() }
 
   var bytes = node.read_bytes(at, 32), row = [0.0; 4]

@@ -10,8 +10,8 @@ fn main() {
   update_two_numbers()
   if peak_memory() >= 64 << 20 { panic("1 MiB peaked at {peak_memory() >> 20} MiB") }
 
-  clash()
-  if peak_memory() >= 4 << 30 { panic("the clash peaked at {peak_memory() >> 20} MiB") }
+  conflict_everywhere()
+  if peak_memory() >= 4 << 30 { panic("the conflicts peaked at {peak_memory() >> 20} MiB") }
 }
 
 fn update_two_numbers() {
@@ -37,7 +37,7 @@ fn update_two_numbers() {
   if cluster.page_size() != page_size { panic("the page size is {cluster.page_size()}") }
 }
 
-fn clash() {
+fn conflict_everywhere() {
   var cluster = Cluster.new(4, 8 * side * side, page_size)
   report = cluster.run_round((edit node) => {
     for y in 0..side {

@@ -28,7 +28,7 @@ test "each node has its own conflicts until the next barrier, and a report keeps
 
   expect messages(report.conflicts) == all
 
-  // Nor does a new clash on the same bytes change what was kept.
+  // Nor do new conflicts on the same bytes change what was kept.
   _ = cluster.run_round((edit node) => node.write_bytes(60, [u8(10 + node.id); 8]))
   expect messages(report.conflicts) == all and messages(own[2]) == all[1..]
 }

@@ -1,7 +1,7 @@
 // Conflicts, packed a block at a time as a diff's changes are. A Conflict takes far more room than
 // the byte that it's about, so each is only made when it's asked for.
 
-part proofs/clash
+part proofs/conflict_block
 
 import masks
 import ./block_kinds { BlockKinds }
@@ -130,11 +130,15 @@ inline fn kept_bytes(mask: u64, kinds: BlockKinds) -> u64 {
 
 // The conflicts at the bytes of a block that are in `mask`. `ready` has any that were unpacked
 // ahead.
-pub type Clash { pub readonly block: BlockChanges, pub readonly mask: u64, ready: List<Conflict> }
-  claim every conflict in @ready { @block.has_conflict(conflict) }
+pub type ConflictBlock {
+  pub readonly changes: BlockChanges,
+  pub readonly mask: u64,
+  ready: List<Conflict>,
+}
+  claim every conflict in @ready { @changes.has_conflict(conflict) }
 
-pub fn Clash.new(take block: BlockChanges, mask: u64) -> Clash {
-  claim identical(result.block, block) and result.mask == mask
+pub fn ConflictBlock.new(take block: BlockChanges, mask: u64) -> ConflictBlock {
+  claim identical(result.changes, block) and result.mask == mask
 
   var ready = List<Conflict>()
   if block.is_crowded() {
@@ -143,14 +147,14 @@ pub fn Clash.new(take block: BlockChanges, mask: u64) -> Clash {
     }
   }
 
-  Clash { block, mask, ready }
+  ConflictBlock { changes: block, mask, ready }
 }
 
 // Returns the conflict at byte `k` of the block.
-pub fn Clash.conflict(self, k: masks.Lane64) -> Conflict {
-  claim result == @block.conflict_at(k)
+pub fn ConflictBlock.conflict(self, k: masks.Lane64) -> Conflict {
+  claim result == @changes.conflict_at(k)
 
-  @ready.first_where(conflict => conflict.address == @block.start + k) else @block.unpack(k)
+  @ready.first_where(conflict => conflict.address == @changes.start + k) else @changes.unpack(k)
 }
 
 // Whether many nodes changed about one number each. Unpacking a conflict looks at every party, and
@@ -159,9 +163,9 @@ fn BlockChanges.is_crowded(self) -> Bool {
   @parties.size > block_size and @values.size <= 8 * @parties.size
 }
 
-// The conflicts that some clashes stand for.
-pub spec fn unpacked(clashes: [Clash]) -> List<Conflict> {
-  clashes.flat_map(clash => clash.block.conflicts_in(clash.mask))
+// The conflicts that some blocks stand for.
+pub spec fn unpacked(blocks: [ConflictBlock]) -> List<Conflict> {
+  blocks.flat_map(block => block.changes.conflicts_in(block.mask))
 }
 
 pub spec fn BlockChanges.conflicts_in(self, mask: u64) -> List<Conflict> {

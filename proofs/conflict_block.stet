@@ -1,6 +1,6 @@
-// Lemmas about the conflicts that a clash stands for.
+// Lemmas about the conflicts that a block stands for.
 
-part of clash
+part of conflict_block
 
 spec fn value_count(parties: [Party], kinds: BlockKinds) -> Int {
   parties.sum(party => kept_bytes(party.mask, kinds).count_ones())

@@ -29,11 +29,11 @@ test "a crowded block's conflicts are unpacked ahead, and are the same either wa
     block.add(node, mask, List.filled_by(block_size, k => u8(node + k)))
   }
 
-  clash = Clash.new(block, mask)
-  expect clash.ready.size == ready_count
+  conflicts = ConflictBlock.new(block, mask)
+  expect conflicts.ready.size == ready_count
   for k in 8..16 {
     changes = List.filled_by(node_count, node => Change { node, value: u8(node + k) })
-    expect clash.conflict(k) == Conflict { address: 640 + k, changes }
+    expect conflicts.conflict(k) == Conflict { address: 640 + k, changes }
   }
 }
 

@@ -1,18 +1,18 @@
 #!/bin/sh
-# A round in which nodes clash should take at most 3 times the memory of one in which they agree.
-# This tries clashes of many shapes, with the caller and two nodes going through their conflicts. It
+# A round in which nodes conflict should take at most 3 times the memory of one in which they agree.
+# This tries conflicts in many patterns, with the caller and two nodes going through their own. It
 # goes by stet's count of the heap, which is the same on any machine.
 
 # Takes the arguments of `run`, and prints the most bytes that it held.
 peak_of() {
   stet eval dsm.stet --cost <<END | sed -n '/=> ok$/,$ s/.* \([0-9]*\) bytes of heap.*/\1/p'
 // Every node writes the whole memory. They may differ at every gap'th byte, and the rest is filler.
-fn run(node_count: Int, page_size: Int, gap: Int, filler: u8, is_declared: Bool, is_clash: Bool) {
+fn run(node_count: Int, page_size: Int, gap: Int, filler: u8, is_declared: Bool, disagree: Bool) {
   size = 32_768
   var cluster = Cluster.new(node_count, size, page_size)
   if is_declared { cluster.declare(0, size / 4, :u32, :single) }
   report = cluster.run_round((edit node) => {
-    value = u8(if is_clash { 1 + node.id } else { 1 })
+    value = u8(if disagree { 1 + node.id } else { 1 })
     node.write_bytes(0, List.filled_by(size, at => if at % gap == 0 { value } else { filler }))
   })
 
@@ -22,7 +22,7 @@ fn run(node_count: Int, page_size: Int, gap: Int, filler: u8, is_declared: Bool,
     cluster.run_on(id, (edit node) => { for _ in node.conflicts().iter() { seen += 1 } })
   }
 
-  if is_clash and seen != 3 * size / gap { panic("a conflict is missing") }
+  if disagree and seen != 3 * size / gap { panic("a conflict is missing") }
 }
 
 run($1)
@@ -36,12 +36,12 @@ for node_count in 2 32 128; do
       "4, 0, true" "64, 0, true" "1024, 255, true"; do
       shape="$node_count, $page_size, $pattern"
       agreeing=$(peak_of "$shape, false")
-      clashing=$(peak_of "$shape, true")
-      if [ -z "$agreeing" ] || [ -z "$clashing" ]; then
+      conflicting=$(peak_of "$shape, true")
+      if [ -z "$agreeing" ] || [ -z "$conflicting" ]; then
         echo "$shape: the round didn't run to its end"
         status=1
-      elif [ "$clashing" -gt $((3 * agreeing)) ]; then
-        echo "$shape: a clash took $((clashing / agreeing)) times the memory"
+      elif [ "$conflicting" -gt $((3 * agreeing)) ]; then
+        echo "$shape: conflicts took $((conflicting / agreeing)) times the memory"
         status=1
       fi
     done
