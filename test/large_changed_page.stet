@@ -2,7 +2,7 @@
 // has to take under 5 s for each node that runs.
 
 import dsm { Cluster, Node, Traffic }
-import ./usage { time_used }
+import ./helpers/usage { time_used }
 
 const width = 4096
 const height = 8192

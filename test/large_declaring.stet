@@ -3,7 +3,7 @@
 
 import dsm { Cluster }
 import random
-import ./usage { time_used }
+import ./helpers/usage { time_used }
 
 const cell_count = 1 << 20
 

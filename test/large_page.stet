@@ -1,17 +1,17 @@
 // On a page of 1 GiB, a smaller memory has to cost only what it would on a page that just holds it.
 
 import dsm { Cluster }
-import ./usage { peak_memory }
+import ./helpers/full_grid
+import ./helpers/usage { check_peak_is_under }
 
 const page_size = 1 << 30
-const side = 4096
 
 fn main() {
   update_two_numbers()
-  if peak_memory() >= 64 << 20 { panic("1 MiB peaked at {peak_memory() >> 20} MiB") }
+  check_peak_is_under(64 << 20)
 
   conflict_everywhere()
-  if peak_memory() >= 4 << 30 { panic("the conflicts peaked at {peak_memory() >> 20} MiB") }
+  check_peak_is_under(4 << 30)
 }
 
 fn update_two_numbers() {
@@ -38,13 +38,7 @@ fn update_two_numbers() {
 }
 
 fn conflict_everywhere() {
-  var cluster = Cluster.new(4, 8 * side * side, page_size)
-  report = cluster.run_round((edit node) => {
-    for y in 0..side {
-      row = List.filled_by(side, x => F64((x * x + 7 * y) % 1013 + node.id) / 7.0)
-      node.write_f64s(8 * side * y, row)
-    }
-  })
-
+  var cluster = full_grid.new_cluster(page_size)
+  report = full_grid.write_from_every_node(edit cluster)
   if report.conflicts.size != 104_920_365 { panic("there are {report.conflicts.size} conflicts") }
 }

@@ -9,8 +9,10 @@ pub fn time_used() -> Duration {
   Duration.from_ms((user + system) / 1000)
 }
 
-// The most bytes of memory that it has held.
-pub fn peak_memory() -> Int {
+// Panics if it has ever held `limit` bytes of memory.
+pub fn check_peak_is_under(limit: Int) {
   :ok(_, _, peak) = Process.resource_usage() else panic("the peak memory isn't known")
-  peak
+  if peak >= limit {
+    panic("it peaked at {peak >> 20} MiB, and has to stay under {limit >> 20}")
+  }
 }
