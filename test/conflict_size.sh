@@ -1,11 +1,10 @@
 #!/bin/sh
 # A round in which nodes conflict should take at most 3 times the memory of one in which they agree.
-# This tries conflicts in many patterns, with the caller and two nodes going through their own. It
-# goes by stet's count of the heap, which is the same on any machine.
+# This tries conflicts in many patterns, with the caller and two nodes going through their own.
+. test/helpers/cost.sh
 
-# Takes the arguments of `run`, and prints the most bytes that it held.
-peak_of() {
-  stet eval dsm.stet --cost <<END | sed -n '/=> ok$/,$ s/.* \([0-9]*\) bytes of heap.*/\1/p'
+definitions() {
+  cat <<'END'
 // Every node writes the whole memory. They may differ at every gap'th byte, and the rest is filler.
 fn run(node_count: Int, page_size: Int, gap: Int, filler: u8, is_declared: Bool, disagree: Bool) {
   size = 32_768
@@ -24,28 +23,15 @@ fn run(node_count: Int, page_size: Int, gap: Int, filler: u8, is_declared: Bool,
 
   if disagree and seen != 3 * size / gap { panic("a conflict is missing") }
 }
-
-run($1)
 END
 }
 
-status=0
 for node_count in 2 32 128; do
   for page_size in 64 4096 32768; do
     for pattern in "1, 0, false" "4, 0, false" "8, 0, false" "64, 0, false" "1024, 255, false" \
       "4, 0, true" "64, 0, true" "1024, 255, true"; do
       shape="$node_count, $page_size, $pattern"
-      agreeing=$(peak_of "$shape, false")
-      conflicting=$(peak_of "$shape, true")
-      if [ -z "$agreeing" ] || [ -z "$conflicting" ]; then
-        echo "$shape: the round didn't run to its end"
-        status=1
-      elif [ "$conflicting" -gt $((3 * agreeing)) ]; then
-        echo "$shape: conflicts took $((conflicting / agreeing)) times the memory"
-        status=1
-      fi
+      expect_percent 300 heap_of "run($shape, false)" "run($shape, true)"
     done
   done
 done
-
-exit $status

@@ -1,12 +1,11 @@
 #!/bin/sh
 # Declaring a whole grid should take no memory for each number, and shouldn't slow a model whose
 # nodes write bands of it. Nor should many small declarations slow a round that touches a few, or
-# each other, in any order. This goes by stet's counts of the work and the heap, which are the same
-# on any machine.
+# each other, in any order.
+. test/helpers/cost.sh
 
-# Takes a call and a unit, and prints how many of that unit the call took.
-cost_of() {
-  stet eval dsm.stet --cost <<END | sed -n "/=> ok\$/,\$ s/.* \([0-9]*\) $2.*/\1/p"
+definitions() {
+  cat <<'END'
 // The bands' edges are inside pages, so neighbors share those.
 fn bands(page_size: Int, is_declared: Bool) {
   count = 10_001
@@ -32,52 +31,26 @@ fn in_order(count: Int, stride: Int) {
   var cluster = Cluster.new(1, 8 * count)
   for i in 0..count { cluster.declare(8 * (i * stride).floor_mod(count), 1, :f64, :sum) }
 }
-
-$1
 END
 }
 
-status=0
-
-# Takes what was measured, its usual cost, and a cost that may be up to a quarter more.
-expect_close() {
-  if [ -z "$2" ] || [ -z "$3" ]; then
-    echo "$1: the rounds didn't run to their end"
-    status=1
-  elif [ $((4 * $3)) -gt $((5 * $2)) ]; then
-    echo "$1: went from $2 to $3"
-    status=1
-  fi
-}
-
 for page_size in 4096 1048576; do
-  for unit in "units of work" "bytes of heap"; do
-    expect_close "$unit, on pages of $page_size" \
-      "$(cost_of "bands($page_size, false)" "$unit")" "$(cost_of "bands($page_size, true)" "$unit")"
+  for measure in work_of heap_of; do
+    expect_percent 125 $measure "bands($page_size, false)" "bands($page_size, true)"
   done
 done
 
 # Takes a number of declarations, and prints the work of 20 rounds, without that of declaring.
-rounds_with() {
-  declaring=$(cost_of "totals($1, 0)" "units of work")
-  all=$(cost_of "totals($1, 20)" "units of work")
-  [ -n "$declaring" ] && [ -n "$all" ] && echo $((all - declaring))
+work_of_rounds() {
+  declaring=$(work_of "totals($1, 0)") && all=$(work_of "totals($1, 20)") &&
+    echo $((all - declaring))
 }
 
-expect_close "a round with 10,000 declarations" "$(rounds_with 1)" "$(rounds_with 10000)"
+expect_percent 125 work_of_rounds 1 10000
 
 # Up, down, a few fields in turn in each direction, and scattered. Eight times the declarations
 # should take about eight times the work, and each may take 72 bytes.
 for stride in 1 -1 3 -5 1023 40503; do
-  few=$(cost_of "in_order(8192, $stride)" "units of work")
-  expect_close "declaring with a stride of $stride" \
-    "${few:+$((10 * few))}" "$(cost_of "in_order(65536, $stride)" "units of work")"
-
-  heap=$(cost_of "in_order(65536, $stride)" "bytes of heap")
-  if ! [ "$heap" -le $((72 * 65536)) ]; then
-    echo "declaring with a stride of $stride: took $heap bytes"
-    status=1
-  fi
+  expect_percent 1250 work_of "in_order(8192, $stride)" "in_order(65536, $stride)"
+  expect_at_most $((72 * 65536)) heap_of "in_order(65536, $stride)"
 done
-
-exit $status

@@ -2,13 +2,12 @@
 # A call's work should follow what its own node does, and not how many other nodes there are. So
 # when each node does the same, 8 times the nodes should take about 8 times the work, and not 64.
 # This tries each way to run, with each call, as the nodes write apart, in pairs and all together.
-# It goes by stet's count of the work, which is the same on any machine.
 #
 # The pages are large, because every node's tables have an entry for every page, as README.md says.
+. test/helpers/cost.sh
 
-# Takes a Way, a Sharing and a number of nodes, and prints the units of work that two rounds take.
-work_of() {
-  stet eval dsm.stet --cost <<END | sed -n '/=> ok$/,$ s/.*: \([0-9]*\) units of work.*/\1/p'
+definitions() {
+  cat <<'END'
 type Sharing = apart | in_pairs | together
 type Way = in_a_round | in_turn
 
@@ -45,24 +44,11 @@ fn run(way: Way, sharing: Sharing, node_count: Int) {
     }
   }
 }
-
-run(:$1, :$2, $3)
 END
 }
 
-status=0
 for way in in_a_round in_turn; do
   for sharing in apart in_pairs together; do
-    few=$(work_of $way $sharing 256)
-    many=$(work_of $way $sharing 2048)
-    if [ -z "$few" ] || [ -z "$many" ]; then
-      echo "$way, $sharing: the rounds didn't run to their end"
-      status=1
-    elif [ "$many" -gt $((12 * few)) ]; then
-      echo "$way, $sharing: 8 times the nodes took $((many / few)) times the work"
-      status=1
-    fi
+    expect_percent 1200 work_of "run(:$way, :$sharing, 256)" "run(:$way, :$sharing, 2048)"
   done
 done
-
-exit $status

@@ -2,12 +2,11 @@
 # A page that's given back should leave nothing behind, not even room in a list, which for the
 # smallest pages is half as much as their bytes. Nor should freeing that room make releases slow.
 # A release's work should follow the pages in its range or those that the node holds, whichever are
-# fewer, and not the size of a page that has to stay. This goes by stet's counts of the work and the
-# heap, which are the same on any machine.
+# fewer, and not the size of a page that has to stay.
+. test/helpers/cost.sh
 
-# Takes a call and a unit, and prints how many of that unit the call took.
-cost_of() {
-  stet eval dsm.stet --cost <<END | sed -n "/=> ok\$/,\$ s/.* \([0-9]*\) $2.*/\1/p"
+definitions() {
+  cat <<'END'
 // Some of 16 nodes take turns to rewrite the others' pages, and release all but the last few.
 fn in_turn(turn_count: Int, kept_count: Int) {
   var cluster = Cluster.new(16, 64 * 4096, page_size: 64)
@@ -88,44 +87,28 @@ fn on_one_page(job: Job, order: Order, releases: Bool) {
     }
   })
 }
-
-$1
 END
 }
 
-status=0
+expect_percent 100 heap_of "in_turn(1, 0)" "in_turn(16, 0)"
+expect_percent 101 heap_of "in_turn(1, 1)" "in_turn(16, 1)"
+expect_percent 125 work_of "window(8)" "window(1024)"
 
-# Takes a unit, a call, and another that may take up to the given percent more of that unit.
-expect_close() {
-  usual=$(cost_of "$2" "$1")
-  cost=$(cost_of "$3" "$1")
-  if [ -z "$usual" ] || [ -z "$cost" ]; then
-    echo "$2 or $3 didn't run to its end"
-    status=1
-  elif [ $((100 * cost)) -gt $(((100 + $4) * usual)) ]; then
-    echo "$3 took $cost $1, where $2 took $usual"
-    status=1
-  fi
+# Takes the first two arguments of `repeating`, and prints the work of one release.
+work_of_release() {
+  none=$(work_of "repeating($1, 0)") && ten=$(work_of "repeating($1, 10)") &&
+    echo $(((ten - none) / 10))
 }
-
-expect_close "bytes of heap" "in_turn(1, 0)" "in_turn(16, 0)" 0
-expect_close "bytes of heap" "in_turn(1, 1)" "in_turn(16, 1)" 1
-expect_close "units of work" "window(8)" "window(1024)" 25
 
 for held in 0 16 4096; do
   for range in 1 16 4096 65536; do
-    none=$(cost_of "repeating($held, $range, 0)" "units of work")
-    ten=$(cost_of "repeating($held, $range, 10)" "units of work")
     fewer=$((held < range ? held : range))
-    if [ -z "$none" ] || [ -z "$ten" ] || [ $(((ten - none) / 10)) -gt $((100 + 60 * fewer)) ]; then
-      echo "releasing $range pages with $held held took $(((ten - none) / 10)) units of work"
-      status=1
-    fi
+    expect_at_most $((100 + 60 * fewer)) work_of_release "$held, $range"
   done
 done
 
 expect_cheap_releases() {
-  expect_close "units of work" "on_one_page(:$1, :$2, false)" "on_one_page(:$1, :$2, true)" 50
+  expect_percent 150 work_of "on_one_page(:$1, :$2, false)" "on_one_page(:$1, :$2, true)"
 }
 
 for job in fill one_byte_each put_back put_back_in_reverse try_each; do
@@ -133,4 +116,3 @@ for job in fill one_byte_each put_back put_back_in_reverse try_each; do
 done
 
 for order in up down; do expect_cheap_releases slide $order; done
-exit $status
