@@ -1,151 +1,136 @@
-// Three nodes share six pages, so node 0 starts as the home of addresses 0 to 127, node 1 of 128 to
-// 255, and node 2 of the rest.
-fn small_cluster() -> Cluster { Cluster.new(3, 6 * 64, page_size: 64) }
-
-fn Cluster.put(edit self, id: Int, address: Int, bytes: [u8]) {
-  @run_on(id, (edit node) => node.write_bytes(address, bytes))
-}
-
-fn Cluster.get(edit self, id: Int, address: Int, size: Int) -> List<u8> {
-  @run_on(id, (edit node) => node.read_bytes(address, size))
-}
+import ./tests/helpers { four_nodes, get, meet, put, three_nodes }
 
 test "a cluster needs a node, and only its own nodes can run" {
   expect Cluster.new(0, 64) fails :no_nodes
 
-  var cluster = small_cluster()
+  var cluster = three_nodes()
   id = each(-1, 3)
-  expect cluster.get(id, 0, 1) fails NodeError.no_such_node(_)
+  expect get(edit cluster, id, 0, 1) fails NodeError.no_such_node(_)
 }
 
 test "a node sees its own writes, across pages with different homes" {
-  var cluster = small_cluster()
-  cluster.put(0, 126, [1, 2, 3, 4])
-  expect cluster.get(0, 125, 6) == [0, 1, 2, 3, 4, 0]
+  var cluster = three_nodes()
+  put(edit cluster, 0, 126, [1, 2, 3, 4])
+  expect get(edit cluster, 0, 125, 6) == [0, 1, 2, 3, 4, 0]
 }
 
 test "a write is hidden from other nodes until the barrier, even if the home made it" {
-  var cluster = small_cluster()
-  cluster.put(each(0, 1), 5, [9])
-  expect cluster.get(2, 5, 1) == [0]
+  var cluster = three_nodes()
+  put(edit cluster, each(0, 1), 5, [9])
+  expect get(edit cluster, 2, 5, 1) == [0]
 }
 
 test "a page is fetched once, and never by its home" {
-  var cluster = small_cluster()
+  var cluster = three_nodes()
   for _ in 0..2 {
-    _ = cluster.get(0, 0, 3 * 64)
-    cluster.put(0, 0, List.filled(4 * 64, u8(1)))
+    _ = get(edit cluster, 0, 0, 3 * 64)
+    put(edit cluster, 0, 0, List.filled(4 * 64, u8(1)))
   }
 
   expect cluster.memories[0].fetch_count == 2
 }
 
 test "an access that isn't wholly in the memory is refused, and changes nothing" {
-  var cluster = small_cluster()
+  var cluster = three_nodes()
   address = each(Int.min_value(), -1, 383, 384, Int.max_value())
-  expect cluster.put(0, address, [1, 2]) fails OutOfRange { address, size: 2 }
-  expect cluster.get(0, address, 2) fails OutOfRange { address, size: 2 }
-  expect cluster.get(0, 0, each(-1, Int.max_value())) fails OutOfRange { .. }
+  expect put(edit cluster, 0, address, [1, 2]) fails OutOfRange { address, size: 2 }
+  expect get(edit cluster, 0, address, 2) fails OutOfRange { address, size: 2 }
+  expect get(edit cluster, 0, 0, each(-1, Int.max_value())) fails OutOfRange { .. }
   expect cluster.home_of(384) fails OutOfRange { address: 384, size: 1 }
-  expect cluster == small_cluster()
+  expect cluster == three_nodes()
 }
 
 test "work that fails keeps the writes that it had made" {
-  var cluster = small_cluster()
+  var cluster = three_nodes()
   expect cluster.run_on(1, (edit node) => {
     node.write_bytes(0, [7])
     node.write_bytes(384, [7])
   }) fails OutOfRange { .. }
 
-  expect cluster.get(1, 0, 1) == [7]
-}
-
-fn Cluster.meet(edit self) -> Report {
-  expect @arrive(2) is none and @arrive(0) is none
-  @arrive(1) else panic("node 1 is the last of three")
+  expect get(edit cluster, 1, 0, 1) == [7]
 }
 
 test "a node that has arrived waits until all the others have" {
-  var cluster = small_cluster()
-  cluster.put(0, 5, [9])
+  var cluster = three_nodes()
+  put(edit cluster, 0, 5, [9])
   expect cluster.arrive(0) is none and cluster.arrive(1) is none
-  expect cluster.get(0, 5, 1) fails NodeError.waiting(0)
+  expect get(edit cluster, 0, 5, 1) fails NodeError.waiting(0)
   expect cluster.arrive(1) fails :waiting(1)
   expect cluster.arrive(3) fails :no_such_node(3)
-  expect cluster.get(2, 5, 1) == [0]
+  expect get(edit cluster, 2, 5, 1) == [0]
 
   expect cluster.arrive(2) is not none
-  for id in 0..3 { expect cluster.get(id, 5, 1) == [9] }
+  for id in 0..3 { expect get(edit cluster, id, 5, 1) == [9] }
 }
 
 test "a lone node never waits, and sends nothing" {
   var cluster = Cluster.new(1, 100)
-  cluster.put(0, 99, [9])
+  put(edit cluster, 0, 99, [9])
   expect cluster.arrive(0) == Report {}
-  expect cluster.get(0, 99, 1) == [9]
+  expect get(edit cluster, 0, 99, 1) == [9]
 }
 
 test "nodes write the same page, and only the lesser writers' changes are sent" {
-  var cluster = small_cluster()
-  cluster.put(0, 0, [1])
-  cluster.put(1, 1, [2, 2, 2])
-  cluster.put(2, 4, [3, 3])
-  expect cluster.meet() == Report {
+  var cluster = three_nodes()
+  put(edit cluster, 0, 0, [1])
+  put(edit cluster, 1, 1, [2, 2, 2])
+  put(edit cluster, 2, 4, [3, 3])
+  expect meet(edit cluster) == Report {
     moves: [Move { page: 0, from: 0, to: 1 }],
     traffic: Traffic { fetched_pages: 2, fetched_bytes: 128, diffs: 2, diff_bytes: 13 + 14 },
   }
 
-  for id in 0..3 { expect cluster.get(id, 0, 7) == [1, 2, 2, 2, 3, 3, 0] }
+  for id in 0..3 { expect get(edit cluster, id, 0, 7) == [1, 2, 2, 2, 3, 3, 0] }
 }
 
 test "once a page has moved to its only writer, writing it costs no traffic" {
-  var cluster = small_cluster()
-  cluster.put(2, 0, [1])
-  expect cluster.meet().moves == [Move { page: 0, from: 0, to: 2 }]
+  var cluster = three_nodes()
+  put(edit cluster, 2, 0, [1])
+  expect meet(edit cluster).moves == [Move { page: 0, from: 0, to: 2 }]
   expect cluster.home_of(63) == 2 and cluster.home_of(64) == 0
 
-  cluster.put(2, 0, [2])
-  expect cluster.meet() == Report {}
+  put(edit cluster, 2, 0, [2])
+  expect meet(edit cluster) == Report {}
 }
 
 test "a copy is kept across barriers until its page changes" {
-  var cluster = small_cluster()
-  _ = cluster.get(2, 0, 128)
-  cluster.put(0, 64, [1])
-  expect cluster.meet().traffic.fetched_pages == 2
-  expect cluster.get(2, 63, 2) == [0, 1]
-  expect cluster.meet().traffic.fetched_pages == 1
+  var cluster = three_nodes()
+  _ = get(edit cluster, 2, 0, 128)
+  put(edit cluster, 0, 64, [1])
+  expect meet(edit cluster).traffic.fetched_pages == 2
+  expect get(edit cluster, 2, 63, 2) == [0, 1]
+  expect meet(edit cluster).traffic.fetched_pages == 1
 }
 
 test "writing what was already there isn't a change" {
-  var cluster = small_cluster()
-  cluster.put(0, 0, [5])
-  cluster.put(1, 0, List.filled(64, u8(8)))
-  cluster.put(1, 0, List.filled(64, u8(0)))
-  expect cluster.meet() == Report { traffic: Traffic { fetched_pages: 1, fetched_bytes: 64 } }
-  expect cluster.get(1, 0, 1) == [5]
+  var cluster = three_nodes()
+  put(edit cluster, 0, 0, [5])
+  put(edit cluster, 1, 0, List.filled(64, u8(8)))
+  put(edit cluster, 1, 0, List.filled(64, u8(0)))
+  expect meet(edit cluster) == Report { traffic: Traffic { fetched_pages: 1, fetched_bytes: 64 } }
+  expect get(edit cluster, 1, 0, 1) == [5]
 }
 
 test "a conflict is reported by its address, and the rest of the round stands" {
-  var cluster = small_cluster()
-  cluster.put(1, 300, [1, 7])
-  cluster.put(2, 300, [2, 7, 3])
+  var cluster = three_nodes()
+  put(edit cluster, 1, 300, [1, 7])
+  put(edit cluster, 2, 300, [2, 7, 3])
   changes: List<Change> = [Change { node: 1, value: 1 }, Change { node: 2, value: 2 }]
-  expect cluster.meet().conflicts.iter().list() == [Conflict { address: 300, changes }]
-  for id in 0..3 { expect cluster.get(id, 300, 3) == [1, 7, 3] }
+  expect meet(edit cluster).conflicts.iter().list() == [Conflict { address: 300, changes }]
+  for id in 0..3 { expect get(edit cluster, id, 300, 3) == [1, 7, 3] }
 }
 
 test "the nodes in a conflict are told of it, until the next barrier" {
-  var cluster = small_cluster()
-  cluster.put(0, 300, [1])
-  cluster.put(1, 300, [2])
-  cluster.put(2, 301, [3])
-  conflicts = cluster.meet().conflicts
+  var cluster = three_nodes()
+  put(edit cluster, 0, 300, [1])
+  put(edit cluster, 1, 300, [2])
+  put(edit cluster, 2, 301, [3])
+  conflicts = meet(edit cluster).conflicts
   expect conflicts.size == 1
   expect cluster.run_on(each(0, 1), (edit node) => node.conflicts()) == conflicts
   expect cluster.run_on(2, (edit node) => node.conflicts()).is_empty()
 
-  _ = cluster.meet()
+  _ = meet(edit cluster)
   expect cluster.run_on(0, (edit node) => node.conflicts()).is_empty()
 }
 
@@ -165,7 +150,7 @@ test "each of many nodes can ask for its own conflicts" {
 }
 
 test "a round runs every node, and ends at the barrier" {
-  var cluster = small_cluster()
+  var cluster = three_nodes()
   _ = cluster.run_round((edit node) => node.write_bytes(node.id, [u8(10 + node.id)]))
 
   // Each node takes its neighbor's byte while the neighbor is overwriting it.
@@ -173,27 +158,27 @@ test "a round runs every node, and ends at the barrier" {
     node.write_bytes(node.id, node.read_bytes((node.id + 1) % 3, 1))
   })
 
-  expect report.conflicts.is_empty() and cluster.get(each(0..3), 0, 3) == [11, 12, 10]
+  expect report.conflicts.is_empty() and get(edit cluster, each(0..3), 0, 3) == [11, 12, 10]
 }
 
 data Broke { id: Int }
 
 test "the others wait for nodes that failed, and aren't run twice" {
-  var cluster = small_cluster()
+  var cluster = three_nodes()
   expect cluster.run_round((edit node) => {
     if node.id != 1 { fail Broke { id: node.id } }
     node.write_bytes(1, [1])
   }) fails Broke { id: 0 }
 
-  expect cluster.get(1, 0, 3) fails NodeError.waiting(1)
-  expect cluster.get(0, 0, 3) == [0, 0, 0]
+  expect get(edit cluster, 1, 0, 3) fails NodeError.waiting(1)
+  expect get(edit cluster, 0, 0, 3) == [0, 0, 0]
 
   _ = cluster.run_round((edit node) => node.write_bytes(node.id, [2]))
-  expect cluster.get(1, 0, 3) == [2, 1, 2]
+  expect get(edit cluster, 1, 0, 3) == [2, 1, 2]
 }
 
 test "running failed work again repeats its writes" {
-  var cluster = small_cluster()
+  var cluster = three_nodes()
   expect cluster.run_round((edit node) => {
     if node.id != 0 { return }
     node.write_u32(0, node.read_u32(0) + 1)
@@ -201,23 +186,23 @@ test "running failed work again repeats its writes" {
   }) fails Broke { id: 0 }
 
   _ = cluster.run_round((edit node) => node.write_u32(0, node.read_u32(0) + 1))
-  expect cluster.get(1, 0, 1) == [2]
+  expect get(edit cluster, 1, 0, 1) == [2]
 }
 
 test "a cluster that's copied while a node waits goes on apart from the original" {
-  var original = Cluster.new(4, 256, page_size: 64)
+  var original = four_nodes()
   original.declare(0, 1, :f64, :sum)
   original.run_on(1, (edit node) => node.write_f64(0, 2.0))
   expect original.arrive(1) is none
   var copied = copy original
 
   original.run_on(2, (edit node) => node.write_f64(0, 3.0))
-  expect original.run_round((edit _node) => {}).conflicts.is_empty()
+  expect meet(edit original).conflicts.is_empty()
   expect original.run_on(0, (edit node) => node.read_f64(0)) == 5.0
 
-  expect copied.get(1, 0, 8) fails NodeError.waiting(1)
+  expect get(edit copied, 1, 0, 8) fails NodeError.waiting(1)
   copied.run_on(2, (edit node) => node.write_f64(0, 7.0))
-  expect copied.run_round((edit _node) => {}).conflicts.is_empty()
+  expect meet(edit copied).conflicts.is_empty()
   expect copied.run_on(0, (edit node) => node.read_f64(0)) == 9.0
   expect original.run_on(0, (edit node) => node.read_f64(0)) == 5.0
 }
@@ -229,21 +214,21 @@ test "a cluster knows its shape" {
 
 test "an empty memory allows only accesses of no bytes" {
   var cluster = Cluster.new(3, 0)
-  expect cluster.get(1, 0, 0).is_empty()
-  expect cluster.put(1, 0, []) succeeds
+  expect get(edit cluster, 1, 0, 0).is_empty()
+  expect put(edit cluster, 1, 0, []) succeeds
   expect cluster.run_on(1, (edit node) => node.release(0, 0)) == 0
 
-  expect cluster.get(1, 0, 1) fails OutOfRange { address: 0, size: 1 }
+  expect get(edit cluster, 1, 0, 1) fails OutOfRange { address: 0, size: 1 }
   expect cluster.home_of(0) fails OutOfRange { address: 0, size: 1 }
   expect cluster.declare(0, 1, :f64, :sum) fails :out_of_range
-  expect cluster.meet() == Report {}
+  expect meet(edit cluster) == Report {}
 }
 
 test "a shape that's impossible, or a node that isn't there, is refused for that reason" {
   expect Cluster.new(0, 256, page_size: 64) fails :no_nodes
   expect Cluster.new(4, -1, page_size: 64) fails :negative_size
   expect Cluster.new(4, 1 << 38, page_size: 64) fails :too_large
-  expect Cluster.new(4, 256, page_size: 64).arrive(4) fails :no_such_node(4)
+  expect four_nodes().arrive(4) fails :no_such_node(4)
 }
 
 test "failures say what was wrong" {

@@ -1,4 +1,4 @@
-const marker: u64 = 0x7ff0_0000_0000_07a2
+import ./tests/helpers { marker }
 
 fn settled_bits(kind: Kind, rule: Rule, was: u64, values: [u64]) -> Settlement {
   changes = List.filled_by(values.size, node => NumberChange { node, bits: values[node] })

@@ -1,13 +1,10 @@
 import dsm { Cluster, Conflicts, Kind, Move, NumberChange, NumberConflict, Report, Rule, Traffic }
 import random
-
-const marker: u64 = 0x7ff0_0000_0000_07a2
-
-fn new_cluster() -> Cluster { Cluster.new(4, 256, page_size: 64) }
+import ./helpers { four_nodes, get, marker, meet, messages, put, standard_nan }
 
 // Returns a cluster with a number at address 0, which has these bits.
 fn holding(kind: Kind, rule: Rule, bits: u64) -> Cluster {
-  var cluster = new_cluster()
+  var cluster = four_nodes()
   cluster.declare(0, 1, kind, rule)
   _ = write(edit cluster, kind, [(0, bits)])
   cluster
@@ -39,8 +36,6 @@ fn expect_settled(kind: Kind, rule: Rule, was: u64, writes: [(Int, u64)], expect
   expect_everywhere(edit cluster, expected)
 }
 
-fn messages(conflicts: Conflicts) -> List<Text> { conflicts.iter().map(conflict => "{conflict}") }
-
 fn own_messages(edit cluster: Cluster, id: Int) -> List<Text> {
   cluster.run_on(id, (edit node) => messages(node.conflicts()))
 }
@@ -59,7 +54,7 @@ test "a single number keeps the first changer's whole value, and is one conflict
 }
 
 test "an undeclared number still blends" {
-  var cluster = new_cluster()
+  var cluster = four_nodes()
   _ = write(edit cluster, :f64, floats([(0, 1.0)]))
   expect write(edit cluster, :f64, floats([(1, 1.5), (2, 1.03125)])).conflicts.is_empty()
   expect_everywhere(edit cluster, (1.53125).bits())
@@ -164,10 +159,7 @@ test "a marker that's written as an integer conflicts with the same one written 
   expect messages(report.conflicts) == ["conflict at address 0: node 1 wrote NaN, node 2 wrote NaN"]
   expect report.conflicts.first_items(1)[0].number == NumberConflict {
     kind: :f64,
-    changes: [
-      NumberChange { node: 1, bits: marker },
-      NumberChange { node: 2, bits: 0x7ff8_0000_0000_0000 },
-    ],
+    changes: [NumberChange { node: 1, bits: marker }, NumberChange { node: 2, bits: standard_nan }],
   }
 }
 
@@ -195,20 +187,20 @@ test "nodes that all mark a sum as missing don't conflict" {
 
 test "infinities that cancel give the standard NaN" {
   writes = floats([(0, F64.infinity()), (1, -F64.infinity())])
-  expect_settled(:f64, :sum, 0, writes, 0x7ff8_0000_0000_0000)
+  expect_settled(:f64, :sum, 0, writes, standard_nan)
 }
 
 test "a declaration covers the round's earlier writes, and leaves the bytes beside it alone" {
-  var cluster = new_cluster()
-  cluster.run_on(1, (edit node) => node.write_bytes(63, [7, 1]))
-  cluster.run_on(2, (edit node) => node.write_bytes(63, [9]))
-  cluster.run_on(2, (edit node) => node.write_bytes(68, [5]))
-  cluster.run_on(3, (edit node) => node.write_bytes(65, [2, 0, 0, 4]))
+  var cluster = four_nodes()
+  put(edit cluster, 1, 63, [7, 1])
+  put(edit cluster, 2, 63, [9])
+  put(edit cluster, 2, 68, [5])
+  put(edit cluster, 3, 65, [2, 0, 0, 4])
   expect cluster.arrive(3) is none
   cluster.declare(64, 1, :u32, :single)
-  report = cluster.run_round((edit _node) => {})
+  report = meet(edit cluster)
 
-  expect cluster.run_on(each(0..4), (edit node) => node.read_bytes(63, 6)) == [7, 1, 0, 0, 0, 5]
+  expect get(edit cluster, each(0..4), 63, 6) == [7, 1, 0, 0, 0, 5]
   all: List<Text> = [
     "conflict at address 63: node 1 wrote 7, node 2 wrote 9",
     "conflict at address 64: node 1 wrote 1, node 3 wrote 512",
@@ -223,7 +215,7 @@ test "a declaration covers the round's earlier writes, and leaves the bytes besi
 }
 
 test "a refused declaration says why, and changes nothing" {
-  var cluster = new_cluster()
+  var cluster = four_nodes()
   cluster.declare(56, 10, :f64, :single)
   before = copy cluster
   expect cluster.declare(3, 0, :f64, :single) fails :no_numbers
@@ -238,11 +230,11 @@ test "a refused declaration says why, and changes nothing" {
   cluster.declare(52, 1, :u32, :sum)
   cluster.declare(136, 1, :f32, :min)
   cluster.declare(248, 1, :u64, :max)
-  expect cluster.run_round((edit _node) => {}) == Report {}
+  expect meet(edit cluster) == Report {}
 }
 
 test "an overlap names the lowest declaration in the way, though it was made later" {
-  var cluster = new_cluster()
+  var cluster = four_nodes()
   for address in [32, 16] { cluster.declare(address, 1, :f64, :sum) }
   expect cluster.declare(8, 4, :f64, :sum) fails :overlaps(16)
   for address in [24, 8] { expect cluster.declare(address, 1, :f64, :sum) succeeds }
@@ -254,13 +246,13 @@ test "declaring changes nothing outside its range, nor the homes or the traffic"
   (kind, count) = (Kind.all[rng.below(4)], rng.between(1, 12))
   start = kind.width * rng.below(256 / kind.width - count)
   end = start + count * kind.width
-  var clusters = [new_cluster(), new_cluster()]
+  var clusters = [four_nodes(), four_nodes()]
   clusters[0].declare(start, count, kind, Rule.all[rng.below(4)])
 
   writes = List.filled_by(4, _ => List.filled_by(256, _ => u8(rng.below(2) * rng.below(3))))
   outside = List.filled_by(2, i => {
     report = clusters[i].run_round((edit node) => node.write_bytes(0, writes[node.id]))
-    bytes = clusters[i].run_on(0, (edit node) => node.read_bytes(0, 256))
+    bytes = get(edit clusters[i], 0, 0, 256)
     conflicts = report.conflicts.iter().filter(conflict => not start <= conflict.address < end)
     (concat([bytes[..start], bytes[end..]]), conflicts, report.moves, report.traffic)
   })

@@ -1,10 +1,11 @@
 // README.md's way to get each step's own extreme, and the limit that it's there to avoid.
 
 import dsm { Cluster, Rule }
+import ./helpers { four_nodes }
 
 // Each step has a value for each of four nodes. Returns what's read after each.
 fn extremes(rule: Rule, start: F64, steps: [[F64; 4]]) -> List<F64> {
-  var cluster = Cluster.new(4, 256, page_size: 64), found = List<F64>()
+  var cluster = four_nodes(), found = List<F64>()
   cluster.declare(0, 2, :f64, rule)
   _ = cluster.run_round((edit node) => {
     if node.id == 0 { node.write_f64s(0, [start; 2]) }
@@ -49,7 +50,7 @@ test "they give each step's own extreme, whatever the earlier steps wrote" (draw
 }
 
 test "one number doesn't, since a node that leaves the old value takes no part" {
-  var cluster = Cluster.new(4, 256, page_size: 64)
+  var cluster = four_nodes()
   cluster.declare(0, 1, :f64, :max)
   for expected in [30.0, 12.0, 30.0, 12.0] {
     report = cluster.run_round((edit node) => node.write_f64(0, [30.0, 12.0, 9.0, 5.0][node.id]))

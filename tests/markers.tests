@@ -2,15 +2,13 @@
 
 import dsm { Cluster }
 import random
-
-const marker: u64 = 0x7ff0_0000_0000_07a2
-const standard_nan: u64 = 0x7ff8_0000_0000_0000
+import ./helpers { get, marker, meet, put, standard_nan }
 
 // Returns two nodes that have met at a barrier since node 0 stored these bytes.
 fn storing(address: Int, bytes: [u8], page_size: Int = 4096) -> Cluster {
   var cluster = Cluster.new(2, 4096, page_size)
-  cluster.run_on(0, (edit node) => node.write_bytes(address, bytes))
-  _ = cluster.run_round((edit _node) => {})
+  put(edit cluster, 0, address, bytes)
+  _ = meet(edit cluster)
   cluster
 }
 
@@ -46,9 +44,9 @@ test "NaNs that are written back across two pages aren't a change" {
     node.write_f32(62, node.read_f32(62))
   })
 
-  report = cluster.run_round((edit _node) => {})
+  report = meet(edit cluster)
   expect report == dsm.Report { traffic: dsm.Traffic { fetched_pages: 2, fetched_bytes: 128 } }
-  expect cluster.run_on(each(0, 1), (edit node) => node.read_bytes(60, 24)) == ones
+  expect get(edit cluster, each(0, 1), 60, 24) == ones
 }
 
 test "a NaN written over a number or infinity is the standard one" {
@@ -59,7 +57,7 @@ test "a NaN written over a number or infinity is the standard one" {
     expect node.read_u64(0) == standard_nan and node.read_u64(8) == standard_nan
   })
 
-  _ = cluster.run_round((edit _node) => {})
+  _ = meet(edit cluster)
   address = each(0, 8)
   expect cluster.run_on(each(0, 1), (edit node) => node.read_u64(address)) == standard_nan
 }
@@ -67,7 +65,7 @@ test "a NaN written over a number or infinity is the standard one" {
 test "an integer replaces one NaN with another" {
   var cluster = storing(0, marker.le_bytes())
   cluster.run_on(1, (edit node) => node.write_u64(0, standard_nan))
-  _ = cluster.run_round((edit _node) => {})
+  _ = meet(edit cluster)
   expect cluster.run_on(0, (edit node) => node.read_u64(0)) == standard_nan
 }
 

@@ -1,23 +1,9 @@
 import dsm { Cluster, Move, OutOfRange, Report, Traffic }
 import random
-
-// Node n starts as the home of page n.
-fn new_cluster() -> Cluster { Cluster.new(4, 256, page_size: 64) }
-
-fn get(edit cluster: Cluster, id: Int, address: Int, size: Int) -> List<u8> {
-  cluster.run_on(id, (edit node) => node.read_bytes(address, size))
-}
-
-fn put(edit cluster: Cluster, id: Int, address: Int, bytes: [u8]) {
-  cluster.run_on(id, (edit node) => node.write_bytes(address, bytes))
-}
+import ./helpers { four_nodes, get, meet, put }
 
 fn release(edit cluster: Cluster, id: Int, address: Int, size: Int) -> Int {
   cluster.run_on(id, (edit node) => node.release(address, size))
-}
-
-fn meet(edit cluster: Cluster) -> Report {
-  cluster.run_round((edit _node) => {})
 }
 
 // The report of a round that did nothing but fetch this many pages.
@@ -26,7 +12,7 @@ fn fetching(pages: Int) -> Report {
 }
 
 test "a fetched page is given back once, and fetched again when it's touched" {
-  var cluster = new_cluster()
+  var cluster = four_nodes()
   _ = get(edit cluster, 0, 0, 256)
   expect release(edit cluster, 0, 0, 256) == 3
   expect release(edit cluster, 0, 0, 256) == 0
@@ -35,7 +21,7 @@ test "a fetched page is given back once, and fetched again when it's touched" {
 }
 
 test "part of a page releases it, but an empty range doesn't, and a home keeps its own" {
-  var cluster = new_cluster()
+  var cluster = four_nodes()
   _ = get(edit cluster, 0, 0, 256)
   expect release(edit cluster, 0, 127, 2) == 2
   expect release(edit cluster, 0, 200, 0) == 0
@@ -56,7 +42,7 @@ test "releasing the rows of one page in turn fetches it again for each" {
 }
 
 test "a range that isn't wholly in the memory is refused, and nothing is given back" {
-  var cluster = new_cluster()
+  var cluster = four_nodes()
   _ = get(edit cluster, 0, 0, 256)
   for (address, size) in [(0, 257), (-1, 1), (64, -1), (256, 1), (64, Int.max_value()), (257, 0)] {
     expect release(edit cluster, 0, address, size) fails OutOfRange { address, size }
@@ -67,7 +53,7 @@ test "a range that isn't wholly in the memory is refused, and nothing is given b
 }
 
 test "a copy from an earlier round is given back, and other nodes keep theirs" {
-  var cluster = new_cluster()
+  var cluster = four_nodes()
   for id in 0..2 { _ = get(edit cluster, id, 200, 1) }
   expect meet(edit cluster) == fetching(2)
 
@@ -77,7 +63,7 @@ test "a copy from an earlier round is given back, and other nodes keep theirs" {
 }
 
 test "a page is fetched again as it was at the last barrier" {
-  var cluster = new_cluster()
+  var cluster = four_nodes()
   _ = get(edit cluster, 0, 200, 1)
   put(edit cluster, 3, 200, [9])
   expect cluster.arrive(3) is none
@@ -90,7 +76,7 @@ test "a page is fetched again as it was at the last barrier" {
 }
 
 test "a page that has moved stays at its new home, and its old home can give it back" {
-  var cluster = new_cluster()
+  var cluster = four_nodes()
   put(edit cluster, 0, 200, [7])
   expect meet(edit cluster).moves == [Move { page: 3, from: 3, to: 0 }]
 
@@ -100,7 +86,7 @@ test "a page that has moved stays at its new home, and its old home can give it 
 }
 
 test "a page that the node has changed stays and isn't counted, so no write is lost" {
-  var cluster = new_cluster()
+  var cluster = four_nodes()
   _ = get(edit cluster, 0, 0, 256)
   put(edit cluster, 0, 5, [6])
   put(edit cluster, 0, 200, [7])
@@ -116,7 +102,7 @@ test "a page that the node has changed stays and isn't counted, so no write is l
 }
 
 test "a page that was written but has no changes is given back, and can be written again" {
-  var cluster = new_cluster()
+  var cluster = four_nodes()
   put(edit cluster, 0, 200, [each(0, 7)])
   put(edit cluster, 0, 200, [0])
   expect release(edit cluster, 0, 200, 1) == 1

@@ -1,6 +1,5 @@
 import dsm { Cluster, Conflicts }
-
-fn messages(conflicts: Conflicts) -> List<Text> { conflicts.iter().map(conflict => "{conflict}") }
+import ./helpers { meet, messages }
 
 test "each node has its own conflicts until the next barrier, and a report keeps them all" {
   var cluster = Cluster.new(3, 256, page_size: 64)
@@ -21,7 +20,7 @@ test "each node has its own conflicts until the next barrier, and a report keeps
   expect own.map(conflicts => conflicts.size) == [3, 2, 2]
   expect messages(own[1]) == all[..2] and messages(own[2]) == all[1..]
 
-  expect cluster.run_round((edit _node) => {}).conflicts.is_empty()
+  expect meet(edit cluster).conflicts.is_empty()
   for id in 0..3 {
     expect cluster.run_on(id, (edit node) => node.conflicts()).is_empty()
   }

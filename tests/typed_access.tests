@@ -1,4 +1,5 @@
 import dsm { Cluster, OutOfRange }
+import ./helpers { get, meet }
 
 const size = 200
 
@@ -35,10 +36,9 @@ test "a row of floats is the same as one float at a time" {
     for i, value in row { node.write_f64(address + 8 * i, value) }
   })
 
-  expect by_row.run_on(0, (edit node) => node.read_bytes(0, size))
-    == by_float.run_on(0, (edit node) => node.read_bytes(0, size))
+  expect get(edit by_row, 0, 0, size) == get(edit by_float, 0, 0, size)
 
-  _ = by_float.run_round((edit _node) => {})
+  _ = meet(edit by_float)
   var read_back = List.filled(count, 0.0)
   by_float.run_on(1, (edit node) => node.read_f64s(address, edit read_back))
   expect read_back == row
