@@ -1,4 +1,11 @@
+// Making a cluster, running its nodes and waiting at the barrier. tests/ has the other subjects.
+
 import ./tests/helpers { four_nodes, get, meet, put, three_nodes }
+
+test "a cluster knows its shape" {
+  cluster = Cluster.new(3, 10_000)
+  expect (cluster.node_count(), cluster.size(), cluster.page_size()) == (3, 10_000, 4096)
+}
 
 test "a cluster needs a node, and only its own nodes can run" {
   expect Cluster.new(0, 64) fails :no_nodes
@@ -8,46 +15,11 @@ test "a cluster needs a node, and only its own nodes can run" {
   expect get(edit cluster, id, 0, 1) fails NodeError.no_such_node(_)
 }
 
-test "a node sees its own writes, across pages with different homes" {
-  var cluster = three_nodes()
-  put(edit cluster, 0, 126, [1, 2, 3, 4])
-  expect get(edit cluster, 0, 125, 6) == [0, 1, 2, 3, 4, 0]
-}
-
-test "a write is hidden from other nodes until the barrier, even if the home made it" {
-  var cluster = three_nodes()
-  put(edit cluster, each(0, 1), 5, [9])
-  expect get(edit cluster, 2, 5, 1) == [0]
-}
-
-test "a page is fetched once, and never by its home" {
-  var cluster = three_nodes()
-  for _ in 0..2 {
-    _ = get(edit cluster, 0, 0, 3 * 64)
-    put(edit cluster, 0, 0, List.filled(4 * 64, u8(1)))
-  }
-
-  expect cluster.memories[0].fetch_count == 2
-}
-
-test "an access that isn't wholly in the memory is refused, and changes nothing" {
-  var cluster = three_nodes()
-  address = each(Int.min_value(), -1, 383, 384, Int.max_value())
-  expect put(edit cluster, 0, address, [1, 2]) fails OutOfRange { address, size: 2 }
-  expect get(edit cluster, 0, address, 2) fails OutOfRange { address, size: 2 }
-  expect get(edit cluster, 0, 0, each(-1, Int.max_value())) fails OutOfRange { .. }
-  expect cluster.home_of(384) fails OutOfRange { address: 384, size: 1 }
-  expect cluster == three_nodes()
-}
-
-test "work that fails keeps the writes that it had made" {
-  var cluster = three_nodes()
-  expect cluster.run_on(1, (edit node) => {
-    node.write_bytes(0, [7])
-    node.write_bytes(384, [7])
-  }) fails OutOfRange { .. }
-
-  expect get(edit cluster, 1, 0, 1) == [7]
+test "a shape that's impossible, or a node that isn't there, is refused for that reason" {
+  expect Cluster.new(0, 256, page_size: 64) fails :no_nodes
+  expect Cluster.new(4, -1, page_size: 64) fails :negative_size
+  expect Cluster.new(4, 1 << 38, page_size: 64) fails :too_large
+  expect four_nodes().arrive(4) fails :no_such_node(4)
 }
 
 test "a node that has arrived waits until all the others have" {
@@ -70,85 +42,6 @@ test "a lone node never waits, and sends nothing" {
   expect get(edit cluster, 0, 99, 1) == [9]
 }
 
-test "nodes write the same page, and only the lesser writers' changes are sent" {
-  var cluster = three_nodes()
-  put(edit cluster, 0, 0, [1])
-  put(edit cluster, 1, 1, [2, 2, 2])
-  put(edit cluster, 2, 4, [3, 3])
-  expect meet(edit cluster) == Report {
-    moves: [Move { page: 0, from: 0, to: 1 }],
-    traffic: Traffic { fetched_pages: 2, fetched_bytes: 128, diffs: 2, diff_bytes: 13 + 14 },
-  }
-
-  for id in 0..3 { expect get(edit cluster, id, 0, 7) == [1, 2, 2, 2, 3, 3, 0] }
-}
-
-test "once a page has moved to its only writer, writing it costs no traffic" {
-  var cluster = three_nodes()
-  put(edit cluster, 2, 0, [1])
-  expect meet(edit cluster).moves == [Move { page: 0, from: 0, to: 2 }]
-  expect cluster.home_of(63) == 2 and cluster.home_of(64) == 0
-
-  put(edit cluster, 2, 0, [2])
-  expect meet(edit cluster) == Report {}
-}
-
-test "a copy is kept across barriers until its page changes" {
-  var cluster = three_nodes()
-  _ = get(edit cluster, 2, 0, 128)
-  put(edit cluster, 0, 64, [1])
-  expect meet(edit cluster).traffic.fetched_pages == 2
-  expect get(edit cluster, 2, 63, 2) == [0, 1]
-  expect meet(edit cluster).traffic.fetched_pages == 1
-}
-
-test "writing what was already there isn't a change" {
-  var cluster = three_nodes()
-  put(edit cluster, 0, 0, [5])
-  put(edit cluster, 1, 0, List.filled(64, u8(8)))
-  put(edit cluster, 1, 0, List.filled(64, u8(0)))
-  expect meet(edit cluster) == Report { traffic: Traffic { fetched_pages: 1, fetched_bytes: 64 } }
-  expect get(edit cluster, 1, 0, 1) == [5]
-}
-
-test "a conflict is reported by its address, and the rest of the round stands" {
-  var cluster = three_nodes()
-  put(edit cluster, 1, 300, [1, 7])
-  put(edit cluster, 2, 300, [2, 7, 3])
-  changes: List<Change> = [Change { node: 1, value: 1 }, Change { node: 2, value: 2 }]
-  expect meet(edit cluster).conflicts.iter().list() == [Conflict { address: 300, changes }]
-  for id in 0..3 { expect get(edit cluster, id, 300, 3) == [1, 7, 3] }
-}
-
-test "the nodes in a conflict are told of it, until the next barrier" {
-  var cluster = three_nodes()
-  put(edit cluster, 0, 300, [1])
-  put(edit cluster, 1, 300, [2])
-  put(edit cluster, 2, 301, [3])
-  conflicts = meet(edit cluster).conflicts
-  expect conflicts.size == 1
-  expect cluster.run_on(each(0, 1), (edit node) => node.conflicts()) == conflicts
-  expect cluster.run_on(2, (edit node) => node.conflicts()).is_empty()
-
-  _ = meet(edit cluster)
-  expect cluster.run_on(0, (edit node) => node.conflicts()).is_empty()
-}
-
-// This runs out of steps if each node has to look through all the others' conflicts.
-test "each of many nodes can ask for its own conflicts" {
-  var cluster = Cluster.new(16_384, 1 << 18)
-  report = cluster.run_round((edit node) => {
-    node.write_bytes(node.id / 2 * 32, List.filled(32, u8(1 + node.id % 2)))
-  })
-
-  expect report.conflicts.size == 1 << 18
-  all = report.conflicts.iter().list()
-  for id in 0..cluster.node_count() {
-    expect cluster.run_on(id, (edit node) => node.conflicts().iter().list())
-      == all.chunk(id / 2, 32)
-  }
-}
-
 test "a round runs every node, and ends at the barrier" {
   var cluster = three_nodes()
   _ = cluster.run_round((edit node) => node.write_bytes(node.id, [u8(10 + node.id)]))
@@ -159,6 +52,16 @@ test "a round runs every node, and ends at the barrier" {
   })
 
   expect report.conflicts.is_empty() and get(edit cluster, each(0..3), 0, 3) == [11, 12, 10]
+}
+
+test "work that fails keeps the writes that it had made" {
+  var cluster = three_nodes()
+  expect cluster.run_on(1, (edit node) => {
+    node.write_bytes(0, [7])
+    node.write_bytes(384, [7])
+  }) fails OutOfRange { .. }
+
+  expect get(edit cluster, 1, 0, 1) == [7]
 }
 
 data Broke { id: Int }
@@ -205,30 +108,6 @@ test "a cluster that's copied while a node waits goes on apart from the original
   expect meet(edit copied).conflicts.is_empty()
   expect copied.run_on(0, (edit node) => node.read_f64(0)) == 9.0
   expect original.run_on(0, (edit node) => node.read_f64(0)) == 5.0
-}
-
-test "a cluster knows its shape" {
-  cluster = Cluster.new(3, 10_000)
-  expect (cluster.node_count(), cluster.size(), cluster.page_size()) == (3, 10_000, 4096)
-}
-
-test "an empty memory allows only accesses of no bytes" {
-  var cluster = Cluster.new(3, 0)
-  expect get(edit cluster, 1, 0, 0).is_empty()
-  expect put(edit cluster, 1, 0, []) succeeds
-  expect cluster.run_on(1, (edit node) => node.release(0, 0)) == 0
-
-  expect get(edit cluster, 1, 0, 1) fails OutOfRange { address: 0, size: 1 }
-  expect cluster.home_of(0) fails OutOfRange { address: 0, size: 1 }
-  expect cluster.declare(0, 1, :f64, :sum) fails :out_of_range
-  expect meet(edit cluster) == Report {}
-}
-
-test "a shape that's impossible, or a node that isn't there, is refused for that reason" {
-  expect Cluster.new(0, 256, page_size: 64) fails :no_nodes
-  expect Cluster.new(4, -1, page_size: 64) fails :negative_size
-  expect Cluster.new(4, 1 << 38, page_size: 64) fails :too_large
-  expect four_nodes().arrive(4) fails :no_such_node(4)
 }
 
 test "failures say what was wrong" {

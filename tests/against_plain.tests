@@ -42,24 +42,3 @@ test "nodes that run and arrive in any order agree with the plain version" (seed
 
   for page, home in plain.homes { expect cluster.home_of(page * page_size) == home }
 }
-
-// This doesn't use the plain version, so it can't share a mistake about the rules.
-test "no write is lost when every byte has its own writer" (seed: u32) {
-  var rng = random.new(seed)
-  (node_count, size) = (rng.between(1, 5), rng.between(1, 400))
-  var cluster = Cluster.new(node_count, size, page_size: 128)
-  for _ in 0..4 {
-    wanted = rng.bytes(size)
-    writers = List.filled_by(size, _ => rng.below(node_count))
-    report = cluster.run_round((edit node) => {
-      for address, writer in writers {
-        if writer == node.id { node.write_bytes(address, [wanted[address]]) }
-      }
-    })
-
-    expect report.conflicts.is_empty()
-    for id in 0..node_count {
-      expect cluster.run_on(id, (edit node) => node.read_bytes(0, size)) == wanted
-    }
-  }
-}

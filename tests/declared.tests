@@ -1,3 +1,5 @@
+// Declaring numbers, and how a barrier settles them.
+
 import dsm { Cluster, Conflicts, Kind, Move, NumberChange, NumberConflict, Report, Rule, Traffic }
 import random
 import ./helpers { four_nodes, get, marker, meet, messages, put, standard_nan }

@@ -12,6 +12,24 @@ fn storing(address: Int, bytes: [u8], page_size: Int = 4096) -> Cluster {
   cluster
 }
 
+test "a NaN that's written back as a float keeps its bits" {
+  address = each(0, 62)
+  Cluster.new(2, 200, page_size: 64).run_on(0, (edit node) => {
+    node.write_bytes(address, List.filled(20, u8(0xff)))
+
+    var row = [0.0]
+    node.read_f64s(address, edit row)
+    node.write_f64s(address, row)
+    expect node.read_u64(address) == 0xffff_ffff_ffff_ffff
+
+    node.write_f64(address + 8, node.read_f64(address + 8))
+    expect node.read_u64(address + 8) == 0xffff_ffff_ffff_ffff
+
+    node.write_f32(address + 16, node.read_f32(address + 16))
+    expect node.read_u32(address + 16) == 0xffff_ffff
+  })
+}
+
 test "writing a row back leaves its gap for another node to fill" {
   gap: u64 = each(marker, 0xffff_ffff_ffff_ffff, 0xfff8_0000_0000_0000)
   var cluster = storing(8, gap.le_bytes())

@@ -1,3 +1,5 @@
+// Giving fetched pages back.
+
 import dsm { Cluster, Move, OutOfRange, Report, Traffic }
 import random
 import ./helpers { four_nodes, get, meet, put }

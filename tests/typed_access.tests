@@ -1,3 +1,5 @@
+// A node's reads and writes of integers and floats. markers.tests has those of NaNs.
+
 import dsm { Cluster, OutOfRange }
 import ./helpers { get, meet }
 
@@ -55,31 +57,5 @@ test "a value that runs past the end is refused, and none of it is written" {
     expect node.read_f64(size - 7) fails OutOfRange { address: 193, size: 8 }
     expect node.read_f64s(size - 15, edit row) fails OutOfRange { address: 185, size: 16 }
     expect row == [1.1, 2.2] and node.read_bytes(0, size).all(byte => byte == 0)
-  })
-}
-
-test "nodes that change different bytes of one float blend it, with no conflict" {
-  var cluster = two_nodes()
-  _ = cluster.run_round((edit node) => node.write_f64(0, 1.0))
-  report = cluster.run_round((edit node) => node.write_f64(0, [1.5, -1.0][node.id]))
-  expect report.conflicts.is_empty()
-  expect cluster.run_on(0, (edit node) => node.read_f64(0)) == -1.5
-}
-
-test "a NaN that's written back as a float keeps its bits" {
-  address = each(0, 62)
-  two_nodes().run_on(0, (edit node) => {
-    node.write_bytes(address, List.filled(20, u8(0xff)))
-
-    var row = [0.0]
-    node.read_f64s(address, edit row)
-    node.write_f64s(address, row)
-    expect node.read_u64(address) == 0xffff_ffff_ffff_ffff
-
-    node.write_f64(address + 8, node.read_f64(address + 8))
-    expect node.read_u64(address + 8) == 0xffff_ffff_ffff_ffff
-
-    node.write_f32(address + 16, node.read_f32(address + 16))
-    expect node.read_u32(address + 16) == 0xffff_ffff
   })
 }
