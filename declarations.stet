@@ -21,20 +21,19 @@ DeclareError is Shown {
   }
 }
 
-// The numbers from address `start` up to `end`.
-data Declaration { start: Size, end: Size, kind: Kind, rule: Rule }
+// A range of numbers. It's an entry of a map whose key is the address where the range ends, since
+// storing that end a second time would take a third more memory, and make declaring slower.
+type Declaration = Entry<Size, Numbers>
 
-// A declaration as it's stored, without the end that's its key.
-data Stored { start: Size, kind: Kind, rule: Rule }
+data Numbers { start: Size, kind: Kind, rule: Rule }
 
-fn declaration_in(entry: Entry<Size, Stored>) -> Declaration {
-  Stored { start, kind, rule } = entry.value
-  Declaration { start, end: entry.key, kind, rule }
-}
+fn start_of(range: Declaration) -> Size { range.value.start }
+
+fn end_of(range: Declaration) -> Size { range.key }
 
 // All of a cluster's declarations, which are cheap to add in any order.
-pub type Declarations { by_end: SortedMap<Size, Stored> = SortedMap.new() }
-  claim @by_end.is_valid() and are_separate(@ranges())
+pub type Declarations { by_end: SortedMap<Size, Numbers> = SortedMap.new() }
+  claim @by_end.is_valid() and are_separate(@by_end.entries())
 
 // Those on one page. A merge looks up each of its numbers, which is faster in a list.
 pub type PageDeclarations { ranges: List<Declaration> }
@@ -65,26 +64,24 @@ pub fn Declarations.add(
   if address < 0 or count > (memory_size - address) / kind.width { fail :out_of_range }
 
   end = address + count * kind.width
-  proof splits_at(self, address)
-  if @by_end.iter().greater_than(address).first() is some(next) and next.value.start < end {
-    prove @number_at(max(address, next.value.start)) is not none
-    fail :overlaps(next.value.start)
-  }
+  if @first_overlap(address, end) is some(start) { fail :overlaps(start) }
 
-  spec position = @count_below(address)
-  spec was = @ranges()
-  prove every i, range in was {
-    if i < position { range.end <= address } else { end <= range.start }
-  }
+  added: Declaration = Entry { key: end, value: Numbers { start: address, kind, rule } }
+  _ = @by_end.put(added.key, added.value)
+  proof fills_a_gap(old self, added, @by_end.entries())
+}
 
-  prove every at in address..end { @number_at(at) is none }
-  proof splits_at(self, end)
-  prove sorted.count_below(@by_end.entries(), end) == position and @count_below(end) == position
-  _ = @by_end.put(end, Stored { start: address, kind, rule })
-  spec added = Declaration { start: address, end, kind, rule }
-  spec now = @by_end.entries().map(entry => declaration_in(entry))
-  prove now == was[..position] + [added] + was[position..]
-  proof inserted(was, now, position, added)
+// Returns the start of the lowest declaration that has a byte from `start` up to `end`.
+fn Declarations.first_overlap(self, start: Size, end: Size) -> Size? {
+  require start < end
+
+  claim (result is none) == every at in start..end { @number_at(at) is none }
+
+  proof splits_at(self, start)
+  next = try @by_end.iter().greater_than(start).first()
+  if start_of(next) >= end { return none }
+  prove @number_at(max(start, start_of(next))) is not none
+  start_of(next)
 }
 
 // Returns just the declarations that have a byte from `start` up to `end`.
@@ -94,15 +91,15 @@ pub fn Declarations.between(self, start: Size, end: Int) -> PageDeclarations {
   proof splits_at(self, start)
   spec first = @count_below(start)
   var ranges = List<Declaration>()
-  for entry in @by_end.iter().greater_than(start) {
+  for range in @by_end.iter().greater_than(start) {
     invariant _rest.entries() == @by_end.entries()[first + ranges.size..]
-    invariant ranges == @ranges()[first..first + ranges.size]
+    invariant ranges == @by_end.entries()[first..first + ranges.size]
 
-    if entry.value.start >= end { break }
-    ranges.push(declaration_in(entry))
+    if start_of(range) >= end { break }
+    ranges.push(range)
   }
 
-  prove every range in @ranges()[first + ranges.size..] { end <= range.start }
+  prove every range in @by_end.entries()[first + ranges.size..] { end <= start_of(range) }
   PageDeclarations { ranges }
 }
 
@@ -118,29 +115,29 @@ pub fn PageDeclarations.is_empty(self) -> Bool {
 pub fn PageDeclarations.find(self, address: Int) -> Number? {
   claim result == @number_at(address)
 
-  range = try @ranges.get(@ranges.partition_point(range => range.end <= address))
-  if address < range.start { return none }
-  Number { address: address - address % range.kind.width, kind: range.kind, rule: range.rule }
-}
-
-spec fn Declarations.ranges(self) -> List<Declaration> {
-  @by_end.entries().map(entry => declaration_in(entry))
+  range = try @ranges.get(@ranges.partition_point(range => end_of(range) <= address))
+  if address < start_of(range) { return none }
+  Number {
+    address: address - address % range.value.kind.width,
+    kind: range.value.kind,
+    rule: range.value.rule,
+  }
 }
 
 // Whether each range has whole numbers, and ends before the next one starts.
 spec fn are_separate(ranges: [Declaration]) -> Bool {
   (every range in ranges {
-    range.start < range.end
-      and range.start % range.kind.width == 0
-      and range.end % range.kind.width == 0
+    start_of(range) < end_of(range)
+      and start_of(range) % range.value.kind.width == 0
+      and end_of(range) % range.value.kind.width == 0
   })
     and every j, range in ranges {
-      every i in 0..j { ranges[i].end <= range.start }
+      every i in 0..j { end_of(ranges[i]) <= start_of(range) }
     }
 }
 
 // The number that a byte is part of.
-pub spec fn Declarations.number_at(self, at: Int) -> Number? { number_in(@ranges(), at) }
+pub spec fn Declarations.number_at(self, at: Int) -> Number? { number_in(@by_end.entries(), at) }
 
 pub spec fn PageDeclarations.number_at(self, at: Int) -> Number? { number_in(@ranges, at) }
 
@@ -151,9 +148,9 @@ spec fn number_in(ranges: [Declaration], at: Int) -> Number? {
     0 <= number.address <= at < number.end() and number.address % number.kind.width == 0
   }
 
-  range = try ranges.first_where(range => range.start <= at < range.end)
-  address = try Size.of(at - at % range.kind.width)
-  Number { address, kind: range.kind, rule: range.rule }
+  range = try ranges.first_where(range => start_of(range) <= at < end_of(range))
+  address = try Size.of(at - at % range.value.kind.width)
+  Number { address, kind: range.value.kind, rule: range.value.rule }
 }
 
 pub spec fn Declarations.allows(
