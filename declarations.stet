@@ -35,12 +35,12 @@ fn end_of(range: Declaration) -> Size { range.key }
 pub type Declarations { by_end: SortedMap<Size, Numbers> = SortedMap.new() }
   claim @by_end.is_valid() and are_separate(@by_end.entries())
 
-// Those on one page. A merge looks up each of its numbers, which is faster in a list.
-pub type PageDeclarations { ranges: List<Declaration> }
+// Some of them, in address order. A merge looks up many numbers, which is faster in a list.
+pub type DeclarationList { ranges: List<Declaration> }
   claim are_separate(@ranges)
 
 pub fn Declarations.empty() -> Declarations {
-  claim every at: Int { result.number_at(at) is none }
+  claim every at: Int { result.listed().number_at(at) is none }
 
   Declarations {}
 }
@@ -75,18 +75,18 @@ pub fn Declarations.add(
 fn Declarations.first_overlap(self, start: Size, end: Size) -> Size? {
   require start < end
 
-  claim (result is none) == every at in start..end { @number_at(at) is none }
+  claim (result is none) == every at in start..end { @listed().number_at(at) is none }
 
   proof splits_at(self, start)
   next = try @by_end.iter().greater_than(start).first()
   if start_of(next) >= end { return none }
-  prove @number_at(max(start, start_of(next))) is not none
+  prove @listed().number_at(max(start, start_of(next))) is not none
   start_of(next)
 }
 
 // Returns just the declarations that have a byte from `start` up to `end`.
-pub fn Declarations.between(self, start: Size, end: Int) -> PageDeclarations {
-  claim every at in start..end { result.number_at(at) == @number_at(at) }
+pub fn Declarations.between(self, start: Size, end: Int) -> DeclarationList {
+  claim every at in start..end { result.number_at(at) == @listed().number_at(at) }
 
   proof splits_at(self, start)
   spec first = @count_below(start)
@@ -100,10 +100,10 @@ pub fn Declarations.between(self, start: Size, end: Int) -> PageDeclarations {
   }
 
   prove every range in @by_end.entries()[first + ranges.size..] { end <= start_of(range) }
-  PageDeclarations { ranges }
+  DeclarationList { ranges }
 }
 
-pub fn PageDeclarations.is_empty(self) -> Bool {
+pub fn DeclarationList.is_empty(self) -> Bool {
   claim if result {
     every at: Int { @number_at(at) is none }
   }
@@ -112,7 +112,7 @@ pub fn PageDeclarations.is_empty(self) -> Bool {
 }
 
 // Returns the number that a byte is part of, or none if the byte isn't declared.
-pub fn PageDeclarations.find(self, address: Int) -> Number? {
+pub fn DeclarationList.find(self, address: Int) -> Number? {
   claim result == @number_at(address)
 
   range = try @ranges.get(@ranges.partition_point(range => end_of(range) <= address))
@@ -136,10 +136,13 @@ spec fn are_separate(ranges: [Declaration]) -> Bool {
     }
 }
 
-// The number that a byte is part of.
-pub spec fn Declarations.number_at(self, at: Int) -> Number? { number_in(@by_end.entries(), at) }
+// All of the declarations as a list, which is how claims look at them.
+pub spec fn Declarations.listed(self) -> DeclarationList {
+  DeclarationList { ranges: @by_end.entries() }
+}
 
-pub spec fn PageDeclarations.number_at(self, at: Int) -> Number? { number_in(@ranges, at) }
+// The number that a byte is part of.
+pub spec fn DeclarationList.number_at(self, at: Int) -> Number? { number_in(@ranges, at) }
 
 spec fn number_in(ranges: [Declaration], at: Int) -> Number? {
   opaque
@@ -165,7 +168,7 @@ pub spec fn Declarations.allows(
     and address % kind.width == 0
     and 0 <= address
     and end <= memory_size
-    and every at in address..end { @number_at(at) is none }
+    and every at in address..end { @listed().number_at(at) is none }
 }
 
 // Whether the range's bytes are now these numbers, and every other byte is as it was.
@@ -179,21 +182,15 @@ pub spec fn Declarations.has_added(
 ) -> Bool {
   every at: Int {
     if address <= at < address + count * kind.width {
-      @number_at(at) is some(number) and number.kind == kind and number.rule == rule
+      @listed().number_at(at) is some(number) and number.kind == kind and number.rule == rule
     } else {
-      @number_at(at) == before.number_at(at)
+      @listed().number_at(at) == before.listed().number_at(at)
     }
   }
 }
 
 // All of a number's bytes are part of that number.
-pub proof fn number_is_whole(declared: Declarations, address: Int) {
-  claim if declared.number_at(address) is some(number) {
-    every at in number.address..number.end() { declared.number_at(at) == number }
-  }
-}
-
-pub proof fn page_number_is_whole(declared: PageDeclarations, address: Int) {
+pub proof fn number_is_whole(declared: DeclarationList, address: Int) {
   claim if declared.number_at(address) is some(number) {
     every at in number.address..number.end() { declared.number_at(at) == number }
   }

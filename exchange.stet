@@ -309,8 +309,8 @@ pub spec fn reports_conflicts(
 pub spec fn next_byte(at: Int, memories: [Memory], homes: Homes, declared: Declarations) -> u8 {
   opaque
 
-  number =
-    declared.number_at(at) else return settled(changes_to(memories, homes, at), homes.byte(at))
+  number = declared.listed().number_at(at)
+    else return settled(changes_to(memories, homes, at), homes.byte(at))
   bits = number.settled(changes_to_number(memories, homes, number), old_bits(homes, number))
   byte_of(bits, at - number.address)
 }
@@ -324,7 +324,7 @@ pub spec fn has_conflict_at(
 ) -> Bool {
   opaque
 
-  number = declared.number_at(at) else return disagree(changes_to(memories, homes, at))
+  number = declared.listed().number_at(at) else return disagree(changes_to(memories, homes, at))
   at == number.address
     and number.is_conflict(changes_to_number(memories, homes, number), old_bits(homes, number))
 }
@@ -337,7 +337,7 @@ pub spec fn lists_changes(
 ) -> Bool {
   opaque
 
-  if declared.number_at(conflict.address) is some(number) {
+  if declared.listed().number_at(conflict.address) is some(number) {
     conflict.is_of_number(number.kind, changes_to_number(memories, homes, number))
   } else {
     conflict.is_of_byte(changes_to(memories, homes, conflict.address))

@@ -5,7 +5,7 @@ part merge_numbers, proofs/merge, proofs/merge_numbers
 import masks { Lane64 }
 import ./block_kinds { BlockKinds }
 import ./conflict_block { BlockChanges, Change, ConflictBlock, Conflict, are_by_address, unpacked }
-import ./declarations { PageDeclarations, page_number_is_whole }
+import ./declarations { DeclarationList, number_is_whole }
 import ./diff { Diff, block_size, has_any_bit }
 import ./kind { Kind, bits_have_the_bytes, byte_of, same_bytes_same_bits }
 import ./rule { Number, NumberChange }
@@ -14,7 +14,7 @@ pub data Writer { node: Int, diff: Diff }
 
 // The page that the diffs were made to: its address, its bytes at the last barrier, and the numbers
 // that are declared in it.
-pub data Base { start: Size, twin: [u8], declared: PageDeclarations }
+pub data Base { start: Size, twin: [u8], declared: DeclarationList }
 
 // Adds the other writers' changes to `page`, which is the home's copy and already has the home's.
 // The writers are in the order of their numbers. Returns the conflicts in the order of their

@@ -78,7 +78,7 @@ inline fn words_touched_by(mask: u64) -> u64 {
 }
 
 // Returns the numbers in the block at address `start`.
-fn kinds_in(declared: PageDeclarations, start: Size) -> BlockKinds {
+fn kinds_in(declared: DeclarationList, start: Size) -> BlockKinds {
   require start % block_size == 0
 
   claim every k in 0..block_size { result.kind_at(k) == kind_starting_at(declared, start + k) }
@@ -121,7 +121,7 @@ fn settle_numbers(edit page: [u8], edit conflicting: u64, block: BlockChanges, b
     settlement = number.settle(block.unpack_number(k, kind), kind.load(base.twin, at))
     kind.store(edit page, at, settlement.bits)
     conflicting = with_number_marked(conflicting, k, kind, settlement.is_conflict)
-    proof page_number_is_whole(base.declared, block.start + k)
+    proof number_is_whole(base.declared, block.start + k)
   }
 }
 

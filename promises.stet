@@ -59,7 +59,7 @@ pub spec fn Cluster.has_kept_numbers_whole(self, conflicts: [Conflict], before: 
   opaque
 
   every at: Int {
-    if before.declared.number_at(at) is some(number) {
+    if before.number_at(at) is some(number) {
       is_reported = any conflict in conflicts { conflict.address == at }
       if at == number.address {
         @has_kept_whole(number, is_reported, before)
@@ -150,12 +150,12 @@ internal spec fn Cluster.is_changer(self, id: Int, number: Number) -> Bool {
   any at in number.address..number.end() { @has_changed(id, at) }
 }
 
-pub spec fn Cluster.is_declared(self, address: Int) -> Bool {
-  @declared.number_at(address) is not none
-}
+pub spec fn Cluster.is_declared(self, address: Int) -> Bool { @number_at(address) is not none }
 
 // The declared number that a byte is part of.
-internal spec fn Cluster.number_at(self, address: Int) -> Number? { @declared.number_at(address) }
+internal spec fn Cluster.number_at(self, address: Int) -> Number? {
+  @declared.listed().number_at(address)
+}
 
 // Whether each node that wasn't waiting is as it would be if it had been the only one to run.
 pub spec fn Cluster.has_run_each_alone<E>(

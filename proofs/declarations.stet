@@ -35,7 +35,7 @@ proof fn fills_a_gap(before: Declarations, added: Declaration, now: [Declaration
   spec position = sorted.count_below(was, end_of(added))
 
   require are_separate([added])
-  require every at in start_of(added)..end_of(added) { before.number_at(at) is none }
+  require every at in start_of(added)..end_of(added) { before.listed().number_at(at) is none }
   require now == sorted.with_entry(was, added)
 
   claim are_separate(now) and declares_just(added, now, was)
@@ -44,7 +44,7 @@ proof fn fills_a_gap(before: Declarations, added: Declaration, now: [Declaration
     end_of(range) <= start_of(added) or end_of(added) <= start_of(range)
   } by {
     at = max(start_of(range), start_of(added))
-    prove at >= end_of(range) or before.number_at(at) is not none
+    prove at >= end_of(range) or before.listed().number_at(at) is not none
   }
 
   splits_at(before, end_of(added))

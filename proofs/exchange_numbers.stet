@@ -7,7 +7,7 @@ spec fn is_base_of(base: Base, page: Int, homes: Homes, declared: Declarations) 
     and base.start == homes.layout.start_of(page)
     and base.twin == homes.page(page)
     and every at in base.start..base.start + homes.layout.held_page_size() {
-      base.declared.number_at(at) == declared.number_at(at)
+      base.declared.number_at(at) == declared.listed().number_at(at)
     }
 }
 
@@ -56,11 +56,11 @@ proof fn number_is_in_page(address: Int, homes: Homes, declared: Declarations) {
   spec page = homes.layout.page_of(address)
   spec start = homes.layout.start_of(page)
 
-  claim if declared.number_at(address) is some(number) {
+  claim if declared.listed().number_at(address) is some(number) {
     start <= number.address and number.end() <= start + homes.layout.held_page_size()
   }
 
-  claim if declared.number_at(address) is some(number) {
+  claim if declared.listed().number_at(address) is some(number) {
     every at in number.address..number.end() {
       homes.layout.page_of(at) == page and homes.layout.offset_of(at) == at - start
     }
@@ -91,7 +91,7 @@ proof fn one_node_settles(
       homes.byte(at)
     }
 
-  if declared.number_at(at) is some(number) {
+  if declared.listed().number_at(at) is some(number) {
     changes = changes_to_number(memories, homes, number)
     number_is_in_page(at, homes, declared)
     number_changes_are_listed(memories, homes, number)
@@ -121,7 +121,8 @@ proof fn writer_has_the_number(
   spec first = number.address - homes.layout.start_of(page)
   spec kind = number.kind
 
-  require has_the_diff(writer, page, memories, homes), declared.number_at(address) == number
+  require has_the_diff(writer, page, memories, homes),
+    declared.listed().number_at(address) == number
 
   claim writer.diff.touches(first, kind.width) == is_changer(memories[writer.node], homes, number)
   claim writer.bits_at(homes.page(page), kind, first)
@@ -157,7 +158,7 @@ proof fn base_has_the_number(
   spec page = homes.layout.page_of(address)
 
   require memories.size <= Size.max_items(), are_the_writers(writers, page, memories, homes)
-  require is_base_of(base, page, homes, declared), declared.number_at(address) == number
+  require is_base_of(base, page, homes, declared), declared.listed().number_at(address) == number
 
   claim base.old_bits(number) == old_bits(homes, number)
   claim base.changes_to(number, writers) == changes_to_number(memories, homes, number)
@@ -209,13 +210,13 @@ proof fn merge_is_the_round(
 
   writers_have_the_changes(writers, page, memories, homes)
   prove every at in base.start..end {
-    if declared.number_at(at) is some(number) {
+    if declared.listed().number_at(at) is some(number) {
       base.old_bits(number) == old_bits(homes, number)
         and base.changes_to(number, writers) == changes_to_number(memories, homes, number)
     }
   } by {
     page_is_a_run(homes.layout, page)
-    if declared.number_at(at) is some(number) {
+    if declared.listed().number_at(at) is some(number) {
       base_has_the_number(base, writers, at, number, memories, homes, declared)
     }
   }

@@ -82,7 +82,7 @@ spec fn have_one_changer(writers: [Writer], at: Int, width: Int) -> Bool {
   }
 }
 
-spec fn kind_starting_at(declared: PageDeclarations, address: Int) -> Kind? {
+spec fn kind_starting_at(declared: DeclarationList, address: Int) -> Kind? {
   number = try declared.number_at(address)
   if number.address == address { number.kind } else { none }
 }

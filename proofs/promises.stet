@@ -51,7 +51,7 @@ proof fn conflict_is_in_memory(cluster: Cluster, at: Int) {
   require exchange.has_conflict_at(at, cluster.memories, cluster.homes, cluster.declared)
   claim 0 <= at < cluster.size()
 
-  if cluster.declared.number_at(at) is some(number) {
+  if cluster.number_at(at) is some(number) {
     changers_are_seen(cluster, number)
     prove cluster.is_changer(cluster.changes_to(number)[0].node, number)
   } else {
@@ -70,12 +70,12 @@ proof fn numbers_are_kept_whole(after: Cluster, conflicts: [Conflict], before: C
   claim after.has_kept_numbers_whole(conflicts, before)
 
   prove every at: Int {
-    if before.declared.number_at(at) is some(number) and at == number.address {
+    if before.number_at(at) is some(number) and at == number.address {
       after.has_kept_whole(number, any conflict in conflicts { conflict.address == at }, before)
     }
   } by {
-    if before.declared.number_at(at) is some(number) {
-      declarations.number_is_whole(before.declared, at)
+    if before.number_at(at) is some(number) {
+      declarations.number_is_whole(before.declared.listed(), at)
       number_is_kept_whole(
         after,
         number,
