@@ -47,12 +47,15 @@ pub fn merge(edit page: [u8], base: Base, home: Int, writers: [Writer]) -> List<
 
   // This is right for a declared number too, unless it has several changers.
   var conflicting = merge_bytes(edit page, home, writers)
+  all_agree = conflicting.all(mask => mask == 0)
+  if all_agree and base.declared.is_empty() { return [] }
+
   kinds = kinds_to_settle(base, writers)
   proof if is_given {
     bytes_leave_only_numbers(page, conflicting, kinds, base, writers)
   }
 
-  if conflicting.all(mask => mask == 0) and kinds.all(each => each.is_empty()) { return [] }
+  if all_agree and kinds.all(each => each.is_empty()) { return [] }
 
   blocks = gather(conflicting, kinds, base, writers)
   spec gathered = conflicting
@@ -234,10 +237,12 @@ fn gather(
   base: Base,
   writers: [Writer],
 ) -> List<BlockChanges> {
+  require kinds.size == conflicting.size
+
   claim have_marked_changes(result, conflicting, kinds, base, writers)
 
   var blocks = List.filled_by(conflicting.size, index => {
-    BlockChanges.new(base.start + index * block_size, kinds.get(index) else BlockKinds.empty())
+    BlockChanges.new(base.start + index * block_size, kinds[index])
   })
 
   for done, writer in writers {

@@ -5,14 +5,16 @@ part of merge
 // The first byte of each word, which is 8 bytes at a multiple of 8. No number is in two words.
 const word_starts: u64 = 0x0101_0101_0101_0101
 
-// Returns each block's numbers, or none for a block in which no number can have several changers.
-// The list is empty if nothing is declared.
+// Returns the numbers to settle in each of the page's blocks. A block has none unless one of its
+// numbers may have several changers.
 fn kinds_to_settle(base: Base, writers: [Writer]) -> List<BlockKinds> {
+  claim result.size == base.twin.size / block_size
   claim if base.is_aligned() { are_kinds_to_settle(result, base, writers) }
 
-  if base.declared.is_empty() { return [] }
+  block_count = base.twin.size / block_size
+  if base.declared.is_empty() { return List.filled(block_count, BlockKinds.empty()) }
 
-  is_shared = shared_blocks(base.twin.size / block_size, writers)
+  is_shared = shared_blocks(block_count, writers)
   kinds = List.filled_by(is_shared.size, index => {
     if not is_shared[index] { return BlockKinds.empty() }
     kinds_in(base.declared, base.start + index * block_size)

@@ -58,8 +58,7 @@ spec fn have_marked_changes(
   writers: [Writer],
 ) -> Bool {
   blocks.size == marks.size and are_a_page(blocks, base.start) and every index, block in blocks {
-    block.kinds == kinds_of(kinds, index)
-      and has_changes(block, index, marks[index], base.twin, writers)
+    kinds.get(index) == block.kinds and has_changes(block, index, marks[index], base.twin, writers)
   }
 }
 

@@ -87,12 +87,9 @@ spec fn kind_starting_at(declared: DeclarationList, address: Int) -> Kind? {
   if number.address == address { number.kind } else { none }
 }
 
-spec fn kinds_of(kinds: [BlockKinds], index: Int) -> BlockKinds {
-  kinds.get(index) else BlockKinds.empty()
-}
-
 spec fn kind_at(kinds: [BlockKinds], at: Int) -> Kind? {
-  kinds_of(kinds, at / block_size).kind_at(at % block_size)
+  block = try kinds.get(at / block_size)
+  block.kind_at(at % block_size)
 }
 
 // Whether these are declared numbers, and include all that have several changers.
