@@ -6,8 +6,11 @@ part proofs/conflict_block
 import masks
 import ./block_kinds { BlockKinds }
 import ./diff { bits_below, block_size, whole_block }
-import ./kind { Kind }
+import ./kind { Kind, max_width }
 import ./rule { NumberChange }
+
+// With up to this many parties, it's cheap to look at them all for each of a block's conflicts.
+const max_uncrowded_parties = 64
 
 // A value that a node gave to a byte.
 pub data Change { node: Int, value: u8 }
@@ -160,7 +163,7 @@ pub fn ConflictBlock.conflict(self, k: masks.Lane64) -> Conflict {
 // Whether many nodes changed about one number each. Unpacking a conflict looks at every party, and
 // every party may ask, so it's worth doing just once for a block that has so few changes.
 fn BlockChanges.is_crowded(self) -> Bool {
-  @parties.size > block_size and @values.size <= 8 * @parties.size
+  @parties.size > max_uncrowded_parties and @values.size <= max_width * @parties.size
 }
 
 // The conflicts that some blocks stand for.

@@ -8,6 +8,10 @@ pub table Kind | width: Int {
   f64          | 8
 }
 
+// The narrowest and the widest kind. Every number starts at a multiple of the first.
+pub const min_width = 4
+pub const max_width = 8
+
 // Returns the bits of the number at offset `at`.
 internal inline fn Kind.load(self, bytes: [u8], at: Int) -> u64 {
   claim result == @bits_at(bytes, at)

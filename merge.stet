@@ -7,7 +7,7 @@ import ./block_kinds { BlockKinds }
 import ./conflict_block { BlockChanges, Change, ConflictBlock, Conflict, are_by_address, unpacked }
 import ./declarations { DeclarationList, number_is_whole }
 import ./diff { Diff, block_size, has_any_bit }
-import ./kind { Kind, bits_have_the_bytes, byte_of, same_bytes_same_bits }
+import ./kind { Kind, bits_have_the_bytes, byte_of, min_width, same_bytes_same_bits }
 import ./rule { Number, NumberChange }
 
 pub data Writer { node: Int, diff: Diff }

@@ -86,12 +86,11 @@ fn kinds_in(declared: DeclarationList, start: Size) -> BlockKinds {
   claim every k in 0..block_size { result.kind_at(k) == kind_starting_at(declared, start + k) }
 
   var kinds = BlockKinds.empty()
-  for slot in 0..block_size / 4 {
-    invariant every k in 0..block_size {
-      kinds.kind_at(k) == if k < 4 * slot { kind_starting_at(declared, start + k) } else { none }
+  for k in 0..block_size by min_width {
+    invariant every i in 0..block_size {
+      kinds.kind_at(i) == if i < k { kind_starting_at(declared, start + i) } else { none }
     }
 
-    k = 4 * slot
     if declared.find(start + k) is some(number) and number.address == start + k {
       kinds.set(k, number.kind)
     }
@@ -110,13 +109,11 @@ fn settle_numbers(edit page: [u8], edit conflicting: u64, block: BlockChanges, b
     has_marked(conflicting, old conflicting, block, base, block_size)
   }
 
-  for slot in 0..block_size / 4 {
-    invariant if is_given { has_settled(page, old page, block, base, 4 * slot) }
-    invariant if is_given {
-      has_marked(conflicting, old conflicting, block, base, 4 * slot)
-    }
+  for k in 0..block_size by min_width {
+    invariant k % min_width == 0
+    invariant if is_given { has_settled(page, old page, block, base, k) }
+    invariant if is_given { has_marked(conflicting, old conflicting, block, base, k) }
 
-    k = 4 * slot
     if block.kinds.get(k) is none { continue }
     number = base.declared.find(block.start + k) else panic("a block's numbers are declared ones")
     (kind, at) = (number.kind, number.address - base.start)
