@@ -235,13 +235,14 @@ fn Memory.give_back_by_frame(edit self, first: Int, end: Int) {
   }
 }
 
-// Drops a fetched page and any draft of it, unless the draft has changes.
+// Drops a fetched page and any draft of it, unless the draft has changes. A page that's given back
+// has to take no memory, so the tables shrink too.
 fn Memory.give_back(edit self, page: Int) {
   if not @copies.has(page) { return }
   if @drafts.has(page) and @drafts.differs(page, @copies.bytes(page)) { return }
 
-  @copies.evict(page)
-  @drafts.evict(page)
+  @copies.remove_and_shrink(page)
+  @drafts.remove_and_shrink(page)
 }
 
 // Drops the round's drafts, and the copies that its changes made stale. A home only moves when its
@@ -250,6 +251,9 @@ pub fn Memory.start_round(edit self, changed_pages: [Int]) {
   claim @has_started_round(old self, changed_pages)
 
   @drafts.clear()
+
+  // Unlike a page that's given back, a stale one is usually fetched again, so the table keeps its
+  // room.
   for page in changed_pages { @copies.remove(page) }
 
   @fetch_count = 0

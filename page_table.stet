@@ -8,8 +8,13 @@ const piece_size = 512
 pub data Frame { page: u32, last_change: u32 = 0, bytes: List<u8> }
 
 // For each page, `slots` has its position in `frames` plus one, or 0 if it isn't held.
-// `evictions` counts those since `frames` was last shrunk.
-pub type PageTable { slots: List<u32>, pub readonly frames: List<Frame> = [], evictions: Int = 0 }
+// `shrink_requests` counts the pages that `remove_and_shrink` took out since it last shrank
+// `frames`.
+pub type PageTable {
+  slots: List<u32>,
+  pub readonly frames: List<Frame> = [],
+  shrink_requests: Int = 0,
+}
   claim every page, slot in @slots {
     slot == 0 or (slot <= @frames.size and @frames[slot - 1].page == page)
   }
@@ -70,7 +75,7 @@ fn find_change(page: [u8], twin: [u8], near: Int) -> Int? {
   none
 }
 
-// Does nothing if the page isn't held.
+// Frees a page's bytes if it's held, but keeps its room in `frames` for the next one that's added.
 pub fn PageTable.remove(edit self, page: Int) {
   claim @page_count() == (old self).page_count() and @get(page) is none
   claim every other: Int { other == page or @get(other) == (old self).get(other) }
@@ -82,18 +87,18 @@ pub fn PageTable.remove(edit self, page: Int) {
   @frames.swap_remove(Int(slot) - 1)
 }
 
-// Removes a page, and frees the spare room in `frames` once more pages have been evicted than are
+// Removes a page, and frees the spare room in `frames` once it has removed more pages than are
 // left. Waiting until then keeps the average cost constant.
-pub fn PageTable.evict(edit self, page: Int) {
+pub fn PageTable.remove_and_shrink(edit self, page: Int) {
   claim @page_count() == (old self).page_count() and @get(page) is none
   claim every other: Int { other == page or @get(other) == (old self).get(other) }
 
   if not @has(page) { return }
   @remove(page)
-  @evictions += 1
-  if @evictions > @frames.size {
+  @shrink_requests += 1
+  if @shrink_requests > @frames.size {
     @frames.shrink_to_fit()
-    @evictions = 0
+    @shrink_requests = 0
   }
 }
 

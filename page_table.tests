@@ -1,5 +1,5 @@
 type Page = Int where 0 <= it < 4
-type Step = add(Page, u8) | remove(Page) | evict(Page) | clear
+type Step = add(Page, u8) | remove(Page) | remove_and_shrink(Page) | clear
 
 test "it behaves like a Map" (steps: List<Step>) {
   var pages = PageTable.new(4), model = Map<Int, u8>()
@@ -13,8 +13,8 @@ test "it behaves like a Map" (steps: List<Step>) {
         pages.remove(page)
         _ = model.swap_remove(page)
       }
-      :evict(page) => {
-        pages.evict(page)
+      :remove_and_shrink(page) => {
+        pages.remove_and_shrink(page)
         _ = model.swap_remove(page)
       }
       :clear => {
