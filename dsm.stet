@@ -6,7 +6,7 @@
 
 pub module
 
-part promises, proofs/promises
+part promises, terms, proofs/promises
 
 import parallel
 import ./conflict_block

@@ -1,4 +1,5 @@
-// What a barrier promises, in the terms that the claims on a Cluster use.
+// What a barrier promises. barrier_rule.stet has its exact rule, `is_the_barrier`, and terms.stet
+// defines words such as `sees` and `has_changed`.
 
 part of dsm
 
@@ -13,6 +14,7 @@ pub spec fn Cluster.has_arrived(self, id: Int, report: Report?, before: Cluster)
     }
 }
 
+// A barrier lets every node run again, follows the exact rule, and keeps four promises.
 pub spec fn Cluster.has_ended_round(self, report: Report, before: Cluster) -> Bool {
   @memories.size == before.memories.size
     and @homes.layout == before.homes.layout
@@ -29,11 +31,11 @@ pub spec fn Cluster.has_ended_round(self, report: Report, before: Cluster) -> Bo
     }
 }
 
-// The next four are the spec's promises, worded only by what the nodes see. `is_the_barrier` is
-// the exact rule, so they'd catch a mistake in that.
+// The rest of this file is those four promises. They're worded only by what the nodes see, so
+// they'd catch a mistake in the exact rule.
 
-// An undeclared byte keeps its value if nobody changed it, and otherwise has one that somebody gave
-// it. So if only one node changed it, or all who did agree, it has theirs.
+// 1. An undeclared byte keeps its value if nobody changed it, and otherwise has one that somebody
+// gave it. So if only one node changed it, or all who did agree, it has theirs.
 pub spec fn Cluster.has_lost_no_write(self, before: Cluster) -> Bool {
   every at: Int {
     before.is_declared(at)
@@ -47,7 +49,7 @@ pub spec fn Cluster.has_lost_no_write(self, before: Cluster) -> Bool {
   }
 }
 
-// An undeclared byte is reported exactly if two nodes changed it to different values.
+// 2. An undeclared byte is reported exactly if two nodes changed it to different values.
 pub spec fn Cluster.conflicts_are(self, conflicts: [Conflict]) -> Bool {
   (every conflict in conflicts { 0 <= conflict.address < @size() }) and every at: Int {
     @is_declared(at)
@@ -55,6 +57,22 @@ pub spec fn Cluster.conflicts_are(self, conflicts: [Conflict]) -> Bool {
   }
 }
 
+// 3. A page only moves to a node that changed more of it than its home did, and no less than any
+// other.
+pub spec fn Cluster.has_moved_homes_fairly(self, before: Cluster) -> Bool {
+  every page in 0..before.homes.layout.page_count() {
+    was = before.homes.home_of(page) else -1
+    home = @homes.home_of(page) else -1
+    home == was
+      or (0 <= home < @node_count()
+        and before.changed_in(page, home) > before.changed_in(page, was)
+        and every id in 0..@node_count() {
+          before.changed_in(page, id) <= before.changed_in(page, home)
+        })
+  }
+}
+
+// 4. Each declared number is kept whole, and can only be reported at its first byte.
 pub spec fn Cluster.has_kept_numbers_whole(self, conflicts: [Conflict], before: Cluster) -> Bool {
   opaque
 
@@ -103,111 +121,3 @@ internal spec fn Cluster.has_kept_whole(
   (has_kept_one or (number.rule == :sum and has_several and not is_reported))
     and if number.rule == :single { is_reported == has_lost_one }
 }
-
-// Whether a number now has all of the bytes that a node left in it.
-internal spec fn Cluster.has_value_of(self, id: Int, number: Number, before: Cluster) -> Bool {
-  opaque
-
-  every at in number.address..number.end() { @published(at) == before.sees(id, at) }
-}
-
-// A page only moves to a node that changed more of it than its home did, and no less than any
-// other.
-pub spec fn Cluster.has_moved_homes_fairly(self, before: Cluster) -> Bool {
-  every page in 0..before.homes.layout.page_count() {
-    was = before.homes.home_of(page) else -1
-    home = @homes.home_of(page) else -1
-    home == was
-      or (0 <= home < @node_count()
-        and before.changed_in(page, home) > before.changed_in(page, was)
-        and every id in 0..@node_count() {
-          before.changed_in(page, id) <= before.changed_in(page, home)
-        })
-  }
-}
-
-pub spec fn Cluster.nodes_disagree_on(self, at: Int) -> Bool {
-  any a in 0..@node_count() {
-    any b in 0..@node_count() {
-      @has_changed(a, at) and @has_changed(b, at) and @sees(a, at) != @sees(b, at)
-    }
-  }
-}
-
-// The number of bytes of a page that a node has changed in this round.
-pub spec fn Cluster.changed_in(self, page: Int, id: Int) -> Int {
-  start = @homes.layout.start_of(page)
-  range_list(0, @homes.layout.held_page_size()).count(offset => @has_changed(id, start + offset))
-}
-
-pub spec fn Cluster.has_changed(self, id: Int, address: Int) -> Bool {
-  0 <= id < @node_count() and @sees(id, address) != @published(address)
-}
-
-internal spec fn Cluster.is_changer(self, id: Int, number: Number) -> Bool {
-  opaque
-
-  any at in number.address..number.end() { @has_changed(id, at) }
-}
-
-pub spec fn Cluster.is_declared(self, address: Int) -> Bool { @number_at(address) is not none }
-
-// The declared number that a byte is part of.
-internal spec fn Cluster.number_at(self, address: Int) -> Number? {
-  @declared.listed().number_at(address)
-}
-
-// Whether each node that wasn't waiting is as it would be if it had been the only one to run.
-pub spec fn Cluster.has_run_each_alone<E>(
-  self,
-  work: pure fn(edit Node) fails E,
-  before: Cluster,
-) -> Bool {
-  identical(self, Cluster { ..before, memories: @memories }) and every id in 0..@node_count() {
-    if before.is_waiting(id) {
-      @has_same_node(id, before)
-    } else {
-      before.after_running(id, work) is some(alone) and @has_same_node(id, alone)
-    }
-  }
-}
-
-// Returns a copy on which one node has run, or none if that failed. Only claims call this.
-internal fn Cluster.after_running<E>(self, id: Int, work: pure fn(edit Node) fails E) -> Cluster? {
-  var alone = copy self
-  alone.run_on(id, work) catch _ { return none }
-  alone
-}
-
-pub spec fn Cluster.has_declarations_of(self, other: Cluster) -> Bool {
-  identical(@declared, other.declared)
-}
-
-pub spec fn Cluster.has_same_node(self, id: Int, other: Cluster) -> Bool {
-  identical(@memories.get(id), other.memories.get(id)) and identical(@homes, other.homes)
-}
-
-// Every node can run again, and sees what the barrier published.
-pub spec fn Cluster.is_at_round_start(self) -> Bool {
-  every id in 0..@node_count() {
-    @can_run(id) and every at: Int { @sees(id, at) == @published(at) }
-  }
-}
-
-// The byte that a node sees at an address.
-pub spec fn Cluster.sees(self, id: Int, address: Int) -> u8 {
-  memory = @memories.get(id) else return 0
-  byte_in(memory.drafts, @homes, address)
-}
-
-// A byte as it was at the last barrier.
-pub spec fn Cluster.published(self, address: Int) -> u8 { @homes.byte(address) }
-
-// The conflicts in the last barrier's report.
-pub spec fn Cluster.reported(self) -> List<Conflict> { @last_conflicts.all.listed() }
-
-pub spec fn Cluster.is_waiting(self, id: Int) -> Bool { @gate.is_waiting.get(id) == true }
-
-pub spec fn Cluster.can_run(self, id: Int) -> Bool { @gate.is_waiting.get(id) == false }
-
-pub spec fn Cluster.is_coherent(self) -> Bool { are_coherent(@memories, @homes) }
