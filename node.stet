@@ -136,13 +136,7 @@ pub fn Node.release(edit self, address: Int, size: Int) -> Int fails OutOfRange 
   claim succeeds == (old @homes.layout).holds(address, size)
   claim if fails { identical(@memory, old @memory) }
   claim if succeeds {
-    every page: Int {
-      if @homes.layout.touches(address, size, page) and (old @memory).can_give_back(page) {
-        @memory.has_none_of(page)
-      } else {
-        @memory.has_same_page(page, old @memory)
-      }
-    }
+    @memory.has_given_back(page => @homes.layout.touches(address, size, page), old @memory)
   }
 
   claim if succeeds {
@@ -310,7 +304,7 @@ pub spec fn Memory.has_started_round(self, before: Memory, changed_pages: [Int])
 }
 
 // Whether it has dropped each chosen page that could be given back, and kept every other.
-spec fn Memory.has_given_back(self, is_chosen: fn(Int) -> Bool, before: Memory) -> Bool {
+pub spec fn Memory.has_given_back(self, is_chosen: fn(Int) -> Bool, before: Memory) -> Bool {
   every page: Int {
     if is_chosen(page) and before.can_give_back(page) {
       @has_none_of(page)

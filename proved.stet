@@ -217,26 +217,15 @@ fn after_declaring(take cluster: Cluster, first: Range, second: Range) -> Cluste
   after
 }
 
-// A node is told of just those conflicts in the last barrier's report that it had a part in.
+// A node is told of just those conflicts in the last barrier's report that it had a part in. It
+// gets each once, in the report's order.
 pub fn conflicts_on(edit cluster: Cluster, id: Int) -> List<Conflict> {
   claim succeeds == (old cluster).can_run(id)
-  claim if succeeds {
-    (every conflict in result { (old cluster).reported().has(conflict) })
-      and every conflict in (old cluster).reported() {
-        result.has(conflict) == conflict.involves(id)
-      }
-  }
-
-  // It gets each once, in the report's order.
   claim if succeeds {
     result == (old cluster).reported().filter(conflict => conflict.involves(id))
   }
 
-  own = cluster.run_on(id, (edit node) => node.conflicts()).iter().list()
-
-  // Both claims follow from this, and the first is slow to prove without it.
-  prove own == (old cluster).reported().filter(conflict => conflict.involves(id))
-  own
+  cluster.run_on(id, (edit node) => node.conflicts()).iter().list()
 }
 
 // All of the nodes make their writes at once, in a round of their own.
