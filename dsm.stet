@@ -17,7 +17,7 @@ import ./exchange { are_coherent }
 import ./gate { Gate }
 import ./homes { Homes }
 import ./kind
-import ./layout { Layout, page_is_a_run }
+import ./layout { Layout }
 import ./merge
 import ./node { Memory, byte_in }
 import ./rule { Number }

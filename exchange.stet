@@ -13,7 +13,7 @@ part barrier_rule, proofs/exchange, proofs/exchange_numbers
 import parallel
 import ./conflict_block { Change, ConflictBlock, Conflict, are_by_address, unpacked }
 import ./conflicts { Conflicts }
-import ./declarations { Declarations, number_is_whole }
+import ./declarations { Declarations }
 import ./diff { Diff }
 import ./homes { Homes, Tally, is_most, next_home }
 import ./kind { bits_have_the_bytes, byte_of, same_bytes_same_bits }

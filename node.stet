@@ -6,7 +6,7 @@ import ./conflict_block { involving }
 import ./conflict_index { ConflictIndex }
 import ./conflicts { Conflicts }
 import ./homes { Homes }
-import ./layout { OutOfRange, page_is_a_run }
+import ./layout { OutOfRange }
 import ./page_table { PageTable }
 
 // What a node holds, apart from the pages whose home it is. `copies` are other homes' pages as they

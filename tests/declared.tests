@@ -1,6 +1,6 @@
 // Declaring numbers, and how a barrier settles them.
 
-import dsm { Cluster, Conflicts, Kind, Move, NumberChange, NumberConflict, Report, Rule, Traffic }
+import dsm { Cluster, Kind, Move, NumberChange, NumberConflict, Report, Rule, Traffic }
 import random
 import ./helpers { four_nodes, get, marker, meet, messages, put, standard_nan }
 

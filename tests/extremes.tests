@@ -1,6 +1,6 @@
 // README.md's way to get each step's own extreme, and the limit that it's there to avoid.
 
-import dsm { Cluster, Rule }
+import dsm { Rule }
 import ./helpers { four_nodes }
 
 // Each step has a value for each of four nodes. Returns what's read after each.
