@@ -140,17 +140,17 @@ pub type ConflictBlock {
 }
   claim every conflict in @ready { @changes.has_conflict(conflict) }
 
-pub fn ConflictBlock.new(take block: BlockChanges, mask: u64) -> ConflictBlock {
-  claim identical(result.changes, block) and result.mask == mask
+pub fn ConflictBlock.new(take changes: BlockChanges, mask: u64) -> ConflictBlock {
+  claim identical(result.changes, changes) and result.mask == mask
 
   var ready = List<Conflict>()
-  if block.is_crowded() {
+  if changes.is_crowded() {
     for k in 0..block_size {
-      if ((mask >> k) & 1) == 1 { ready.push(block.unpack(k)) }
+      if ((mask >> k) & 1) == 1 { ready.push(changes.unpack(k)) }
     }
   }
 
-  ConflictBlock { changes: block, mask, ready }
+  ConflictBlock { changes, mask, ready }
 }
 
 // Returns the conflict at byte `k` of the block.

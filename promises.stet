@@ -26,8 +26,8 @@ pub spec fn Cluster.has_ended_round(self, report: Report, before: Cluster) -> Bo
         and exchange.is_the_barrier(report, @homes, before.memories, before.homes, before.declared)
         and @has_lost_no_write(before)
         and before.conflicts_are(report.conflicts.listed())
-        and @has_kept_numbers_whole(report.conflicts.listed(), before)
         and @has_moved_homes_fairly(before)
+        and @has_kept_numbers_whole(report.conflicts.listed(), before)
     }
 }
 
