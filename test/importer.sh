@@ -24,7 +24,7 @@ check_example() {
 # What a reader would change to find the least value in place of the greatest.
 to_minimum='s/max/min/g; s/-F64.infinity/F64.infinity/'
 
-check_example 1 "0.5 1.5 2.5 3.5"
+check_example 1 "1 4 6 4 1 0 0 0"
 check_example 2 "40 25.5"
 check_example 2 "40 7.5" "$to_minimum"
 check_example 3 "30 30 30 12"
