@@ -77,7 +77,6 @@ fn Declarations.first_overlap(self, start: Size, end: Size) -> Size? {
 
   claim (result is none) == every at in start..end { @listed().number_at(at) is none }
 
-  proof splits_at(self, start)
   next = try @by_end.iter().greater_than(start).first()
   if start_of(next) >= end { return none }
   prove @listed().number_at(max(start, start_of(next))) is not none

@@ -80,10 +80,6 @@ pub fn exchange(edit homes: Homes, edit memories: [Memory], declared: Declaratio
   // No copy is stale, since the nodes only kept those of pages that didn't change.
   prove if are_coherent(old memories, old homes) {
     every memory in memories { memory.is_coherent(homes) }
-  } by {
-    prove every page: Int {
-      changed.has(page) or homes.page(page) == (old homes).page(page)
-    }
   }
 
   report

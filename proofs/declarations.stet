@@ -48,7 +48,6 @@ proof fn fills_a_gap(before: Declarations, added: Declaration, now: [Declaration
   }
 
   splits_at(before, end_of(added))
-  prove before.count_below(end_of(added)) == position
   inserted(was, now, position, added)
 }
 

@@ -141,6 +141,7 @@ proof fn writer_has_the_number(
       or byte_in(memory.drafts, homes, start + at) != homes.byte(start + at)
   }
 
+  // The diff and the twin give the bytes that the node sees, and so the same bits.
   view = writer.diff.view(homes.page(page), first, kind.width)
   same_bytes_same_bits(kind, view, 0, bytes_in(memory, homes, number), 0)
 }
