@@ -5,7 +5,7 @@ This Stet package gives several simulated machines, called *nodes*, one shared m
 Start with the example below, and read [Warnings](#warnings) and [Limits](#limits) before you rely on a model's answers.
 
 ## Stepping a grid
-Add the package to your program with `stet add DIR local/dsm`, where DIR is this folder. Save this as src/main.stet, and run it with `stet run src/main.stet`. Four nodes each work out two rows of a grid, in which the wind carries half of each row's rain to the next.
+Make a program with `stet new . tool empty`, and add the package to it with `stet add DIR local/dsm`, where DIR is this folder. Save this as src/main.stet, and run it with `stet run src/main.stet`. Four nodes each work out two rows of a grid, in which the wind carries half of each row's rain to the next.
 
 ```stet
 import local/dsm { Cluster, Node }
@@ -131,7 +131,7 @@ A number's kind is `:u32`, `:u64`, `:f32` or `:f64`. Its *changers* are the node
 
 Combining is no conflict, but missing data can't be combined. If a changer left a NaN, or a sum's old value isn't finite, the number is settled and reported as under `:single`. Such a sum keeps only one changer's part, so several changers are a conflict even if they all left the same bits, unless those bits are a NaN.
 
-Declaring makes no difference to reads, writes, homes or traffic.
+Reads and writes work on declared memory as on any other, and homes and traffic still go by the bytes that each node changed.
 
 ## Each step's own extreme
 Use two numbers in turn. In each step, every node writes its value to one, and one node puts the starting value back in the other. That takes no extra barrier.
@@ -246,6 +246,7 @@ These hold for any number of nodes and any sizes. promises.stet has the barrier'
 - **A release drops exactly the fetched pages that its range touches and its node hasn't changed.** It fetches nothing, and changes no byte that any node sees, no home, and nothing on another node.
 - **`declare` declares just its range,** and the order of two declarations makes no difference to the numbers that they declare together.
 - **`Cluster.new`, `declare`, reads, writes and releases are refused for just the reasons given above,** and then change nothing.
+- **A page is held in less than twice the memory's size,** or in 64 bytes.
 
 The proofs stop in four places:
 - They're about a *coherent* cluster, in which no node's copy of a page is stale, the wrong size, or written past the memory's end. A new cluster is proved to be coherent, and to stay so through any sequence of calls whose work is a list of reads, writes and releases.
